@@ -1,0 +1,23 @@
+# Notes
+
+## Open questions
+- **Are the remaining points one shared pot?** I took them to be: a point that one contestant wins
+  is a point that nobody else can. That fits a vote or a buzzer quiz. Where every team can score on
+  every question, count the points of all the teams, and enter the misses as `nobody`. The aunties
+  are then never early, but they may be late, as they don't know that a team can't win the lot.
+- **Is "the top three" who they are, or also their order?** I took it to be who they are. So that
+  auntie can nod before the winner is known. The order is the eldest's job.
+- **Can a mistyped result be taken back?** I took "only ever narrow" to mean no. Start again, and
+  give the right scores as the starting ones.
+
+## Rules that must always hold
+1. An auntie never says so while her answer could still change.
+2. An auntie says so as soon as her answer can't change, and never takes it back.
+3. Wherever someone could still finish, their wash is there.
+4. A wash only ever narrows.
+5. Peeking never alters the numbers.
+6. A result counts in full or not at all, and never for more points than remain.
+
+## Other rules
+- Contestants who are level share a place, and the next place is skipped: 1st, 1st, 3rd. So the top
+  three can be more than three, and a tie that could still be made or broken is an open question.
