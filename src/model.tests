@@ -19,3 +19,20 @@ pub fn finishes(scores: [Int], remaining: Int) -> List<List<Int>> {
 pub fn place(scores: [Int], who: Int) -> Int {
   (scores.sorted().reversed().find(scores[who]) else panic("a score is in its own list")) + 1
 }
+
+pub fn places(scores: [Int]) -> List<Int> { List.filled_by(scores.size, who => place(scores, who)) }
+
+// Returns whether each contestant is a winner, or whether each is in the top three.
+pub fn is_in_top(count: Int, scores: [Int]) -> List<Bool> {
+  scores.map(own => scores.count(score => score > own) < count)
+}
+
+// Returns whether all the finishes agree on the winner, on the top three and on the whole order.
+pub fn settled(scores: [Int], remaining: Int) -> List<Bool> {
+  all = finishes(scores, remaining)
+  [
+    all.all(finish => is_in_top(1, finish) == is_in_top(1, all[0])),
+    all.all(finish => is_in_top(3, finish) == is_in_top(3, all[0])),
+    all.all(finish => places(finish) == places(all[0])),
+  ]
+}

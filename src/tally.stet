@@ -52,3 +52,50 @@ pub fn Tally.wash(self, who: Size) -> List<Points?> {
 
   wash
 }
+
+// Points for one contestant, or for nobody if they went unclaimed.
+pub data Award { to: Size?, points: Points }
+
+pub data TooManyPoints { remaining: Points }
+
+// Counts all of the awards, or fails and counts none of them.
+pub fn Tally.add(edit self, awards: [Award]) {
+  require awards.all(award => award.to is not some(who) or who < @scores.size)
+
+  if awards.sum(award => i128(award.points)) > @remaining {
+    fail TooManyPoints { remaining: @remaining }
+  }
+
+  for award in awards {
+    if award.to is some(who) { @scores[who] += award.points }
+    @remaining -= award.points
+  }
+}
+
+pub type Question = winner | top_three | whole_order
+
+// Returns true if finishing in one of these places and not the other would change the answer.
+fn Question.tells_apart(self, place: Int, other: Int) -> Bool {
+  match self {
+    :winner => (place == 1) != (other == 1)
+    :top_three => (place <= 3) != (other <= 3)
+    :whole_order => place != other
+  }
+}
+
+// Returns true if every finish gives the question the answer that it has now.
+pub fn Tally.is_settled(self, question: Question) -> Bool {
+  // Doubt is usually found near the top, so starting there saves working out most washes.
+  @ranking().all(who => not @is_in_doubt(who, question))
+}
+
+fn Tally.is_in_doubt(self, who: Size, question: Question) -> Bool {
+  require who < @scores.size
+
+  place = @place(who)
+  for index, price in @wash(who) {
+    if price is not none and question.tells_apart(place, index + 1) { return true }
+  }
+
+  false
+}

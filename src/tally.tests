@@ -33,3 +33,51 @@ test "a wash has the cheapest finish for each place" (scores: FewScores, remaini
     }
   }
 }
+
+fn settled(scores: [Int], remaining: Points) -> List<Question> {
+  Question.all.filter(question => tally_of(scores, remaining).is_settled(question))
+}
+
+test "a lead that could still be tied isn't a win" {
+  expect settled([9, 5, 4, 3], 4) == []
+  expect settled([9, 5, 4, 3], 3) == [:winner]
+}
+
+test "the top three can be known before the winner" {
+  expect settled([9, 9, 8, 1], 2) == [:top_three]
+  expect settled([0, 0, 0], 50) == [:top_three]
+}
+
+test "four who are level are all in the top three until three could pass one" {
+  expect settled([5, 5, 5, 5], 2) == [:top_three]
+  expect settled([5, 5, 5, 5], 3) == []
+}
+
+test "the order can be known with points still out, and a tie only with none" {
+  expect settled([12, 9, 6, 3], 2) == [:winner, :top_three, :whole_order]
+  expect settled([12, 9, 6, 3, 3], 1) == [:winner, :top_three]
+  expect settled([12, 9, 3, 3], 1) == [:winner]  // One of those sharing third could drop out.
+  expect settled([3, 3, 3, 3], 0) == [:winner, :top_three, :whole_order]
+}
+
+test "a question is settled just when all finishes agree" (
+  scores: FewScores,
+  remaining: FewPoints,
+  spread: Bool,
+) {
+  start = scores.map(score => if spread { 3 * score } else { Int(score) })
+  tally = tally_of(start, remaining)
+  expect Question.all.map(question => tally.is_settled(question)) == model.settled(start, remaining)
+}
+
+test "a result counts in full or not at all" {
+  var tally = tally_of([1, 2], 5)
+  too_many: List<Award> = [Award { to: 0, points: 3 }, Award { to: 1, points: 3 }]
+  expect tally.add(too_many) fails TooManyPoints { remaining: 5 }
+  huge = Award { to: 0, points: Int.max_value() }
+  expect tally.add([huge, huge]) fails TooManyPoints { remaining: 5 }
+  expect tally == tally_of([1, 2], 5)
+
+  tally.add([Award { to: 0, points: 3 }, Award { to: none, points: 2 }])
+  expect tally == tally_of([4, 2], 0)
+}
