@@ -21,3 +21,9 @@
 ## Other rules
 - Contestants who are level share a place, and the next place is skipped: 1st, 1st, 3rd. So the top
   three can be more than three, and a tie that could still be made or broken is an open question.
+- Points are whole numbers from 0 up, and a score has to fit in 63 bits.
+- A contest has at least two contestants, and nobody joins or leaves once it's buried.
+- Names are compared without case. A name can't hold a comma or a colon, be `nobody`, or read as a
+  command.
+- A name may be cut short only when points follow it, no other name starts that way, and it doesn't
+  end in a digit.

@@ -1,0 +1,69 @@
+const names: List<Text> = ["Ana", "Anaru", "Table 7", "Mālia"]
+
+fn to(who: Size?, points: Points) -> Award { Award { to: who, points } }
+
+fn one(who: Size?, points: Points) -> Command { :result([to(who, points)]) }
+
+test "a line is tidied, and refused if it isn't safe to print" {
+  expect tidy("  Ana \t 3 ") == "Ana 3"
+  expect tidy("Ana\u{1b}[2J") fails Mistake.not_text
+  expect tidy([0xff]) fails Mistake.not_text
+}
+
+test "points are whole numbers from zero up" {
+  expect ["0", "+12", "1,200"].map(text => points(text)) == [0, 12, 1200]
+  expect points(each("", "-3", "2.5", "1,20", "ten", "++1")) fails Mistake.not_points(_)
+  expect points("9223372036854775808") fails Mistake.too_large
+}
+
+test "a starting score follows a colon" {
+  expect entrants("Ana: 1,200, Table 7,Ben :3,") == [
+    Entrant { name: "Ana", score: 1200 },
+    Entrant { name: "Table 7", score: 0 },
+    Entrant { name: "Ben", score: 3 },
+  ]
+  expect entrants("Ana: 1,5, Ben") fails Mistake.not_points("1,5")
+}
+
+test "names have to be told apart from each other and from commands" {
+  expect entrants("Ana, ANA") fails Mistake.repeated_name("ANA")
+  expect entrants("Ana, Nobody") fails Mistake.reserved_name("Nobody")
+  expect entrants("Ana, Peek Frean") fails Mistake.reserved_name("Peek Frean")
+  expect entrants("Ana, : 3") fails Mistake.missing_name
+  expect entrants(each("", "Ana")) fails Mistake.too_few_names
+}
+
+test "a result is a name, with points if there's more than one" {
+  expect command("ana", names) == one(0, 1)
+  expect command(each("Ana 3", "Ana +3", "Ana:3", "ANA : 3"), names) == one(0, 3)
+  expect command("Table 7", names) == one(2, 1)
+  expect command("Table 7 2", names) == one(2, 2)
+  expect command("nobody 4", names) == one(none, 4)
+  expect command("Anaru 1,000, MĀLIA, nobody", names)
+    == :result([to(1, 1000), to(3, 1), to(none, 1)])
+}
+
+test "a name may be cut short only if that's clear" {
+  expect command("anar 2", names) == one(1, 2)
+  expect command("an 2", names) fails Mistake.ambiguous_name("an")
+  expect command("anar", names) fails Mistake.unknown_name("anar")
+  expect command("Table 8", names) fails Mistake.unknown_name("Table")
+}
+
+test "one mistake refuses the whole line" {
+  expect command("Ana 2, Zed 1", names) fails Mistake.unknown_name("Zed")
+  expect command("Ana 2, Anaru -1", names) fails Mistake.not_points("-1")
+  expect command(": 2", names) fails Mistake.missing_name
+}
+
+test "commands" {
+  expect command(each("", ","), names) == :blank
+  expect command("Peek", names) == :peek(none)
+  expect command("uncover Uncle Joe", names) == :peek("Uncle Joe")
+  expect ["ask", "?", "quit"].map(line => command(line, names)) == [:ask, :help, :quit]
+}
+
+test "any line is read or refused" (line: Text) {
+  _ = entrants(line) catch _ { [] }
+  _ = command(line, names) catch _ { :blank }
+}
