@@ -27,3 +27,4 @@
   command.
 - A name may be cut short only when points follow it, no other name starts that way, and it doesn't
   end in a digit.
+- The lead changes when someone new is in front alone. Drawing level doesn't take it.

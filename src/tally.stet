@@ -25,6 +25,15 @@ pub fn Tally.ranking(self) -> List<Size> {
   List.filled_by(@scores.size, who => Size(who)).sorted_by(who => -@scores[who])
 }
 
+// Returns the contestants in the top `places` places, best first.
+pub fn Tally.within(self, places: Int) -> List<Size> {
+  require places >= 1
+
+  ranking = @ranking()
+  last = ranking.get(places - 1) else return ranking
+  ranking.filter(who => @scores[who] >= @scores[last])
+}
+
 // Returns an item for each place, starting with first. It's the fewest of the remaining points that
 // would leave `who` in that place, or none if no finish does. Ties can leave gaps: someone just
 // behind a pack of three can reach first place with a point, but not second.

@@ -8,6 +8,7 @@ test "contestants who are level share a place" {
   tally = tally_of([2, 7, 7, 4], 0)
   expect [0, 1, 2, 3].map(who => tally.place(Size(who))) == [4, 1, 1, 3]
   expect tally.ranking() == [1, 2, 3, 0]
+  expect [1, 3, 9].map(places => tally.within(places)) == [[1, 2], [1, 2, 3], [1, 2, 3, 0]]
 }
 
 test "a wash skips the places that a tie hides" {

@@ -1,0 +1,78 @@
+// A contest from the moment that it's buried: its numbers, and all that has happened to it.
+import ./tally { Award, Points, Question, Tally }
+
+// In these, `results` is how many results were in at the time.
+pub data Peek { by: Text?, results: Size, remaining: Points }
+pub data Nod { question: Question, results: Size, remaining: Points }
+pub data LeadChange { from: Size?, to: Size, results: Size }
+
+pub type Oven {
+  pub readonly title: Text,
+  pub readonly names: List<Text>,
+  pub readonly opening: Tally,
+  pub readonly tally: Tally,
+  pub readonly results: List<List<Award>> = [],
+  pub readonly peeks: List<Peek> = [],
+  pub readonly nods: List<Nod> = [],
+}
+
+pub fn Oven.new(title: Str, names: [Text], tally: Tally) -> Oven {
+  require names.size == tally.scores.size
+
+  var oven = Oven { title, names: copy names, opening: tally, tally }
+  oven.note_nods()
+  oven
+}
+
+// Counts one result, or fails and changes nothing.
+pub fn Oven.add(edit self, awards: [Award]) {
+  @tally.add(awards)
+  @results.push(copy awards)
+  @note_nods()
+}
+
+fn Oven.note_nods(edit self) {
+  for question in Question.all {
+    if not @has_nod(question) and @tally.is_settled(question) {
+      @nods.push(Nod { question, results: @results.size, remaining: @tally.remaining })
+    }
+  }
+}
+
+pub fn Oven.has_nod(self, question: Question) -> Bool { @nods.any(nod => nod.question == question) }
+
+pub fn Oven.is_cooked(self) -> Bool { @has_nod(:whole_order) }
+
+// Leaves a thumbprint.
+pub fn Oven.peek(edit self, by: Text?) {
+  @peeks.push(Peek { by, results: @results.size, remaining: @tally.remaining })
+}
+
+// Returns how much of the pot has been counted, from 0 to `out_of`.
+pub fn Oven.progress(self, out_of: Int) -> Int {
+  pot = @opening.remaining
+  if pot == 0 { out_of } else { Int(i128(pot - @tally.remaining) * out_of / pot) }
+}
+
+// Visits the opening tally and the one after each result, with the number of results in it.
+pub fn Oven.replay(self, visit: fn(Size, Tally)) {
+  var tally = copy @opening
+  visit(0, tally)
+  for index, awards in @results {
+    tally.add(awards) catch _ { panic("this result was counted before") }
+    visit(index + 1, tally)
+  }
+}
+
+// Returns each time that someone new went in front alone. Drawing level doesn't take the lead.
+pub fn Oven.lead_changes(self) -> List<LeadChange> {
+  var changes = List<LeadChange>(), holder: Size? = none
+  @replay((results, tally) => {
+    if tally.within(1) is [leader] and holder != leader {
+      changes.push(LeadChange { from: holder, to: leader, results })
+      holder = leader
+    }
+  })
+
+  changes
+}

@@ -1,0 +1,52 @@
+import ./model { FewPoints }
+import ./samples { Move, oven_of }
+import ./typed
+
+test "each auntie nods once, at the result that settles her question" {
+  oven = oven_of("A, B, C, D", 20, ["A 11", "B 5", "C 3", "D"])
+  expect oven.nods == [
+    Nod { question: :winner, results: 1, remaining: 9 },
+    Nod { question: :top_three, results: 3, remaining: 1 },
+    Nod { question: :whole_order, results: 3, remaining: 1 },
+  ]
+}
+
+test "a contest can be cooked before it's buried" {
+  expect oven_of("A: 9, B: 1", 3).is_cooked()
+  expect oven_of("A, B", 0).progress(10) == 10
+}
+
+test "drawing level isn't a lead change" {
+  oven = oven_of("A, B, C", 20, ["A", "B", "A", "B", "B", "C 9"])
+  expect oven.lead_changes() == [
+    LeadChange { from: none, to: 0, results: 1 },
+    LeadChange { from: 0, to: 1, results: 5 },
+    LeadChange { from: 1, to: 2, results: 6 },
+  ]
+}
+
+test "all through a contest, nods are exact, washes narrow and peeks change nothing" (
+  remaining: FewPoints,
+  moves: List<Move>,
+) {
+  var oven = oven_of("A: 6, B: 5, C: 3, D: 1, E", remaining)
+  for move in moves {
+    before = copy oven.tally
+    match typed.command(move.line(), oven.names) {
+      :result(awards) => oven.add(awards) catch _ { expect oven.tally == before }
+      else => {
+        oven.peek(none)
+        expect oven.tally == before
+      }
+    }
+
+    scores = oven.tally.scores.map(score => Int(score))
+    expect Question.all.map(question => oven.has_nod(question))
+      == model.settled(scores, oven.tally.remaining)
+    for who in 0..5 {
+      for index, price in oven.tally.wash(who) {
+        expect price is none or before.wash(who)[index] is not none
+      }
+    }
+  }
+}

@@ -1,0 +1,33 @@
+// Contests for the tests to cook.
+import ./oven { Oven }
+import ./tally { Points, Tally }
+import ./typed
+
+// Buries these entrants and plays the lines, which are results and peeks.
+pub fn oven_of(entrants: Str, remaining: Points, lines: [Str] = []) -> Oven {
+  list = typed.entrants(entrants)
+  tally = Tally.new(list.map(entrant => entrant.score), remaining) else panic("too large")
+  var oven = Oven.new("Test", list.map(entrant => entrant.name), tally)
+  for line in lines {
+    match typed.command(line, oven.names) {
+      :result(awards) => oven.add(awards)
+      :peek(by) => oven.peek(by)
+      else => panic("expected a result or a peek")
+    }
+  }
+
+  oven
+}
+
+// One move of a generated contest between A, B, C, D and E. The last seat is nobody's.
+pub type Move = score(Seat, Gain) | peek
+type Seat = Int where 0 <= it <= 5
+type Gain = Int where 0 <= it <= 3
+
+pub fn Move.line(self) -> Text {
+  seats = ["A", "B", "C", "D", "E", "nobody"]
+  match self {
+    :score(seat, gain) => "{seats[seat]} {gain}"
+    :peek => "peek"
+  }
+}
