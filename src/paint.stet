@@ -1,0 +1,106 @@
+// Styled lines of text, and a canvas to draw them on.
+import unicode
+import extra/tui { Run, Style }
+import unicode/wrapping
+
+pub data Line { runs: List<Run> = [] }
+
+// The columns that there are to draw in.
+pub const min_width = 40
+pub const max_width = 10_000
+pub type Width = Int where min_width <= it <= max_width
+
+pub const plain = Style {}
+pub const bold = Style { bold: true }
+pub const faint = Style { dim: true }
+
+pub data Dye { red: u8, green: u8, blue: u8 }
+
+pub fn Dye.color(self) -> tui.Color { :rgb(@red, @green, @blue) }
+
+pub fn Dye.ink(self) -> Style { Style { color: @color() } }
+
+pub fn Dye.bold_ink(self) -> Style { Style { color: @color(), bold: true } }
+
+pub fn width_of(text: Str) -> Int { unicode.display_width(text) }
+
+pub fn Line.text(self) -> Text { @runs.map(run => run.text).join("") }
+
+// Breaks text at its spaces, and inside any word that's too wide for a row.
+pub fn wrap(text: Str, width: Int) -> List<Text> {
+  var rows = List<Text>()
+  for wrapped in wrapping.at_spaces(text, F64(width), word => F64(width_of(word))) {
+    var row = "", used = 0
+    for glyph in unicode.graphemes(wrapped) {
+      if used + width_of(glyph) > width {
+        rows.push(replace(edit row, ""))
+        used = 0
+      }
+
+      row.add(glyph)
+      used += width_of(glyph)
+    }
+
+    rows.push(row)
+  }
+
+  rows
+}
+
+pub fn paragraph(text: Str, style: Style, width: Int) -> List<Line> {
+  wrap(text, width).map(row => Line { runs: [Run { text: row, style }] })
+}
+
+// A wide character is in its first cell, and the cell after it is empty.
+data Cell { glyph: Text = " ", style: Style = plain }
+
+// A grid that grows to hold whatever is put on it.
+pub type Canvas { rows: List<List<Cell>> }
+
+pub fn Canvas.new() -> Canvas { Canvas { rows: [] } }
+
+pub fn Canvas.put(edit self, column: Int, row: Int, text: Str, style: Style) {
+  require column >= 0 and row >= 0
+
+  if row >= @rows.size { @rows.grow_to(row + 1, []) }
+  edit cells = @rows[row]
+  var at = column
+  for glyph in unicode.graphemes(text) {
+    end = at + width_of(glyph)
+    if end > cells.size { cells.grow_to(end, Cell {}) }
+    for covered in at..end {
+      cells[covered] = Cell { glyph: if covered == at { glyph } else { "" }, style }
+    }
+
+    at = end
+  }
+}
+
+// Returns the rows, without spaces at their ends.
+pub fn Canvas.lines(self) -> List<Line> {
+  @rows.map(cells => {
+    end = (cells.find_last_where(cell => cell.glyph != " ") else -1) + 1
+    var runs = List<Run>()
+    for cell in cells[..end] {
+      if edit runs.last() is some(run) and run.style == cell.style {
+        run.text.add(cell.glyph)
+      } else {
+        runs.push(Run { text: cell.glyph, style: cell.style })
+      }
+    }
+
+    Line { runs }
+  })
+}
+
+test "text wraps at spaces, or inside a word that's too wide" {
+  expect wrap("hot stones and leaves", 10) == ["hot stones", "and leaves"]
+  expect wrap("a 芋芋芋芋", 5) == ["a", "芋芋", "芋芋"]
+}
+
+test "a canvas counts a wide character as two columns" {
+  var canvas = Canvas()
+  canvas.put(0, 1, "芋", bold)
+  canvas.put(3, 1, "taro  ", plain)
+  expect canvas.lines().map(line => line.text()) == ["", "芋 taro"]
+}

@@ -1,0 +1,25 @@
+// Small pieces of English.
+
+pub fn ordinal(place: Int) -> Text {
+  suffix = match (place % 100, place % 10) {
+    (11..=13, _) => "th"
+    (_, 1) => "st"
+    (_, 2) => "nd"
+    (_, 3) => "rd"
+    else => "th"
+  }
+
+  "{place}{suffix}"
+}
+
+pub fn points(count: Int) -> Text { count.with_noun("point", "points") }
+
+pub fn list(items: [Text]) -> Text {
+  if items.size < 2 { return items.join("") }
+  last = items.size - 1
+  items[..last].join(", ") + " and " + items[last]
+}
+
+expect [1, 2, 3, 4, 11, 22, 113].map(ordinal).join(" ") == "1st 2nd 3rd 4th 11th 22nd 113th"
+expect points(1) == "1 point" and points(1200) == "1,200 points"
+expect list(["A"]) == "A" and list(["A", "B", "C"]) == "A, B and C"
