@@ -28,3 +28,6 @@
 - A name may be cut short only when points follow it, no other name starts that way, and it doesn't
   end in a digit.
 - The lead changes when someone new is in front alone. Drawing level doesn't take it.
+- A line that's refused is answered on standard output, and doesn't change the exit code.
+- A session lasts until `quit` or the end of input, so a result beyond the last point is refused
+  aloud and not dropped. Nothing is saved.

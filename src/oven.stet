@@ -41,6 +41,11 @@ fn Oven.note_nods(edit self) {
 
 pub fn Oven.has_nod(self, question: Question) -> Bool { @nods.any(nod => nod.question == question) }
 
+// Returns true if the question was settled by the latest result, or from the start if there's none.
+pub fn Oven.has_just_nodded(self, question: Question) -> Bool {
+  @nods.any(nod => nod.question == question and nod.results == @results.size)
+}
+
 pub fn Oven.is_cooked(self) -> Bool { @has_nod(:whole_order) }
 
 // Leaves a thumbprint.

@@ -24,6 +24,8 @@ pub fn Dye.bold_ink(self) -> Style { Style { color: @color(), bold: true } }
 
 pub fn width_of(text: Str) -> Int { unicode.display_width(text) }
 
+pub fn Line.of(text: Str, style: Style) -> Line { Line { runs: [Run { text, style }] } }
+
 pub fn Line.text(self) -> Text { @runs.map(run => run.text).join("") }
 
 // Breaks text at its spaces, and inside any word that's too wide for a row.
@@ -48,7 +50,7 @@ pub fn wrap(text: Str, width: Int) -> List<Text> {
 }
 
 pub fn paragraph(text: Str, style: Style, width: Int) -> List<Line> {
-  wrap(text, width).map(row => Line { runs: [Run { text: row, style }] })
+  wrap(text, width).map(row => Line.of(row, style))
 }
 
 // A wide character is in its first cell, and the cell after it is empty.

@@ -1,0 +1,140 @@
+// Who the aunties are, and all that they say.
+import unicode
+import extra/tui { Run }
+import ./oven { Oven }
+import ./paint { Dye, Line }
+import ./tally { Points, Question }
+import ./typed { Mistake }
+import ./words
+
+pub table Auntie | title: Str        | watches: Question | dye: Dye {
+  mele           | "Auntie Mele"     | :winner           | Dye { red: 240, green: 110, blue: 130 }
+  sina           | "Auntie Sina"     | :top_three        | Dye { red: 60, green: 180, blue: 175 }
+  losa           | "Old Auntie Losa" | :whole_order      | Dye { red: 215, green: 160, blue: 50 }
+}
+
+pub table Auntie.subject(self) -> Str {
+  :mele => "the winner"
+  :sina => "the top three"
+  :losa => "the whole order"
+}
+
+pub data Remark { by: Auntie, text: Text }
+
+pub fn Auntie.says(self, text: Str) -> Remark { Remark { by: self, text } }
+
+pub fn Remark.lines(self, width: paint.Width) -> List<Line> {
+  margin = Auntie.losa.title.size + 2
+  var lines = List<Line>()
+  for index, row in paint.wrap(@text, width - margin) {
+    speaker = unicode.pad_end(if index == 0 { "{@by.title}:" } else { "" }, margin)
+    lines.push(Line { runs: [Run { text: speaker, style: @by.dye.bold_ink() }, Run { text: row }] })
+  }
+
+  lines
+}
+
+pub fn greeting() -> List<Remark> {
+  [
+    Auntie.mele.says(
+      "There you are! The stones are hot. I watch for the winner, and I haven't "
+        + "called one early in forty years."
+    ),
+    Auntie.sina.says(
+      "I watch for who's in the top three. They can sort out the order themselves, "
+        + "I just warm three plates."
+    ),
+    Auntie.losa.says("I watch the whole order. When I nod, we eat."),
+  ]
+}
+
+pub fn ask_for_title() -> Remark {
+  Auntie.mele.says("Now, what are we cooking? Give the contest a name.")
+}
+
+pub fn ask_for_names() -> Remark {
+  Auntie.sina.says(
+    "Who's in it? Commas between them, and a colon for any points so far, like "
+      + "this: Ana, Ben: 3, Table 7"
+  )
+}
+
+pub fn ask_for_points() -> Remark { Auntie.losa.says("How many points remain, all told?") }
+
+pub fn correction(mistake: Mistake) -> Remark {
+  match mistake {
+    :not_text => Auntie.sina.says("There's grit in that line. Plain text only, love.")
+    :not_points(text) => Auntie.losa.says(
+      "\"{text}\" is not points. Whole numbers, from 0 up. Nothing comes back out of this oven."
+    )
+    :too_large => Auntie.losa.says("Nobody has dug a pit that big. A smaller number.")
+    :missing_name => Auntie.sina.says("Somebody there has no name. Everybody gets a name.")
+    :unknown_name(name) => Auntie.mele.says(
+      "I don't know any \"{name}\", and I know everybody. Type help to see who's in."
+    )
+    :ambiguous_name(name) => Auntie.mele.says(
+      "Shout \"{name}\" here and half the yard turns round. More of the name, please."
+    )
+    :repeated_name(name) =>
+      Auntie.sina.says("Two called {name}? Make one of them Little {name}, like we always do.")
+    :reserved_name(name) =>
+      Auntie.sina.says("\"{name}\" already means something at this oven. Try Team {name}.")
+    :too_few_names =>
+      Auntie.mele.says("It takes two, darling, with a comma between. One is just lunch.")
+  }
+}
+
+pub fn overflow(remaining: Points) -> Remark {
+  Auntie.losa.says(
+    "That is more than the {words.points(remaining)} still out. I counted. I always count."
+  )
+}
+
+// What she says when she's asked, and when she nods.
+pub fn Auntie.verdict(self, oven: Oven) -> Remark {
+  @says(if oven.has_nod(@watches) { "When! {@answer(oven)}" } else { "Not yet. {@doubt()}" })
+}
+
+fn Auntie.answer(self, oven: Oven) -> Text {
+  match self {
+    :mele => match names_within(oven, 1) {
+      [winner] => "The winner is {winner}. I knew from the smell, but I like to be sure."
+      winners => "It's a tie: {words.list(winners)}. Somebody fetch the big knife, we're sharing."
+    }
+    :sina => {
+      // They're in the order that they were entered, since she doesn't vouch for any other.
+      top = names_within(oven, 3)
+      aside = if oven.names.size <= 3 {
+        "Well, that's everybody. Easiest job I ever had."
+      } else if top.size > 3 {
+        "Yes, I can count. There's a tie, so fetch more plates."
+      } else {
+        "Don't ask me in what order. Their plates are warming."
+      }
+
+      "The top three: {words.list(top)}. {aside}"
+    }
+    :losa => "Every place is set. Lift the leaves."
+  }
+}
+
+fn names_within(oven: Oven, places: Int) -> List<Text> {
+  oven.tally.within(places).sorted().map(who => oven.names[who])
+}
+
+table Auntie.doubt(self) -> Str {
+  :mele => "First place still wobbles when I poke it."
+  :sina => "Somebody could still slide on or off my plates."
+  :losa => "Sit down."
+}
+
+pub fn farewell(oven: Oven?) -> Remark {
+  if oven is some(buried) and not buried.is_cooked() {
+    Auntie.losa.says(
+      "Leaving with {words.points(buried.tally.remaining)} still out? Then we'll "
+        + "never know. Take some bread for the road."
+    )
+  } else {
+    Auntie.sina.says("Off you go, then. Take a plate for your mother, and bring the plate back.")
+  }
+}

@@ -1,0 +1,136 @@
+// One conversation at the oven. It takes typed lines and returns the lines to print.
+import ./aunties { Auntie, Remark }
+import ./oven { Oven }
+import ./paint { Line, Width }
+import ./tally { Award, Tally, TooManyPoints }
+import ./typed { Entrant, Mistake }
+import ./words
+
+type Stage =
+  | needs_title
+  | needs_names(title: Text)
+  | needs_points(title: Text, entrants: List<Entrant>)
+  | cooking(Oven)
+
+pub type Session { stage: Stage, pub readonly is_over: Bool = false }
+
+// The lines to print in reply to one that was typed.
+pub type Page { width: Width, pub readonly lines: List<Line> = [] }
+
+pub fn Page.new(width: Width) -> Page { Page { width } }
+
+fn Page.say(edit self, remark: Remark) { @lines += remark.lines(@width) }
+
+fn Page.tell(edit self, text: Str) { @lines += paint.paragraph(text, paint.plain, @width) }
+
+fn Page.gap(edit self) { @lines.push(Line {}) }
+
+pub fn Session.open(edit page: Page) -> Session {
+  page.lines += paint.paragraph("THE AUNTIES SAY WHEN", paint.bold, page.width)
+  page.gap()
+  for remark in aunties.greeting() { page.say(remark) }
+  page.gap()
+  page.say(aunties.ask_for_title())
+  Session { stage: :needs_title }
+}
+
+pub fn Session.hear(edit self, line: [u8], edit page: Page) {
+  @answer(typed.tidy(line), edit page) catch e {
+    page.say(match e {
+      Mistake(mistake) => aunties.correction(mistake)
+      TooManyPoints(limit) => aunties.overflow(limit.remaining)
+    })
+
+    if @stage is :cooking(_) { page.tell("Nothing on that line was counted.") }
+  }
+}
+
+pub fn Session.close(edit self, edit page: Page) {
+  page.say(aunties.farewell(if @stage is :cooking(oven) { oven } else { none }))
+  @is_over = true
+}
+
+fn Session.answer(edit self, line: Str, edit page: Page) {
+  if edit @stage is :cooking(oven) {
+    match typed.command(line, oven.names) {
+      :blank => {}
+      :result(awards) => count(edit oven, awards, edit page)
+      :peek(by) => oven.peek(by)
+      :ask => for auntie in Auntie.all { page.say(auntie.verdict(oven)) }
+      :help => explain(oven, edit page)
+      :quit => @close(edit page)
+    }
+  } else {
+    @prepare(line, edit page)
+  }
+}
+
+// Takes the answer to one of the three questions that come before the contest is buried.
+fn Session.prepare(edit self, line: Str, edit page: Page) {
+  keyword = typed.keyword(line)
+  if keyword is some(:quit) { return @close(edit page) }
+
+  if not line.is_empty() and keyword is not some(:help) {
+    @stage = match @stage {
+      :needs_title => :needs_names(line)
+      :needs_names(title) => :needs_points(title, typed.entrants(line))
+      :needs_points(title, entrants) => {
+        scores = entrants.map(entrant => entrant.score)
+        tally = Tally.new(scores, typed.points(line)) else fail Mistake.too_large
+        :cooking(Oven.new(title, entrants.map(entrant => entrant.name), tally))
+      }
+      :cooking(_) => panic("the contest is already buried")
+    }
+  }
+
+  match @stage {
+    :needs_title => page.say(aunties.ask_for_title())
+    :needs_names(_) => page.say(aunties.ask_for_names())
+    :needs_points(_, _) => page.say(aunties.ask_for_points())
+    :cooking(oven) => bury(oven, edit page)
+  }
+}
+
+fn bury(oven: Oven, edit page: Page) {
+  page.gap()
+  page.tell("{oven.title} goes onto the hot stones. Leaves go over it, and then the earth.")
+  explain(oven, edit page)
+  announce_nods(oven, edit page)
+}
+
+fn explain(oven: Oven, edit page: Page) {
+  page.tell("In the oven: {words.list(oven.names)}.")
+  page.gap()
+  page.tell("Type each result as it comes:")
+  for (example, meaning) in [
+    ("NAME", "one point, or one vote"),
+    ("NAME 3", "three points"),
+    ("NAME 3, NAME 1", "a whole round"),
+    ("nobody 2", "two went unclaimed"),
+    ("peek, peek WHO", "uncover it early"),
+    ("ask", "is it ready yet?"),
+    ("help, quit", ""),
+  ] {
+    page.lines.push(Line.of("  {example.pad_end(16)}{meaning}".trim_end(), paint.plain))
+  }
+
+  page.gap()
+}
+
+fn count(edit oven: Oven, awards: [Award], edit page: Page) {
+  oven.add(awards)
+  parts = awards.map(award => {
+    name = if award.to is some(who) { oven.names[who] } else { "nobody" }
+    "{name} +{award.points.with_commas()}"
+  })
+
+  page.tell("Result {oven.results.size} goes in: {parts.join(", ")}.")
+  announce_nods(oven, edit page)
+}
+
+// Lets each auntie speak whose question has just been settled.
+fn announce_nods(oven: Oven, edit page: Page) {
+  for auntie in Auntie.all {
+    if oven.has_just_nodded(auntie.watches) { page.say(auntie.verdict(oven)) }
+  }
+}

@@ -1,0 +1,64 @@
+import unicode
+
+// Returns the lines that are printed in reply to the last of `typed`.
+fn reply_lines(typed: [Str], width: Width) -> List<Text> {
+  var page = Page(width)
+  var session = Session.open(edit page)
+  for line in typed {
+    page = Page(width)
+    session.hear(line, edit page)
+  }
+
+  page.lines.map(line => line.text())
+}
+
+// The same, as one run of words.
+fn reply(typed: [Str]) -> Text { unicode.words(reply_lines(typed, 80).join(" ")).join(" ") }
+
+// The reply to the last of `typed`, in a contest of four with ten points to come.
+fn reply_in_vote(typed: [Str]) -> Text { reply(["Vote", "Ana, Ben, Cy, Dee", "10"] + typed) }
+
+test "three questions set up a contest" {
+  expect reply([]).contains("what are we cooking?")
+  expect reply(["Vote"]).contains("Who's in it?")
+  expect reply(["Vote", "Ana, Ben"]).contains("How many points remain")
+  expect reply(["Vote", "Ana, Ben", "9"]).contains("In the oven: Ana and Ben.")
+}
+
+test "a question waits for an answer that makes sense" {
+  expect reply(["Vote", each("", "help")]).contains("Who's in it?")
+  expect reply(["Vote", "Ana"]).contains("It takes two")
+  expect reply(["Vote", "Ana", "Ana, Ben", "lots", "9"]).contains("In the oven")
+  expect reply(["Vote", "Ana: 1, Ben", "{Int.max_value()}"]).contains("A smaller number.")
+}
+
+test "an auntie says when at the deciding result, and only then" {
+  expect not reply_in_vote(["Ana 5"]).contains("When!")
+  expect reply_in_vote(["Ana 5", "Ana"]).contains("Auntie Mele: When! The winner is Ana.")
+  expect not reply_in_vote(["Ana 5", "Ana", "Ben"]).contains("When!")
+}
+
+test "the top three are named without giving away an order" {
+  expect reply_in_vote(["Dee 4, Cy 3, Ben 2"]).contains("The top three: Ben, Cy and Dee.")
+}
+
+test "ties are announced as ties" {
+  said = reply_in_vote(["Ana 4, Ben 4, Cy, Dee"])
+  expect said.contains("It's a tie: Ana and Ben.")
+  expect said.contains("The top three: Ana, Ben, Cy and Dee.")
+}
+
+test "a question that's settled from the start is answered at once" {
+  expect reply(["Vote", "Ana, Ben", "9"]).contains("Auntie Sina: When!")
+}
+
+test "asking gets each auntie's verdict" {
+  said = reply_in_vote(["Ana 6", "ask"])
+  expect said.contains("Mele: When!") and said.count("Not yet.") == 2
+}
+
+test "a refused line counts for nothing" {
+  refused = each("Ana 6, Zed 1", "Ana 6, Ben 5", "Ana 6, Ben -1")
+  expect reply_in_vote([refused]).contains("Nothing on that line was counted.")
+  expect reply_in_vote([refused, "Ben 10"]).contains("Result 1 goes in: Ben +10.")
+}
