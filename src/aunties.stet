@@ -138,3 +138,33 @@ pub fn farewell(oven: Oven?) -> Remark {
     Auntie.sina.says("Off you go, then. Take a plate for your mother, and bring the plate back.")
   }
 }
+
+// Small talk for the first, middle and last third of the pot. None of it says who is ahead.
+const small_talk: List<List<Remark>> = [
+  [
+    Auntie.mele.says("Hear that hiss? That's a rumor. We don't serve rumors."),
+    Auntie.sina.says("Early days. Your uncle once led a whole quiz for one question."),
+    Auntie.losa.says("More earth on that corner. The suspense is getting out."),
+    Auntie.mele.says("Banana leaf, wet sack, earth. My mother did elections this way."),
+    Auntie.sina.says("If you've time to stand there guessing, you've time to grate a coconut."),
+  ],
+  [
+    Auntie.sina.says("Now it smells like something. I won't say what. I have a reputation."),
+    Auntie.losa.says("The television would have called it by now. The television eats it raw."),
+    Auntie.mele.says("Good steam. You can't rush arithmetic, it goes tough."),
+    Auntie.sina.says("Somebody get the dog off the mound. He's not a pollster."),
+    Auntie.losa.says("I am not asleep. I am subtracting."),
+  ],
+  [
+    Auntie.mele.says("Nearly is how your cousin ruined a christening. We wait."),
+    Auntie.losa.says("That was not a nod. That was a mosquito."),
+    Auntie.sina.says("Children, wash your hands. No, it's not ready. You're just filthy."),
+    Auntie.mele.says("Put the shovel down, darling. I can see you holding it."),
+    Auntie.losa.says("Probably is not a flavor."),
+  ],
+]
+
+pub fn chatter(oven: Oven) -> Remark {
+  remarks = small_talk[min(oven.progress(small_talk.size), small_talk.size - 1)]
+  remarks[oven.results.size % remarks.size]
+}

@@ -16,6 +16,8 @@ pub const faint = Style { dim: true }
 
 pub data Dye { red: u8, green: u8, blue: u8 }
 
+pub const leaf = Dye { red: 70, green: 160, blue: 70 }
+
 pub fn Dye.color(self) -> tui.Color { :rgb(@red, @green, @blue) }
 
 pub fn Dye.ink(self) -> Style { Style { color: @color() } }

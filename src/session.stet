@@ -1,5 +1,6 @@
 // One conversation at the oven. It takes typed lines and returns the lines to print.
 import ./aunties { Auntie, Remark }
+import ./mound
 import ./oven { Oven }
 import ./paint { Line, Width }
 import ./tally { Award, Tally, TooManyPoints }
@@ -95,11 +96,16 @@ fn bury(oven: Oven, edit page: Page) {
   page.gap()
   page.tell("{oven.title} goes onto the hot stones. Leaves go over it, and then the earth.")
   explain(oven, edit page)
-  announce_nods(oven, edit page)
+  show_progress(oven, edit page)
 }
 
 fn explain(oven: Oven, edit page: Page) {
-  page.tell("In the oven: {words.list(oven.names)}.")
+  var roster = copy oven.names
+  for who, score in oven.opening.scores {
+    if score > 0 { roster[who].add(" (from {score.with_commas()})") }
+  }
+
+  page.tell("In the oven: {words.list(roster)}.")
   page.gap()
   page.tell("Type each result as it comes:")
   for (example, meaning) in [
@@ -125,12 +131,15 @@ fn count(edit oven: Oven, awards: [Award], edit page: Page) {
   })
 
   page.tell("Result {oven.results.size} goes in: {parts.join(", ")}.")
-  announce_nods(oven, edit page)
+  show_progress(oven, edit page)
 }
 
-// Lets each auntie speak whose question has just been settled.
-fn announce_nods(oven: Oven, edit page: Page) {
-  for auntie in Auntie.all {
-    if oven.has_just_nodded(auntie.watches) { page.say(auntie.verdict(oven)) }
-  }
+// Shows the mound, and lets each auntie speak whose question has just been settled.
+fn show_progress(oven: Oven, edit page: Page) {
+  page.lines += mound.draw(oven, page.width)
+  page.gap()
+  nodding = Auntie.all.filter(auntie => oven.has_just_nodded(auntie.watches))
+  for auntie in nodding { page.say(auntie.verdict(oven)) }
+  if nodding.is_empty() { page.say(aunties.chatter(oven)) }
+  page.gap()
 }

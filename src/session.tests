@@ -22,7 +22,7 @@ test "three questions set up a contest" {
   expect reply([]).contains("what are we cooking?")
   expect reply(["Vote"]).contains("Who's in it?")
   expect reply(["Vote", "Ana, Ben"]).contains("How many points remain")
-  expect reply(["Vote", "Ana, Ben", "9"]).contains("In the oven: Ana and Ben.")
+  expect reply(["Vote", "Ana: 2, Ben", "9"]).contains("In the oven: Ana (from 2) and Ben.")
 }
 
 test "a question waits for an answer that makes sense" {
