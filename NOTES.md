@@ -31,3 +31,4 @@
 - A line that's refused is answered on standard output, and doesn't change the exit code.
 - A session lasts until `quit` or the end of input, so a result beyond the last point is refused
   aloud and not dropped. Nothing is saved.
+- A wash leaves out a place that no finish reaches, even between two that it covers.

@@ -168,3 +168,34 @@ pub fn chatter(oven: Oven) -> Remark {
   remarks = small_talk[min(oven.progress(small_talk.size), small_talk.size - 1)]
   remarks[oven.results.size % remarks.size]
 }
+
+// Each auntie who is still waiting objects to the latest peek.
+pub fn objections(oven: Oven) -> List<Remark> {
+  require not oven.peeks.is_empty()
+
+  earlier = oven.peeks.size - 1
+  culprit = oven.peeks[earlier].by else "You there"
+  Auntie.all.filter(auntie => not oven.has_nod(auntie.watches)).map(auntie => {
+    auntie.says(match (auntie, earlier % 3) {
+      (:mele, 0) => "{culprit}! Put that leaf down. There's no winner in there yet, only soup."
+      (:mele, 1) => "{culprit}! Lifting the leaf doesn't cook it. We've tested this."
+      (:mele, _) => "{culprit}! At this rate I'll put a window in it."
+      (:sina, 0) => "It'll run all over my three good plates."
+      (:sina, 1) => "Well, hold a bowl under it, at least."
+      (:sina, _) => "I'm not looking. I'm only standing where I can see."
+      (:losa, 0) => "Let the child look. It is the only way they learn."
+      (:losa, 1) => "I had not nodded. You would have noticed."
+      (:losa, _) => "I knew your father. He peeked too."
+    })
+  })
+}
+
+pub fn cover_up(oven: Oven) -> Remark {
+  Auntie.losa.says(
+    if oven.has_nod(:winner) or (oven.has_nod(:top_three) and oven.names.size > 3) {
+      "Firm in places, runny in others. Leaves back on. That thumbprint stays."
+    } else {
+      "Runny. Leaves back on. The numbers are unharmed, but that thumbprint stays."
+    }
+  )
+}

@@ -18,6 +18,30 @@ pub data Dye { red: u8, green: u8, blue: u8 }
 
 pub const leaf = Dye { red: 70, green: 160, blue: 70 }
 
+const contestant_dyes: List<Dye> = [
+  Dye { red: 230, green: 70, blue: 70 },
+  Dye { red: 50, green: 140, blue: 230 },
+  Dye { red: 235, green: 175, blue: 20 },
+  Dye { red: 160, green: 95, blue: 220 },
+  Dye { red: 45, green: 175, blue: 100 },
+  Dye { red: 240, green: 120, blue: 35 },
+  Dye { red: 230, green: 95, blue: 175 },
+  Dye { red: 25, green: 180, blue: 195 },
+  Dye { red: 150, green: 175, blue: 45 },
+  Dye { red: 170, green: 120, blue: 85 },
+]
+
+pub fn dye_of(who: Size) -> Dye { contestant_dyes[who % contestant_dyes.size] }
+
+// Mixes in this percentage of white.
+pub fn Dye.paled(self, percent: Int) -> Dye {
+  require 0 <= percent <= 100
+
+  Dye { red: pale(@red, percent), green: pale(@green, percent), blue: pale(@blue, percent) }
+}
+
+fn pale(channel: u8, percent: Int) -> u8 { u8(channel + (255 - Int(channel)) * percent / 100) }
+
 pub fn Dye.color(self) -> tui.Color { :rgb(@red, @green, @blue) }
 
 pub fn Dye.ink(self) -> Style { Style { color: @color() } }
@@ -25,6 +49,11 @@ pub fn Dye.ink(self) -> Style { Style { color: @color() } }
 pub fn Dye.bold_ink(self) -> Style { Style { color: @color(), bold: true } }
 
 pub fn width_of(text: Str) -> Int { unicode.display_width(text) }
+
+// Returns the columns to give a list of names. Longer ones are cut, to leave room for the chart.
+pub fn name_columns(names: [Text], width: Width) -> Int {
+  min(names.map(name => width_of(name)).max() else 0, width / 4)
+}
 
 pub fn Line.of(text: Str, style: Style) -> Line { Line { runs: [Run { text, style }] } }
 

@@ -3,6 +3,7 @@ import ./aunties { Auntie, Remark }
 import ./mound
 import ./oven { Oven }
 import ./paint { Line, Width }
+import ./raw
 import ./tally { Award, Tally, TooManyPoints }
 import ./typed { Entrant, Mistake }
 import ./words
@@ -56,7 +57,7 @@ fn Session.answer(edit self, line: Str, edit page: Page) {
     match typed.command(line, oven.names) {
       :blank => {}
       :result(awards) => count(edit oven, awards, edit page)
-      :peek(by) => oven.peek(by)
+      :peek(by) => uncover(edit oven, by, edit page)
       :ask => for auntie in Auntie.all { page.say(auntie.verdict(oven)) }
       :help => explain(oven, edit page)
       :quit => @close(edit page)
@@ -141,5 +142,15 @@ fn show_progress(oven: Oven, edit page: Page) {
   nodding = Auntie.all.filter(auntie => oven.has_just_nodded(auntie.watches))
   for auntie in nodding { page.say(auntie.verdict(oven)) }
   if nodding.is_empty() { page.say(aunties.chatter(oven)) }
+  page.gap()
+}
+
+fn uncover(edit oven: Oven, by: Text?, edit page: Page) {
+  oven.peek(by)
+  for remark in aunties.objections(oven) { page.say(remark) }
+  page.gap()
+  page.lines += raw.draw(oven, page.width)
+  page.gap()
+  page.say(aunties.cover_up(oven))
   page.gap()
 }

@@ -62,3 +62,15 @@ test "a refused line counts for nothing" {
   expect reply_in_vote([refused]).contains("Nothing on that line was counted.")
   expect reply_in_vote([refused, "Ben 10"]).contains("Result 1 goes in: Ben +10.")
 }
+
+test "a peek is objected to by those still waiting, and then shown" {
+  said = reply_in_vote(["Ana 3", "peek Uncle Joe"])
+  expect said.contains("Uncle Joe! Put that leaf down.")
+    and said.contains("Vote, RAW, with 7 points")
+  expect not reply_in_vote(["Ana 6", "peek"]).contains("Mele")
+}
+
+test "peeking doesn't change what's said about later results" {
+  expect reply_in_vote(["peek", "Ana 3", "peek", "peek", "Ana 3"])
+    == reply_in_vote(["Ana 3", "Ana 3"])
+}
