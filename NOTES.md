@@ -32,3 +32,5 @@
 - A session lasts until `quit` or the end of input, so a result beyond the last point is refused
   aloud and not dropped. Nothing is saved.
 - A wash leaves out a place that no finish reaches, even between two that it covers.
+- The feast is served as soon as the order is set, even with points still out. Later results still
+  count. A peek then serves the feast again, and leaves no thumbprint.

@@ -199,3 +199,17 @@ pub fn cover_up(oven: Oven) -> Remark {
     }
   )
 }
+
+pub fn grace(oven: Oven) -> Remark {
+  Auntie.losa.says(
+    if oven.tally.remaining == 0 {
+      "Every point is in. Last place eats first. That is the rule. Type quit when you are full."
+    } else {
+      "Last place eats first. That is the rule. Bring the other results if you like a tidy number."
+    }
+  )
+}
+
+pub fn leftovers() -> Remark {
+  Auntie.sina.says("Seconds! Nobody moves, but it's nice to have.")
+}

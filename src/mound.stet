@@ -6,7 +6,6 @@ import ./paint { Canvas, Dye, Line, Width }
 import ./words
 
 const steam = Dye { red: 170, green: 185, blue: 200 }
-const earth = Dye { red: 150, green: 105, blue: 70 }
 const stone = Dye { red: 235, green: 105, blue: 45 }
 
 const steam_rows = 3
@@ -16,8 +15,8 @@ const status_width = 32
 pub fn draw(oven: Oven, width: Width) -> List<Line> {
   var canvas = Canvas()
   draw_steam(edit canvas, oven)
-  canvas.put(11, steam_rows, "▄▄▄▄██████▄▄▄▄", earth.ink())
-  canvas.put(5, steam_rows + 1, "▄▄▄███▓██████▓████▓████▄▄▄", earth.ink())
+  canvas.put(11, steam_rows, "▄▄▄▄██████▄▄▄▄", paint.earth.ink())
+  canvas.put(5, steam_rows + 1, "▄▄▄███▓██████▓████▓████▄▄▄", paint.earth.ink())
   canvas.put(1, steam_rows + 2, "<<<<<<<<<<<<<<<<<>>>>>>>>>>>>>>>>>", paint.leaf.bold_ink())
   canvas.put(5, steam_rows + 3, "oOoOOoOoOOooOoOOoOoOOoOoOo", stone.ink())
 

@@ -1,5 +1,6 @@
 // One conversation at the oven. It takes typed lines and returns the lines to print.
 import ./aunties { Auntie, Remark }
+import ./feast
 import ./mound
 import ./oven { Oven }
 import ./paint { Line, Width }
@@ -125,6 +126,7 @@ fn explain(oven: Oven, edit page: Page) {
 }
 
 fn count(edit oven: Oven, awards: [Award], edit page: Page) {
+  was_cooked = oven.is_cooked()
   oven.add(awards)
   parts = awards.map(award => {
     name = if award.to is some(who) { oven.names[who] } else { "nobody" }
@@ -132,10 +134,11 @@ fn count(edit oven: Oven, awards: [Award], edit page: Page) {
   })
 
   page.tell("Result {oven.results.size} goes in: {parts.join(", ")}.")
-  show_progress(oven, edit page)
+  if was_cooked { serve_seconds(oven, edit page) } else { show_progress(oven, edit page) }
 }
 
-// Shows the mound, and lets each auntie speak whose question has just been settled.
+// Shows the mound, and lets each auntie speak whose question has just been settled. If the
+// eldest is one of them, the feast follows.
 fn show_progress(oven: Oven, edit page: Page) {
   page.lines += mound.draw(oven, page.width)
   page.gap()
@@ -143,9 +146,28 @@ fn show_progress(oven: Oven, edit page: Page) {
   for auntie in nodding { page.say(auntie.verdict(oven)) }
   if nodding.is_empty() { page.say(aunties.chatter(oven)) }
   page.gap()
+  if oven.is_cooked() { serve(oven, edit page) }
+}
+
+fn serve(oven: Oven, edit page: Page) {
+  page.lines += feast.draw(oven, page.width)
+  page.gap()
+  page.say(aunties.grace(oven))
+  page.gap()
+}
+
+// A result that comes after the feast can only lengthen the bars.
+fn serve_seconds(oven: Oven, edit page: Page) {
+  page.lines += feast.bars(oven, page.width)
+  page.gap()
+  page.say(aunties.leftovers())
+  page.gap()
 }
 
 fn uncover(edit oven: Oven, by: Text?, edit page: Page) {
+  // Looking at a feast isn't peeking.
+  if oven.is_cooked() { return serve(oven, edit page) }
+
   oven.peek(by)
   for remark in aunties.objections(oven) { page.say(remark) }
   page.gap()

@@ -74,3 +74,16 @@ test "peeking doesn't change what's said about later results" {
   expect reply_in_vote(["peek", "Ana 3", "peek", "peek", "Ana 3"])
     == reply_in_vote(["Ana 3", "Ana 3"])
 }
+
+test "the feast is served when the eldest nods, and not before" {
+  expect not reply_in_vote(["Ana 6", each("Ben 3", "peek")]).contains("F E A S T")
+  said = reply_in_vote(["Ana 6", "Ben 3", "Cy"])
+  expect said.contains("Old Auntie Losa: When!") and said.contains("F E A S T")
+}
+
+test "results that come after the feast still count, and a look then leaves no thumbprint" {
+  cooked = ["Vote", "Ana, Ben", "10", "Ana 7"]
+  expect reply(cooked + ["Ben 3"]).contains("█▌ 3 Auntie Sina: Seconds!")
+  expect reply(cooked + ["Ben 4"]).contains("more than the 3 points still out")
+  expect reply(cooked + ["peek", "peek"]).contains("None. The aunties find this suspicious.")
+}

@@ -14,6 +14,10 @@ pub fn ordinal(place: Int) -> Text {
 
 pub fn points(count: Int) -> Text { count.with_noun("point", "points") }
 
+pub fn moment(results: Int) -> Text {
+  if results == 0 { "at the start" } else { "after result {results}" }
+}
+
 pub fn list(items: [Text]) -> Text {
   if items.size < 2 { return items.join("") }
   last = items.size - 1
