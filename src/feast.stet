@@ -3,6 +3,7 @@ import unicode
 import extra/tui { Style }
 import ./oven { Oven }
 import ./paint { Canvas, Dye, Line, Width }
+import ./race
 import ./words
 
 pub fn draw(oven: Oven, width: Width) -> List<Line> {
@@ -10,6 +11,7 @@ pub fn draw(oven: Oven, width: Width) -> List<Line> {
 
   peeling_leaves(oven.title, width)
     + bars(oven, width)
+    + course("LEAD CHANGES", race.draw(oven, width), width)
     + course("RIBBONS", cards(rosettes(oven), width), width)
     + course("THUMBPRINTS", thumbprints(oven, width), width)
     + [Line {}, leaf_row(width)]

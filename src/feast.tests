@@ -28,6 +28,7 @@ test "a contest in which nobody scored can be served" {
 
 test "each peek leaves a thumbprint" {
   feast = served(oven_of("A, B", 3, ["peek", "A", "peek Joe", "peek Joe", "A"]))
-  expect feast.count("((@))") == 3 and feast.count("Joe") == 2
+  expect feast.count("|((@))|") == 3 and feast.count("Joe") == 2
+  expect feast.count(" ((@))") == 2  // Under the ribbons, peeks at the same moment share one.
   expect served(oven_of("A, B", 0)).contains("None.")
 }

@@ -1,0 +1,197 @@
+// How the contest went: a ribbon for each contestant that weaves through the order from result to
+// result, with the lead changes marked above and the thumbprints below.
+import unicode
+import extra/tui { Style }
+import ./aunties { Auntie }
+import ./oven { LeadChange, Oven }
+import ./paint { Canvas, Dye, Line, Width }
+import ./words
+
+// The ribbons are drawn in pixels that are half a row high. A lane is a ribbon and the gap below
+// it.
+const lane_pixels = 4
+const ribbon_pixels = 2
+
+// The ribbons run straight for this many columns at each end.
+const margin = 3
+const min_leg_columns = 7
+const min_label_columns = 3
+
+// The ribbons show the order at `legs + 1` stops. That's after every result if there's room, and
+// otherwise after evenly spaced ones.
+data Track { columns: Int, results: Size, legs: Size }
+
+fn Track.new(columns: Int, results: Size) -> Track {
+  Track { columns, results, legs: min(results, (columns - 2 * margin - 1) / min_leg_columns) }
+}
+
+fn Track.results_at(self, stop: Size) -> Size {
+  if stop == 0 { 0 } else { stop * @results / @legs }
+}
+
+fn Track.column_of(self, results: Size) -> Int {
+  if results == 0 { margin } else { margin + results * (@columns - 2 * margin - 1) / @results }
+}
+
+pub fn draw(oven: Oven, width: Width) -> List<Line> {
+  name_columns = paint.name_columns(oven.names, width)
+  track = Track(width - name_columns - 1, oven.results.size)
+  stops = lanes_at_stops(oven, track)
+  changes = oven.lead_changes()
+  bottom = 2 * oven.names.size
+
+  var canvas = Canvas()
+  for change in changes {
+    canvas.put(track.column_of(change.results), 0, "▼", paint.dye_of(change.to).ink())
+  }
+
+  draw_thumbprints(edit canvas, bottom, oven, track)
+  draw_ribbons(edit canvas, weave(stops, track), oven.names)
+  for who, lane in stops[track.legs] {
+    name = unicode.truncate(oven.names[who], name_columns)
+    canvas.put(track.columns + 1, 1 + 2 * lane, name, paint.dye_of(who).bold_ink())
+  }
+
+  draw_axis(edit canvas, bottom + 1, track)
+  key = "The order after each numbered result. Those who are level keep their lanes."
+  canvas.lines()
+    + paint.paragraph(key, paint.faint, width)
+    + [Line {}]
+    + story(oven, changes, width)
+}
+
+// Returns each contestant's lane at each stop. Those who are level stay in the order that they
+// were in, so that ribbons only cross when someone is passed.
+fn lanes_at_stops(oven: Oven, track: Track) -> List<List<Int>> {
+  var stops = List<List<Int>>(), order = oven.opening.ranking()
+  oven.replay((results, tally) => {
+    order.sort_by(who => -tally.scores[who])
+    if stops.size <= track.legs and results == track.results_at(stops.size) {
+      var lanes = List.filled(order.size, 0)
+      for lane, who in order { lanes[who] = lane }
+      stops.push(lanes)
+    }
+  })
+
+  stops
+}
+
+// Returns the top pixel of a ribbon in each column, easing from each stop to the next.
+fn path(stops: [List<Int>], who: Size, track: Track) -> List<Int> {
+  var tops = List.filled(margin, stops[0][who] * lane_pixels)
+  for leg in 0..track.legs {
+    from = stops[leg][who] * lane_pixels
+    drop = stops[leg + 1][who] * lane_pixels - from
+    length = track.column_of(track.results_at(leg + 1)) - tops.size
+    for step in 0..length {
+      eased = drop * step * step * (3 * length - 2 * step)
+      whole = length * length * length
+      tops.push(from + (2 * eased + whole).floor_div(2 * whole))
+    }
+  }
+
+  tops.grow_to(track.columns, stops[track.legs][who] * lane_pixels)
+  tops
+}
+
+// Returns rows of pixels, each with whose ribbon is there. A better finisher's passes in front.
+fn weave(stops: [List<Int>], track: Track) -> List<List<Size?>> {
+  final_lanes = stops[track.legs]
+  height = (final_lanes.size - 1) * lane_pixels + ribbon_pixels
+  var pixels = List.filled(height, List<Size?>.filled(track.columns, none))
+  for who in List.filled_by(final_lanes.size, at => Size(at)).sorted_by(at => -final_lanes[at]) {
+    tops = path(stops, who, track)
+    for column, top in tops {
+      // On a steep stretch, the ribbon reaches back to join the column before.
+      before = tops[max(column - 1, 0)]
+      for y in min(top, before + ribbon_pixels)..max(top + ribbon_pixels, before) {
+        pixels[y][column] = who
+      }
+    }
+  }
+
+  pixels
+}
+
+fn draw_ribbons(edit canvas: Canvas, pixels: [List<Size?>], names: [Text]) {
+  for index, rows in pixels.chunks(2).list() {
+    halves = List.filled_by(rows[0].size, column => (rows[0][column], rows[1][column]))
+    var column = 0
+    for run in halves.chunks_by(pair => pair) {
+      (upper, lower) = run[0]
+      if glyph(upper, lower) is some((text, style)) {
+        canvas.put(column, 1 + index, text.repeat(run.size), style)
+      }
+
+      if upper is some(who) and lower == who and run.size >= min_label_columns {
+        draw_label(edit canvas, column, 1 + index, run.size, names[who], paint.dye_of(who))
+      }
+
+      column += run.size
+    }
+  }
+}
+
+// Returns how to draw a cell that has these ribbons in its upper and lower halves.
+fn glyph(upper: Size?, lower: Size?) -> (Text, Style)? {
+  match (upper, lower) {
+    (none, none) => none
+    (some(who), none) => ("▀", paint.dye_of(who).ink())
+    (none, some(who)) => ("▄", paint.dye_of(who).ink())
+    (some(who), some(other)) if who == other => ("█", paint.dye_of(who).ink())
+    (some(who), some(other)) =>
+      ("▀", Style { color: paint.dye_of(who).color(), background: paint.dye_of(other).color() })
+  }
+}
+
+// Writes as much of the name as fits on a level stretch, so that it can be followed without color.
+fn draw_label(edit canvas: Canvas, left: Int, row: Int, columns: Int, name: Str, dye: Dye) {
+  label = unicode.truncate(name, columns, "")
+  style = Style { color: :black, background: dye.color() }
+  canvas.put(left + (columns - paint.width_of(label)) / 2, row, label, style)
+}
+
+// A thumbprint sits under the ribbons, and its smear runs up between them.
+fn draw_thumbprints(edit canvas: Canvas, bottom: Int, oven: Oven, track: Track) {
+  columns = Set.of(oven.peeks.map(peek => track.column_of(peek.results)))
+  for column in columns {
+    for row in 1..bottom { canvas.put(column, row, "┊", paint.earth.ink()) }
+    canvas.put(column - 2, bottom, "(( ))", paint.earth.bold_ink())
+  }
+
+  // The centers go on last, so that a print can't hide its neighbor.
+  for column in columns { canvas.put(column, bottom, "@", paint.earth.bold_ink()) }
+}
+
+fn draw_axis(edit canvas: Canvas, row: Int, track: Track) {
+  for stop in 0..=track.legs {
+    results = track.results_at(stop)
+    label = if results == 0 { "start" } else { "{results}" }
+    canvas.put(track.column_of(results) - label.size / 2, row, label, paint.faint)
+  }
+}
+
+// Tells of each lead change, and then of each nod.
+fn story(oven: Oven, changes: [LeadChange], width: Width) -> List<Line> {
+  var lines = List<Line>()
+  for change in changes {
+    name = oven.names[change.to]
+    deed = if change.from is some(who) { "took the lead from {oven.names[who]}" } else { "led" }
+    sentence = "▼ {name} {deed} {words.moment(change.results)}."
+    lines += paint.paragraph(sentence, paint.dye_of(change.to).ink(), width)
+  }
+
+  if changes.is_empty() {
+    lines.push(Line.of("Nobody was ever in front alone.", paint.plain))
+  }
+
+  lines.push(Line {})
+  for nod in oven.nods {
+    auntie = Auntie.all.first_where(each => each.watches == nod.question) else panic("unwatched")
+    when = "{words.moment(nod.results)}, with {words.points(nod.remaining)} out"
+    sentence = "{auntie.title} knew {auntie.subject()} {when}."
+    lines += paint.paragraph(sentence, auntie.dye.ink(), width)
+  }
+
+  lines
+}

@@ -1,0 +1,38 @@
+import ./samples { oven_of }
+
+fn rows(oven: Oven) -> List<Text> { draw(oven, 40).map(line => line.text()) }
+
+test "ribbons cross where the lead changes, over a thumbprint where someone peeked" {
+  expect rows(oven_of("Ana, Ben", 4, ["Ana", "peek", "Ben 3"]))[..6] == [
+    "                 ▼              ▼",
+    "█████████Ana█████████▄▄▄  ▄▄▄██Ben██ Ben",
+    "                 ┊   ▀▀▀██▀▀▀",
+    "█████████Ben█████████▀▀▀  ▀▀▀██Ana██ Ana",
+    "               ((@))",
+    " start           1              2",
+  ]
+}
+
+test "the story has each lead change and each nod" {
+  told = rows(oven_of("Ana, Ben", 4, ["Ana", "Ben 3"])).join(" ")
+  expect told.contains("▼ Ana led after result 1. ▼ Ben took the lead from Ana after result 2.")
+  expect told.contains("Auntie Sina knew the top three at the start, with 4 points out.")
+  expect told.contains("Auntie Mele knew the winner after result 2, with 0 points out.")
+}
+
+test "those who draw level keep their lanes" {
+  oven = oven_of("A, B", 2, ["B", "A"])
+  expect lanes_at_stops(oven, Track(60, 2)) == [[0, 1], [1, 0], [1, 0]]
+}
+
+test "a long contest is drawn at even stops, and no lead change is left out of its story" {
+  var lines: List<Str> = ["A"]
+  for _ in 0..100 { lines += ["B 2", "A 2"] }
+  drawn = rows(oven_of("A, B", 401, lines))
+  expect drawn[5].words().list() == ["start", "50", "100", "150", "201"]
+  expect drawn.count(row => row.contains("took the lead")) == 200
+}
+
+test "a contest with no results has straight ribbons" {
+  expect rows(oven_of("Ana: 1, Ben: 2", 0))[1] == "████████████████Ben█████████████████ Ben"
+}
