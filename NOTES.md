@@ -34,3 +34,4 @@
 - A wash leaves out a place that no finish reaches, even between two that it covers.
 - The feast is served as soon as the order is set, even with points still out. Later results still
   count. A peek then serves the feast again, and leaves no thumbprint.
+- Typing a result of your own into the made-up contest stops its script.

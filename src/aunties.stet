@@ -49,7 +49,7 @@ pub fn greeting() -> List<Remark> {
 }
 
 pub fn ask_for_title() -> Remark {
-  Auntie.mele.says("Now, what are we cooking? Give the contest a name.")
+  Auntie.mele.says("Now, what are we cooking? Name the contest, or type demo to taste ours.")
 }
 
 pub fn ask_for_names() -> Remark {
@@ -212,4 +212,8 @@ pub fn grace(oven: Oven) -> Remark {
 
 pub fn leftovers() -> Remark {
   Auntie.sina.says("Seconds! Nobody moves, but it's nice to have.")
+}
+
+pub fn hand_over() -> Remark {
+  Auntie.mele.says("Oh, you're cooking now? Good. Then the rest of the results are yours to type.")
 }

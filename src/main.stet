@@ -9,6 +9,7 @@ import ./session { Page, Session }
 
 // Cooks a vote or a contest in an earth oven. Run it, and answer the aunties.
 data Options {
+  demo: Bool,           // play a made-up contest
   width: Width?,        // draw N columns wide, and not as wide as the terminal
   color: When = :auto,  // whether to print in color
 }
@@ -39,7 +40,7 @@ fn print(page: Page, colors: ColorSupport) {
 fn converse(options: Options) {
   colors = palette(options.color)
   var input = io.stdin(), page = new_page(options)
-  var session = Session.open(edit page)
+  var session = Session.open(options.demo, edit page)
   print(page, colors)
 
   while not session.is_over {

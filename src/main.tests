@@ -34,3 +34,12 @@ test "options are checked" with scenarios {
     expect run_command("--help").stdout.contains("usage")
   })
 }
+
+test "the made-up contest plays through to the feast, and ends" with scenarios {
+  with_tool(() => {
+    process = start_command("--demo")
+    process.type_text("\n".repeat(12))
+    expect process.wait_for_exit(1s) == 0
+    expect process.stdout().count("F E A S T") == 1
+  })
+}

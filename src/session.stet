@@ -1,11 +1,13 @@
 // One conversation at the oven. It takes typed lines and returns the lines to print.
+import unicode
 import ./aunties { Auntie, Remark }
+import ./demo
 import ./feast
 import ./mound
 import ./oven { Oven }
 import ./paint { Line, Width }
 import ./raw
-import ./tally { Award, Tally, TooManyPoints }
+import ./tally { Award, Points, Tally, TooManyPoints }
 import ./typed { Entrant, Mistake }
 import ./words
 
@@ -15,7 +17,11 @@ type Stage =
   | needs_points(title: Text, entrants: List<Entrant>)
   | cooking(Oven)
 
-pub type Session { stage: Stage, pub readonly is_over: Bool = false }
+pub type Session {
+  stage: Stage,
+  next_move: Size? = none,  // This is none unless the made-up contest is being played.
+  pub readonly is_over: Bool = false,
+}
 
 // The lines to print in reply to one that was typed.
 pub type Page { width: Width, pub readonly lines: List<Line> = [] }
@@ -28,13 +34,14 @@ fn Page.tell(edit self, text: Str) { @lines += paint.paragraph(text, paint.plain
 
 fn Page.gap(edit self) { @lines.push(Line {}) }
 
-pub fn Session.open(edit page: Page) -> Session {
+pub fn Session.open(is_demo: Bool, edit page: Page) -> Session {
   page.lines += paint.paragraph("THE AUNTIES SAY WHEN", paint.bold, page.width)
   page.gap()
   for remark in aunties.greeting() { page.say(remark) }
   page.gap()
-  page.say(aunties.ask_for_title())
-  Session { stage: :needs_title }
+  var session = Session { stage: :needs_title }
+  if is_demo { session.start_demo(edit page) } else { page.say(aunties.ask_for_title()) }
+  session
 }
 
 pub fn Session.hear(edit self, line: [u8], edit page: Page) {
@@ -56,8 +63,11 @@ pub fn Session.close(edit self, edit page: Page) {
 fn Session.answer(edit self, line: Str, edit page: Page) {
   if edit @stage is :cooking(oven) {
     match typed.command(line, oven.names) {
-      :blank => {}
-      :result(awards) => count(edit oven, awards, edit page)
+      :blank => @play_move(edit page)
+      :result(awards) => {
+        count(edit oven, awards, edit page)
+        if @next_move.take() is not none { page.say(aunties.hand_over()) }
+      }
       :peek(by) => uncover(edit oven, by, edit page)
       :ask => for auntie in Auntie.all { page.say(auntie.verdict(oven)) }
       :help => explain(oven, edit page)
@@ -72,16 +82,13 @@ fn Session.answer(edit self, line: Str, edit page: Page) {
 fn Session.prepare(edit self, line: Str, edit page: Page) {
   keyword = typed.keyword(line)
   if keyword is some(:quit) { return @close(edit page) }
+  if @stage is :needs_title and unicode.name_key(line) == "demo" { return @start_demo(edit page) }
 
   if not line.is_empty() and keyword is not some(:help) {
     @stage = match @stage {
       :needs_title => :needs_names(line)
       :needs_names(title) => :needs_points(title, typed.entrants(line))
-      :needs_points(title, entrants) => {
-        scores = entrants.map(entrant => entrant.score)
-        tally = Tally.new(scores, typed.points(line)) else fail Mistake.too_large
-        :cooking(Oven.new(title, entrants.map(entrant => entrant.name), tally))
-      }
+      :needs_points(title, entrants) => :cooking(load(title, entrants, typed.points(line)))
       :cooking(_) => panic("the contest is already buried")
     }
   }
@@ -92,6 +99,35 @@ fn Session.prepare(edit self, line: Str, edit page: Page) {
     :needs_points(_, _) => page.say(aunties.ask_for_points())
     :cooking(oven) => bury(oven, edit page)
   }
+}
+
+fn load(title: Str, entrants: [Entrant], remaining: Points) -> Oven {
+  tally = Tally.new(entrants.map(entrant => entrant.score), remaining) else fail Mistake.too_large
+  Oven.new(title, entrants.map(entrant => entrant.name), tally)
+}
+
+fn Session.start_demo(edit self, edit page: Page) {
+  oven = load(demo.title, typed.entrants(demo.entrants), demo.points) catch _ {
+    panic("the made-up contest is valid")
+  }
+
+  bury(oven, edit page)
+  page.tell("This contest is made up. Press Enter to move it along, and peek when you like.")
+  @stage = :cooking(oven)
+  @next_move = 0
+}
+
+// Plays the next line of the made-up contest as if it had been typed. The last one ends the
+// session.
+fn Session.play_move(edit self, edit page: Page) {
+  index = @next_move.take() else return
+  (scene, line) = demo.moves[index]
+  page.tell(scene)
+  @hear(line, edit page)
+  if index + 1 == demo.moves.size { return @close(edit page) }
+
+  @next_move = index + 1
+  page.lines.push(Line.of("Press Enter for more.", paint.faint))
 }
 
 fn bury(oven: Oven, edit page: Page) {

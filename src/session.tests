@@ -3,7 +3,7 @@ import unicode
 // Returns the lines that are printed in reply to the last of `typed`.
 fn reply_lines(typed: [Str], width: Width) -> List<Text> {
   var page = Page(width)
-  var session = Session.open(edit page)
+  var session = Session.open(false, edit page)
   for line in typed {
     page = Page(width)
     session.hear(line, edit page)
@@ -86,4 +86,20 @@ test "results that come after the feast still count, and a look then leaves no t
   expect reply(cooked + ["Ben 3"]).contains("█▌ 3 Auntie Sina: Seconds!")
   expect reply(cooked + ["Ben 4"]).contains("more than the 3 points still out")
   expect reply(cooked + ["peek", "peek"]).contains("None. The aunties find this suspicious.")
+}
+
+// The reply to the last of so many presses of Enter in the made-up contest.
+fn reply_in_demo(presses: Int) -> Text { reply(["demo"] + List.filled(presses, ""[..])) }
+
+test "in the made-up contest, each auntie has a moment of her own" {
+  replies = List.filled_by(demo.moves.size, index => reply_in_demo(index + 1))
+  expect not replies.any(said => said.contains("Nothing on that line was counted."))
+  expect Auntie.all.map(
+    auntie => replies.find_where(said => said.contains("{auntie.title}: When!"))
+  ) == [8, 7, 10]
+}
+
+test "a result of your own takes over the made-up contest, and a peek or a slip doesn't" {
+  expect reply(["demo", "Choir 3", ""]) == ""
+  expect reply(["demo", each("peek", "Zed 3", "Choir 99"), ""]).contains("Round 1")
 }
