@@ -16,7 +16,7 @@ pub const faint = Style { dim: true }
 
 pub data Dye { red: u8, green: u8, blue: u8 }
 
-pub const earth = Dye { red: 150, green: 105, blue: 70 }
+pub const earth = Dye { red: 175, green: 120, blue: 65 }
 pub const leaf = Dye { red: 70, green: 160, blue: 70 }
 
 const contestant_dyes: List<Dye> = [

@@ -1,5 +1,6 @@
 // The chart that's uncovered too early. Its scales depend only on how the contest opened, so the
 // washes of a later peek lie inside those of an earlier one on the screen too.
+import random
 import unicode
 import ./oven { Oven }
 import ./paint { Canvas, Dye, Line, Width }
@@ -9,9 +10,9 @@ import ./words
 // How strongly a cell is dyed, from the weakest up.
 table Stain | glyph: Str | paleness: Int {
   bare      | " "        | 100
-  far       | "░"        | 55
-  near      | "▒"        | 40
-  soft      | "▓"        | 20
+  far       | "░"        | 35
+  near      | "▒"        | 25
+  soft      | "▓"        | 10
   set       | "█"        | 0
 }
 
@@ -164,10 +165,11 @@ fn draw_bar(
 
 const drips: List<Text> = ["╵", "·", "╎", "'"]
 
-// Whatever hasn't set drips onto the row below.
+// Whatever hasn't set drips onto the row below, in about one column of five.
 fn draw_drips(edit canvas: Canvas, row: Int, who: Size, layout: Layout, stains: [Stain]) {
+  var spatter = random.new(u64(who))
   for column, stain in stains {
-    scatter = (column * column + 3 * column + 7 * who) % 23
+    scatter = spatter.below(5 * drips.size)
     glyph = if stain is :bare | :set or scatter >= drips.size { " " } else { drips[scatter][..] }
     canvas.put(layout.left + column, row, glyph, paint.dye_of(who).paled(Stain.near.paleness).ink())
   }
