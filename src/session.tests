@@ -1,4 +1,5 @@
 import unicode
+import ./samples { Move }
 
 // Returns the lines that are printed in reply to the last of `typed`.
 fn reply_lines(typed: [Str], width: Width) -> List<Text> {
@@ -102,4 +103,37 @@ test "in the made-up contest, each auntie has a moment of her own" {
 test "a result of your own takes over the made-up contest, and a peek or a slip doesn't" {
   expect reply(["demo", "Choir 3", ""]) == ""
   expect reply(["demo", each("peek", "Zed 3", "Choir 99"), ""]).contains("Round 1")
+}
+
+table Cast | entrants: Str {
+  short    | "A, B, C, D, E"
+  long     | "A: 2, B, C, D, E, The Second Cousins from over the Hill Who Came Late: 9"
+  wide     | "A, B, C, D, E, 芋芋芋芋芋芋芋芋芋芋芋芋芋芋芋芋芋芋芋芋芋芋芋芋芋芋: 1, 🥥👩‍👩‍👧 e\u{301}: 1,000"
+}
+
+type AnyWidth = Int where 40 <= it <= 130
+
+test "whatever is typed, every line fits the width" (
+  cast: Cast,
+  width: AnyWidth,
+  moves: List<Move>,
+  noise: Text,
+) {
+  var page = Page(width)
+  var session = Session.open(false, edit page)
+  var lines: List<Text> = [cast.entrants, cast.entrants, "20", "peek {noise}", noise]
+  lines += moves.first_items(12).map(move => move.line())
+  lines += ["ask", "help"] + List.filled(20, Text("A")) + ["peek"]
+  for line in lines { session.hear(line, edit page) }
+
+  expect page.lines.any(line => line.text().contains("F E A S T"))
+  for line in page.lines { expect paint.width_of(line.text()) <= width }
+}
+
+test "the largest numbers are shown whole" {
+  huge = ["Vote", "Ana, Ben", "{Int.max_value()}", "Ana 1,000"]
+  expect reply_lines(huge + ["peek"], 40)
+    .any(row => row.ends_with("0 to 9,223,372,036,854,774,807"))
+  expect reply_lines(huge + ["Ben {Int.max_value() - 1000}"], 40)
+    .any(row => row.ends_with("█ 9,223,372,036,854,774,807"))
 }

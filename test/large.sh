@@ -1,0 +1,27 @@
+#!/bin/sh
+# Cooks a very long contest and a very crowded one with the built program, $PROGRAM.
+set -eu
+
+# 30,001 single votes. Ana's 15,001st, which is the last of all, is the first that can't be matched.
+awk 'BEGIN {
+  print "Long"; print "Ana, Ben"; print 30001
+  for (vote = 0; vote < 30001; vote++) {
+    if (vote % 5000 == 0) print "peek"
+    print (vote % 2 ? "Ben" : "Ana")
+  }
+}' | "$PROGRAM" > out
+grep -qF 'Auntie Mele knew the winner after result 30001, with 0 points out.' out
+grep -q '^2nd Ben .* 15,000$' out
+
+# 500 contestants, where each gets twice their number and one point is never counted.
+awk 'BEGIN {
+  print "Crowded"
+  for (who = 1; who <= 500; who++) printf "Table %d, ", who
+  print ""; print 500 * 501 + 1
+  for (who = 1; who <= 500; who++) {
+    if (who % 250 == 0) print "peek"
+    print "Table " who ": " 2 * who
+  }
+}' | "$PROGRAM" --width 120 > out
+grep -qF 'Old Auntie Losa knew the whole order after result 500, with 1 point out.' out
+grep -q '^500th Table 1  .* 2$' out
