@@ -1,11 +1,33 @@
 // The arithmetic of a contest that's still coming in. Contestants are known by their positions in
 // the list of scores.
 
+part proofs/tally
+
 pub type Points = Int where it >= 0
 
 // The scores so far, and the points that are still out. Each of those may go to anyone, or to
 // nobody.
 pub type Tally { pub readonly scores: List<Points>, pub readonly remaining: Points }
+
+// Everyone's final score. This and the other specs say what the code has to mean.
+pub spec data Finish { scores: List<Int> }
+
+// A contest can end in any way in which nobody loses points, and no more are won than remain.
+pub spec fn Tally.allows(self, finish: Finish) -> Bool {
+  finish.scores.size == @scores.size
+    and (every who in 0..@scores.size { finish.scores[who] >= @scores[who] })
+    and finish.scores.sum() <= @scores.sum() + @remaining
+}
+
+pub spec fn Finish.place(self, who: Int) -> Int {
+  1 + @scores.count(score => score > score_of(@scores, who))
+}
+
+pub spec fn score_of(scores: [Int], who: Int) -> Int { scores.get(who) else 0 }
+
+pub spec fn Tally.can_finish(self, who: Int, place: Int) -> Bool {
+  any finish: Finish { @allows(finish) and finish.place(who) == place }
+}
 
 // Returns none if a score could grow too large to hold.
 pub fn Tally.new(scores: [Points], remaining: Points) -> Tally? {
@@ -22,7 +44,12 @@ pub fn Tally.place(self, who: Size) -> Int {
 
 // Returns the contestants from the highest score to the lowest.
 pub fn Tally.ranking(self) -> List<Size> {
-  List.filled_by(@scores.size, who => Size(who)).sorted_by(who => -@scores[who])
+  claim is_permutation(result, range_list(0, @scores.size))
+  claim is_ranked(@scores, result)
+
+  everyone = List.filled_by(@scores.size, who => Size(who))
+  prove everyone == range_list(0, @scores.size)
+  everyone.sorted_by(who => -@scores[who])
 }
 
 // Returns the contestants in the top `places` places, best first.
@@ -40,13 +67,26 @@ pub fn Tally.within(self, places: Int) -> List<Size> {
 pub fn Tally.wash(self, who: Size) -> List<Points?> {
   require who < @scores.size
 
+  // The wash covers every finish, and nothing else.
+  claim result.size == @scores.size
+  claim every index, price in result { (price is not none) == @can_finish(who, index + 1) }
+
   own = @scores[who]
-  rivals = @ranking().filter(other => other != who)
+  ranking = @ranking()
+  rivals = ranking.filter(other => other != who)
+  proof ranking_gives_rivals(@scores, who, ranking)
+  prove are_rivals(@scores, who, rivals)
 
   // The cheapest way to finish behind exactly `ahead` rivals is to draw level with the next one, at
   // the score `level`, while the strongest rivals get the points that they lack to pass it.
   var wash = List<Points?>(), level = Int.max_value(), lacking: i128 = 0
   for ahead in 0..rivals.size + 1 {
+    invariant wash.size == ahead
+    invariant every index, price in wash { (price is not none) == @can_finish(who, index + 1) }
+    invariant if ahead > 0 { level == level_for(@scores, who, rivals, ahead - 1) }
+    invariant if ahead > 0 { lacking == lack(@scores, rivals[..ahead - 1], level) }
+
+    proof lack_step(@scores, who, rivals, ahead)
     next_level = if ahead < rivals.size { max(own, @scores[rivals[ahead]]) } else { own }
     if ahead == 0 or next_level < level {
       lacking = 0
@@ -56,6 +96,9 @@ pub fn Tally.wash(self, who: Size) -> List<Points?> {
 
     level = next_level
     price = lacking + (level - own)
+    prove level == level_for(@scores, who, rivals, ahead)
+    prove lacking == lack(@scores, rivals[..ahead], level)
+    proof price_decides(self, who, rivals, ahead)
     wash.push(if price <= @remaining { Points(price) } else { none })
   }
 

@@ -82,3 +82,19 @@ test "a result counts in full or not at all" {
   tally.add([Award { to: 0, points: 3 }, Award { to: none, points: 2 }])
   expect tally == tally_of([4, 2], 0)
 }
+
+// A vote has no unclaimed points, and allowing for them mustn't make a wash wider than it has to
+// be.
+test "every place in a wash can be reached with no point unclaimed" (
+  scores: FewScores,
+  remaining: FewPoints,
+) {
+  start = scores.map(score => Int(score))
+  complete =
+    model.finishes(start, remaining).filter(finish => finish.sum() == start.sum() + remaining)
+  for who in 0..start.size {
+    for index, price in tally_of(start, remaining).wash(who) {
+      expect price is none or complete.any(finish => model.place(finish, who) == index + 1)
+    }
+  }
+}

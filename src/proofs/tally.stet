@@ -1,0 +1,209 @@
+// Why the price that `Tally.wash` works out for a place is the least that any finish pays for it.
+part of tally
+
+spec fn is_ranked(scores: [Int], order: [Int]) -> Bool {
+  every later in 0..order.size {
+    every earlier in 0..later {
+      score_of(scores, order[earlier]) >= score_of(scores, order[later])
+    }
+  }
+}
+
+// `rivals` is everyone but `who`, once each, strongest first.
+spec fn are_rivals(scores: [Int], who: Int, rivals: [Int]) -> Bool {
+  0 <= who < scores.size
+    and rivals.size == scores.size - 1
+    and (every rival in rivals { 0 <= rival < scores.size and rival != who })
+    and rivals.all_distinct(rival => rival)
+    and is_permutation(rivals + [who], range_list(0, scores.size))
+    and is_ranked(scores, rivals)
+}
+
+// The lowest score on which `who` has no more than `ahead` rivals in front.
+spec fn level_for(scores: [Int], who: Int, rivals: [Int], ahead: Int) -> Int {
+  own = score_of(scores, who)
+  if rivals.get(ahead) is some(next) { max(own, score_of(scores, next)) } else { own }
+}
+
+// The points that these rivals need, between them, to all be above `level`.
+spec fn lack(scores: [Int], rivals: [Int], level: Int) -> Int {
+  rivals.sum(rival => max(0, level + 1 - score_of(scores, rival)))
+}
+
+spec fn total(scores: [Int], rivals: [Int]) -> Int { rivals.sum(rival => score_of(scores, rival)) }
+
+spec fn count_above(scores: [Int], rivals: [Int], level: Int) -> Int {
+  rivals.count(rival => score_of(scores, rival) > level)
+}
+
+spec fn price_of(scores: [Int], who: Int, rivals: [Int], ahead: Int) -> Int {
+  require 0 <= ahead <= rivals.size
+
+  level = level_for(scores, who, rivals, ahead)
+  level - score_of(scores, who) + lack(scores, rivals[..ahead], level)
+}
+
+proof fn ranking_gives_rivals(scores: [Int], who: Int, ranking: [Int]) {
+  require 0 <= who < scores.size
+  require is_permutation(ranking, range_list(0, scores.size)), is_ranked(scores, ranking)
+  claim are_rivals(scores, who, ranking.filter(other => other != who))
+
+  everyone = range_list(0, scores.size)
+  rivals = ranking.filter(other => other != who)
+  permutation_distinct(ranking, everyone, other => other)
+  permutation_partition(ranking, other => other != who, other => other == who)
+  permutation_filter(ranking, everyone, other => other == who)
+  only_one(scores.size, who)
+  prove ranking.filter(other => other == who) == [who]
+  prove is_permutation(rivals + [who], everyone)
+  prove rivals.size == scores.size - 1
+  prove every rival in rivals { 0 <= rival < scores.size and rival != who }
+  prove rivals.all_distinct(rival => rival)
+  prove is_ranked(scores, rivals)
+}
+
+proof fn only_one(size: Int, who: Int) {
+  require 0 <= who
+  claim range_list(0, size).filter(other => other == who) == if who < size { [who] } else { [] }
+  decreases size
+
+  if size > 0 { only_one(size - 1, who) }
+}
+
+// Adding up the scores, or counting those above a level, can be done rival by rival.
+proof fn by_rivals(scores: [Int], who: Int, rivals: [Int]) {
+  require 0 <= who < scores.size, is_permutation(rivals + [who], range_list(0, scores.size))
+  claim scores.sum() == total(scores, rivals) + scores[who]
+  claim scores.count(score => score > scores[who]) == count_above(scores, rivals, scores[who])
+
+  everyone = range_list(0, scores.size)
+  prove everyone.map(each => score_of(scores, each)) == scores
+  permutation_map(rivals + [who], everyone, each => score_of(scores, each))
+  prove is_permutation((rivals + [who]).map(each => score_of(scores, each)), scores)
+}
+
+// How the loop in `Tally.wash` gets from one place to the next.
+proof fn lack_step(scores: [Int], who: Int, rivals: [Int], ahead: Int) {
+  require is_ranked(scores, rivals), 0 <= ahead <= rivals.size
+
+  spec level = level_for(scores, who, rivals, ahead)
+  spec before = level_for(scores, who, rivals, ahead - 1)
+  claim if ahead > 0 { level <= before }
+  claim if ahead == 0 or level < before { lack(scores, rivals[..ahead], level) == 0 }
+  claim if ahead > 0 {
+    lack(scores, rivals[..ahead], level)
+      == lack(scores, rivals[..ahead - 1], level)
+        + max(0, level + 1 - score_of(scores, rivals[ahead - 1]))
+  }
+
+  if ahead > 0 and level < before {
+    prove every rival in rivals[..ahead] { score_of(scores, rival) > level }
+  }
+}
+
+// Lifting any `ahead` rivals above a level costs at least as much as lifting the strongest.
+proof fn strongest_are_cheapest(
+  scores: [Int],
+  final: [Int],
+  rivals: [Int],
+  ahead: Int,
+  level: Int,
+) {
+  require is_ranked(scores, rivals)
+  require every rival in rivals { score_of(final, rival) >= score_of(scores, rival) }
+  require 0 <= ahead <= count_above(final, rivals, level), ahead <= rivals.size
+  claim total(final, rivals) - total(scores, rivals) >= lack(scores, rivals[..ahead], level)
+  decreases rivals.size
+
+  if rivals.size > 0 {
+    rest = rivals[..rivals.size - 1]
+    last = rivals[rivals.size - 1]
+    prove rivals == rest + [last]
+    if ahead <= count_above(final, rest, level) {
+      strongest_are_cheapest(scores, final, rest, ahead, level)
+      prove rest[..ahead] == rivals[..ahead]
+    } else {
+      strongest_are_cheapest(scores, final, rest, ahead - 1, level)
+      prove rivals[..ahead] == rest[..ahead - 1] + [rivals[ahead - 1]]
+      prove score_of(final, last) > level
+      prove score_of(scores, rivals[ahead - 1]) >= score_of(scores, last)
+    }
+  }
+}
+
+proof fn no_finish_is_cheaper(scores: [Int], final: [Int], who: Int, rivals: [Int], ahead: Int) {
+  require are_rivals(scores, who, rivals), 0 <= ahead <= rivals.size
+  require final.size == scores.size, every each in 0..scores.size { final[each] >= scores[each] }
+  require final.count(score => score > final[who]) == ahead
+  claim final.sum() - scores.sum() >= price_of(scores, who, rivals, ahead)
+
+  by_rivals(scores, who, rivals)
+  by_rivals(final, who, rivals)
+  level = level_for(scores, who, rivals, ahead)
+  if level > final[who] {
+    prove every rival in rivals[..ahead + 1] { score_of(final, rival) > final[who] }
+    prove count_above(final, rivals[..ahead + 1], final[who]) == ahead + 1
+    prove rivals == rivals[..ahead + 1] + rivals[ahead + 1..]
+    prove false
+  }
+
+  prove count_above(final, rivals, level) >= ahead
+  strongest_are_cheapest(scores, final, rivals, ahead, level)
+}
+
+// The finish in which `who` ends on `level`, and the rivals in `front` just get past it.
+spec fn cheapest(scores: [Int], who: Int, front: [Int], level: Int) -> List<Int> {
+  range_list(0, scores.size).map(each => {
+    score = score_of(scores, each)
+    if each == who { level } else if front.has(each) { max(score, level + 1) } else { score }
+  })
+}
+
+proof fn cheapest_pays_the_price(scores: [Int], who: Int, rivals: [Int], ahead: Int) {
+  require are_rivals(scores, who, rivals), 0 <= ahead <= rivals.size
+
+  spec level = level_for(scores, who, rivals, ahead)
+  spec final = cheapest(scores, who, rivals[..ahead], level)
+  claim final.size == scores.size
+  claim every each in 0..scores.size { final[each] >= scores[each] }
+  claim final.sum() - scores.sum() == price_of(scores, who, rivals, ahead)
+  claim final.count(score => score > score_of(final, who)) == ahead
+
+  front = rivals[..ahead]
+  back = rivals[ahead..]
+  prove rivals == front + back
+  prove final[who] == level
+  by_rivals(scores, who, rivals)
+  by_rivals(final, who, rivals)
+  prove every rival in front {
+    score_of(final, rival) == max(score_of(scores, rival), level + 1)
+  }
+
+  prove every rival in back { not front.has(rival) }
+  prove every rival in back { score_of(final, rival) == score_of(scores, rival) }
+  prove every rival in back { score_of(final, rival) <= level }
+  prove total(final, front) == total(scores, front) + lack(scores, front, level)
+  prove total(final, back) == total(scores, back)
+  prove count_above(final, front, level) == ahead
+  prove count_above(final, back, level) == 0
+}
+
+proof fn price_decides(tally: Tally, who: Int, rivals: [Int], ahead: Int) {
+  require are_rivals(tally.scores, who, rivals), 0 <= ahead <= rivals.size
+
+  spec price = price_of(tally.scores, who, rivals, ahead)
+  claim tally.can_finish(who, ahead + 1) == (price <= tally.remaining)
+
+  if price <= tally.remaining {
+    cheapest_pays_the_price(tally.scores, who, rivals, ahead)
+    level = level_for(tally.scores, who, rivals, ahead)
+    finish = Finish { scores: cheapest(tally.scores, who, rivals[..ahead], level) }
+    prove tally.allows(finish) and finish.place(who) == ahead + 1
+  } else {
+    prove every finish: Finish {
+      if tally.allows(finish) and finish.place(who) == ahead + 1 { false }
+    } by {
+      no_finish_is_cheaper(tally.scores, finish.scores, who, rivals, ahead)
+    }
+  }
+}
