@@ -1,5 +1,5 @@
 // A contest from the moment that it's buried: its numbers, and all that has happened to it.
-import ./tally { Award, Points, Question, Tally }
+import ./tally { Award, Points, Question, Tally, certainty_lasts }
 
 // In these, `results` is how many results were in at the time.
 pub data Peek { by: Text?, results: Size, remaining: Points }
@@ -15,28 +15,57 @@ pub type Oven {
   pub readonly peeks: List<Peek> = [],
   pub readonly nods: List<Nod> = [],
 }
+  // An auntie has nodded exactly when her question can no longer change its answer.
+  claim every question: Question {
+    @nods.any(nod => nod.question == question) == @tally.is_certain(question)
+  }
+  claim every nod in @nods { nod.results <= @results.size }
+
+  // Nothing that's done to an oven opens up a finish that had been ruled out.
+  claim every method { @tally.narrows(old @tally) }
 
 pub fn Oven.new(title: Str, names: [Text], tally: Tally) -> Oven {
   require names.size == tally.scores.size
 
-  var oven = Oven { title, names: copy names, opening: tally, tally }
-  oven.note_nods()
-  oven
+  Oven { title, names: copy names, opening: tally, tally, nods: new_nods([], tally, 0) }
 }
 
 // Counts one result, or fails and changes nothing.
 pub fn Oven.add(edit self, awards: [Award]) {
-  @tally.add(awards)
-  @results.push(copy awards)
-  @note_nods()
-}
+  claim if fails { self == old self }
 
-fn Oven.note_nods(edit self) {
-  for question in Question.all {
-    if not @has_nod(question) and @tally.is_settled(question) {
-      @nods.push(Nod { question, results: @results.size, remaining: @tally.remaining })
+  // An auntie nods at the very result that makes her answer certain, and at no other.
+  claim if succeeds {
+    every question: Question {
+      @has_just_nodded(question)
+        == (@tally.is_certain(question) and not (old @tally).is_certain(question))
     }
   }
+
+  @tally.add(awards)
+  @results.push(copy awards)
+  prove every question: Question {
+    if (old @tally).is_certain(question) { @tally.is_certain(question) }
+  } by {
+    certainty_lasts(old @tally, @tally, question)
+  }
+
+  @nods += new_nods(@nods, @tally, @results.size)
+}
+
+// Returns a nod for each question that's settled and doesn't have one yet.
+fn new_nods(nods: [Nod], tally: Tally, results: Size) -> List<Nod> {
+  claim every nod in result { nod.results == results }
+  claim every question: Question {
+    result.any(nod => nod.question == question)
+      == (tally.is_certain(question) and not nods.any(nod => nod.question == question))
+  }
+
+  Question.all
+    .filter(
+      question => not nods.any(nod => nod.question == question) and tally.is_settled(question)
+    )
+    .map(question => Nod { question, results, remaining: tally.remaining })
 }
 
 pub fn Oven.has_nod(self, question: Question) -> Bool { @nods.any(nod => nod.question == question) }
@@ -50,6 +79,8 @@ pub fn Oven.is_cooked(self) -> Bool { @has_nod(:whole_order) }
 
 // Leaves a thumbprint.
 pub fn Oven.peek(edit self, by: Text?) {
+  claim self == Oven { ..old self, peeks: @peeks }
+
   @peeks.push(Peek { by, results: @results.size, remaining: @tally.remaining })
 }
 

@@ -201,6 +201,11 @@ fn serve_seconds(oven: Oven, edit page: Page) {
 }
 
 fn uncover(edit oven: Oven, by: Text?, edit page: Page) {
+  // Peeking never alters the numbers.
+  claim oven.tally == old oven.tally
+    and oven.results == old oven.results
+    and oven.nods == old oven.nods
+
   // Looking at a feast isn't peeking.
   if oven.is_cooked() { return serve(oven, edit page) }
 

@@ -29,6 +29,13 @@ pub spec fn Tally.can_finish(self, who: Int, place: Int) -> Bool {
   any finish: Finish { @allows(finish) and finish.place(who) == place }
 }
 
+// Every way that `self` can end is a way that `earlier` could have.
+pub spec fn Tally.narrows(self, earlier: Tally) -> Bool {
+  @scores.size == earlier.scores.size and every finish: Finish {
+    if @allows(finish) { earlier.allows(finish) }
+  }
+}
+
 // Returns none if a score could grow too large to hold.
 pub fn Tally.new(scores: [Points], remaining: Points) -> Tally? {
   if scores.any(score => score > Int.max_value() - remaining) { return none }
@@ -38,6 +45,7 @@ pub fn Tally.new(scores: [Points], remaining: Points) -> Tally? {
 // Returns the place that `who` holds now. Contestants who are level share the better place.
 pub fn Tally.place(self, who: Size) -> Int {
   require who < @scores.size
+  claim result == Finish { scores: @scores }.place(who)
 
   1 + @scores.count(score => score > @scores[who])
 }
@@ -110,21 +118,66 @@ pub data Award { to: Size?, points: Points }
 
 pub data TooManyPoints { remaining: Points }
 
+pub spec fn won(awards: [Award], who: Int) -> Int {
+  awards.sum(award => if award.to == who { award.points } else { 0 })
+}
+
 // Counts all of the awards, or fails and counts none of them.
 pub fn Tally.add(edit self, awards: [Award]) {
   require awards.all(award => award.to is not some(who) or who < @scores.size)
+
+  claim fails == (awards.sum(award => award.points) > old @remaining)
+  claim if fails { self == old self }
+  claim if succeeds {
+    @remaining == old @remaining - awards.sum(award => award.points)
+  }
+
+  claim if succeeds {
+    every who, score in @scores { score == (old @scores)[who] + won(awards, who) }
+  }
+
+  claim @narrows(old self)
 
   if awards.sum(award => i128(award.points)) > @remaining {
     fail TooManyPoints { remaining: @remaining }
   }
 
-  for award in awards {
+  for at, award in awards {
+    invariant @scores.size == (old @scores).size
+    invariant @remaining == old @remaining - awards[..at].sum(each => each.points)
+    invariant every who, score in @scores { score == (old @scores)[who] + won(awards[..at], who) }
+    invariant every who, score in @scores { score >= (old @scores)[who] }
+    invariant @scores.sum() + @remaining <= (old @scores).sum() + old @remaining
+
     if award.to is some(who) { @scores[who] += award.points }
     @remaining -= award.points
   }
 }
 
 pub type Question = winner | top_three | whole_order
+
+// All that the question asks about one contestant's place. Sharing first place is winning.
+pub spec fn Question.answer(self, place: Int) -> Int {
+  match self {
+    :winner => if place == 1 { 1 } else { 0 }
+    :top_three => if place is 1 | 2 | 3 { 1 } else { 0 }
+    :whole_order => place
+  }
+}
+
+// The question can no longer change its answer: however the contest ends, it's the one it has now.
+pub spec fn Tally.is_certain(self, question: Question) -> Bool {
+  every who in 0..@scores.size { @is_certain_of(who, question) }
+}
+
+pub spec fn Tally.is_certain_of(self, who: Int, question: Question) -> Bool {
+  now = Finish { scores: @scores }
+  every finish: Finish {
+    if @allows(finish) {
+      question.answer(finish.place(who)) == question.answer(now.place(who))
+    }
+  }
+}
 
 // Returns true if finishing in one of these places and not the other would change the answer.
 fn Question.tells_apart(self, place: Int, other: Int) -> Bool {
@@ -135,8 +188,9 @@ fn Question.tells_apart(self, place: Int, other: Int) -> Bool {
   }
 }
 
-// Returns true if every finish gives the question the answer that it has now.
 pub fn Tally.is_settled(self, question: Question) -> Bool {
+  claim result == @is_certain(question)
+
   // Doubt is usually found near the top, so starting there saves working out most washes.
   @ranking().all(who => not @is_in_doubt(who, question))
 }
@@ -144,10 +198,37 @@ pub fn Tally.is_settled(self, question: Question) -> Bool {
 fn Tally.is_in_doubt(self, who: Size, question: Question) -> Bool {
   require who < @scores.size
 
+  claim result == not @is_certain_of(who, question)
+
   place = @place(who)
+  proof places_decide(self, who, question)
   for index, price in @wash(who) {
+    invariant every other in 1..index + 1 {
+      if @can_finish(who, other) { question.answer(other) == question.answer(place) }
+    }
+
     if price is not none and question.tells_apart(place, index + 1) { return true }
   }
 
   false
+}
+
+// Once a question is certain it stays so, with the same answer.
+pub proof fn certainty_lasts(earlier: Tally, later: Tally, question: Question) {
+  require later.narrows(earlier), earlier.is_certain(question)
+  claim later.is_certain(question)
+  claim every who in 0..later.scores.size {
+    question.answer(Finish { scores: later.scores }.place(who))
+      == question.answer(Finish { scores: earlier.scores }.place(who))
+  }
+
+  prove later.allows(Finish { scores: later.scores })
+}
+
+// No place ever joins a wash.
+pub proof fn washes_only_narrow(earlier: Tally, later: Tally, who: Size) {
+  require later.narrows(earlier), who < later.scores.size
+  claim every index in 0..later.scores.size {
+    if later.wash(who)[index] is not none { earlier.wash(who)[index] is not none }
+  }
 }

@@ -207,3 +207,19 @@ proof fn price_decides(tally: Tally, who: Int, rivals: [Int], ahead: Int) {
     }
   }
 }
+
+// Certainty can be checked place by place, with no need to list the finishes.
+proof fn places_decide(tally: Tally, who: Int, question: Question) {
+  require 0 <= who < tally.scores.size
+
+  spec now = Finish { scores: tally.scores }.place(who)
+  claim tally.is_certain_of(who, question) == every place in 1..tally.scores.size + 1 {
+    if tally.can_finish(who, place) { question.answer(place) == question.answer(now) }
+  }
+
+  prove every finish: Finish {
+    if tally.allows(finish) {
+      1 <= finish.place(who) <= tally.scores.size and tally.can_finish(who, finish.place(who))
+    }
+  }
+}
