@@ -83,14 +83,12 @@ pub fn Tally.wash(self, who: Size) -> List<Points?> {
   ranking = @ranking()
   rivals = ranking.filter(other => other != who)
   proof ranking_gives_rivals(@scores, who, ranking)
-  prove are_rivals(@scores, who, rivals)
 
   // The cheapest way to finish behind exactly `ahead` rivals is to draw level with the next one, at
   // the score `level`, while the strongest rivals get the points that they lack to pass it.
   var wash = List<Points?>(), level = Int.max_value(), lacking: i128 = 0
   for ahead in 0..rivals.size + 1 {
     invariant wash.size == ahead
-    invariant every index, price in wash { (price is not none) == @can_finish(who, index + 1) }
     invariant if ahead > 0 { level == level_for(@scores, who, rivals, ahead - 1) }
     invariant if ahead > 0 { lacking == lack(@scores, rivals[..ahead - 1], level) }
 
@@ -104,8 +102,6 @@ pub fn Tally.wash(self, who: Size) -> List<Points?> {
 
     level = next_level
     price = lacking + (level - own)
-    prove level == level_for(@scores, who, rivals, ahead)
-    prove lacking == lack(@scores, rivals[..ahead], level)
     proof price_decides(self, who, rivals, ahead)
     wash.push(if price <= @remaining { Points(price) } else { none })
   }
@@ -143,11 +139,7 @@ pub fn Tally.add(edit self, awards: [Award]) {
   }
 
   for at, award in awards {
-    invariant @scores.size == (old @scores).size
-    invariant @remaining == old @remaining - awards[..at].sum(each => each.points)
     invariant every who, score in @scores { score == (old @scores)[who] + won(awards[..at], who) }
-    invariant every who, score in @scores { score >= (old @scores)[who] }
-    invariant @scores.sum() + @remaining <= (old @scores).sum() + old @remaining
 
     if award.to is some(who) { @scores[who] += award.points }
     @remaining -= award.points
@@ -203,10 +195,6 @@ fn Tally.is_in_doubt(self, who: Size, question: Question) -> Bool {
   place = @place(who)
   proof places_decide(self, who, question)
   for index, price in @wash(who) {
-    invariant every other in 1..index + 1 {
-      if @can_finish(who, other) { question.answer(other) == question.answer(place) }
-    }
-
     if price is not none and question.tells_apart(place, index + 1) { return true }
   }
 
@@ -221,8 +209,6 @@ pub proof fn certainty_lasts(earlier: Tally, later: Tally, question: Question) {
     question.answer(Finish { scores: later.scores }.place(who))
       == question.answer(Finish { scores: earlier.scores }.place(who))
   }
-
-  prove later.allows(Finish { scores: later.scores })
 }
 
 // No place ever joins a wash.

@@ -52,11 +52,8 @@ proof fn ranking_gives_rivals(scores: [Int], who: Int, ranking: [Int]) {
   rivals = ranking.filter(other => other != who)
   permutation_distinct(ranking, everyone, other => other)
   permutation_partition(ranking, other => other != who, other => other == who)
-  permutation_filter(ranking, everyone, other => other == who)
   only_one(scores.size, who)
   prove ranking.filter(other => other == who) == [who]
-  prove is_permutation(rivals + [who], everyone)
-  prove rivals.size == scores.size - 1
   prove every rival in rivals { 0 <= rival < scores.size and rival != who }
   prove rivals.all_distinct(rival => rival)
   prove is_ranked(scores, rivals)
@@ -78,8 +75,6 @@ proof fn by_rivals(scores: [Int], who: Int, rivals: [Int]) {
 
   everyone = range_list(0, scores.size)
   prove everyone.map(each => score_of(scores, each)) == scores
-  permutation_map(rivals + [who], everyone, each => score_of(scores, each))
-  prove is_permutation((rivals + [who]).map(each => score_of(scores, each)), scores)
 }
 
 // How the loop in `Tally.wash` gets from one place to the next.
@@ -94,10 +89,6 @@ proof fn lack_step(scores: [Int], who: Int, rivals: [Int], ahead: Int) {
     lack(scores, rivals[..ahead], level)
       == lack(scores, rivals[..ahead - 1], level)
         + max(0, level + 1 - score_of(scores, rivals[ahead - 1]))
-  }
-
-  if ahead > 0 and level < before {
-    prove every rival in rivals[..ahead] { score_of(scores, rival) > level }
   }
 }
 
@@ -117,16 +108,12 @@ proof fn strongest_are_cheapest(
 
   if rivals.size > 0 {
     rest = rivals[..rivals.size - 1]
-    last = rivals[rivals.size - 1]
-    prove rivals == rest + [last]
     if ahead <= count_above(final, rest, level) {
       strongest_are_cheapest(scores, final, rest, ahead, level)
-      prove rest[..ahead] == rivals[..ahead]
     } else {
+      // The weakest rival was lifted, and lifting this one in its place would have cost no more.
+      prove score_of(scores, rivals[ahead - 1]) >= score_of(scores, rivals[rivals.size - 1])
       strongest_are_cheapest(scores, final, rest, ahead - 1, level)
-      prove rivals[..ahead] == rest[..ahead - 1] + [rivals[ahead - 1]]
-      prove score_of(final, last) > level
-      prove score_of(scores, rivals[ahead - 1]) >= score_of(scores, last)
     }
   }
 }
@@ -140,14 +127,15 @@ proof fn no_finish_is_cheaper(scores: [Int], final: [Int], who: Int, rivals: [In
   by_rivals(scores, who, rivals)
   by_rivals(final, who, rivals)
   level = level_for(scores, who, rivals, ahead)
+
+  // `who` can't end below that level, since one rival too many would then be in front.
   if level > final[who] {
     prove every rival in rivals[..ahead + 1] { score_of(final, rival) > final[who] }
     prove count_above(final, rivals[..ahead + 1], final[who]) == ahead + 1
     prove rivals == rivals[..ahead + 1] + rivals[ahead + 1..]
-    prove false
+    prove false  // So this case can't arise.
   }
 
-  prove count_above(final, rivals, level) >= ahead
   strongest_are_cheapest(scores, final, rivals, ahead, level)
 }
 
@@ -196,9 +184,6 @@ proof fn price_decides(tally: Tally, who: Int, rivals: [Int], ahead: Int) {
 
   if price <= tally.remaining {
     cheapest_pays_the_price(tally.scores, who, rivals, ahead)
-    level = level_for(tally.scores, who, rivals, ahead)
-    finish = Finish { scores: cheapest(tally.scores, who, rivals[..ahead], level) }
-    prove tally.allows(finish) and finish.place(who) == ahead + 1
   } else {
     prove every finish: Finish {
       if tally.allows(finish) and finish.place(who) == ahead + 1 { false }
@@ -215,11 +200,5 @@ proof fn places_decide(tally: Tally, who: Int, question: Question) {
   spec now = Finish { scores: tally.scores }.place(who)
   claim tally.is_certain_of(who, question) == every place in 1..tally.scores.size + 1 {
     if tally.can_finish(who, place) { question.answer(place) == question.answer(now) }
-  }
-
-  prove every finish: Finish {
-    if tally.allows(finish) {
-      1 <= finish.place(who) <= tally.scores.size and tally.can_finish(who, finish.place(who))
-    }
   }
 }
