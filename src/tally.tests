@@ -98,3 +98,10 @@ test "every place in a wash can be reached with no point unclaimed" (
     }
   }
 }
+
+test "those named as winners or as the top three are the model's" (scores: FewScores) {
+  start = scores.map(score => Int(score))
+  places = each(1, 3)
+  named = tally_of(start, 0).within(places)
+  expect List.filled_by(start.size, who => named.has(who)) == model.is_in_top(places, start)
+}
