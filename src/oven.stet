@@ -1,8 +1,8 @@
 // A contest from the moment that it's buried: its numbers, and all that has happened to it.
-import ./tally { Award, Points, Question, Tally, certainty_lasts }
+import ./tally { Award, Points, Question, Tally, certainty_lasts, won }
 
 // In these, `results` is how many results were in at the time.
-pub data Peek { by: Text?, results: Size, remaining: Points }
+pub data Peek { by: Text?, results: Size }
 pub data Nod { question: Question, results: Size, remaining: Points }
 pub data LeadChange { from: Size?, to: Size, results: Size }
 
@@ -32,7 +32,13 @@ pub fn Oven.new(title: Str, names: [Text], tally: Tally) -> Oven {
 
 // Counts one result, or fails and changes nothing.
 pub fn Oven.add(edit self, awards: [Award]) {
+  spec points = awards.sum(award => award.points)
+  claim fails == (points > old @tally.remaining)
   claim if fails { self == old self }
+  claim if succeeds {
+    @tally.remaining == old @tally.remaining - points
+      and every who, score in @tally.scores { score == (old @tally).scores[who] + won(awards, who) }
+  }
 
   // An auntie nods at the very result that makes her answer certain, and at no other.
   claim if succeeds {
@@ -68,7 +74,11 @@ fn new_nods(nods: [Nod], tally: Tally, results: Size) -> List<Nod> {
     .map(question => Nod { question, results, remaining: tally.remaining })
 }
 
-pub fn Oven.has_nod(self, question: Question) -> Bool { @nods.any(nod => nod.question == question) }
+pub fn Oven.has_nod(self, question: Question) -> Bool {
+  claim result == @tally.is_certain(question)
+
+  @nods.any(nod => nod.question == question)
+}
 
 // Returns true if the question was settled by the latest result, or from the start if there's none.
 pub fn Oven.has_just_nodded(self, question: Question) -> Bool {
@@ -81,7 +91,7 @@ pub fn Oven.is_cooked(self) -> Bool { @has_nod(:whole_order) }
 pub fn Oven.peek(edit self, by: Text?) {
   claim self == Oven { ..old self, peeks: @peeks }
 
-  @peeks.push(Peek { by, results: @results.size, remaining: @tally.remaining })
+  @peeks.push(Peek { by, results: @results.size })
 }
 
 // Returns how much of the pot has been counted, from 0 to `out_of`.
