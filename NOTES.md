@@ -35,3 +35,7 @@
 - The feast is served as soon as the order is set, even with points still out. Later results still
   count. A peek then serves the feast again, and leaves no thumbprint.
 - Typing a result of your own into the made-up contest stops its script.
+- Output is at least 40 columns wide, and 80 if it isn't going to a terminal. A name that's too long
+  for a chart is cut, but a number never is, even if its line runs over.
+- When there are more results than the ribbons have room for, they show evenly spaced ones. Every
+  lead change is still listed.
