@@ -3,7 +3,7 @@ import unicode
 import extra/tui { Run }
 import ./oven { Oven }
 import ./paint { Dye, Line }
-import ./tally { Points, Question }
+import ./tally { Finish, Points, Question }
 import ./typed { Mistake }
 import ./words
 
@@ -92,6 +92,9 @@ pub fn overflow(remaining: Points) -> Remark {
 
 // What she says when she's asked, and when she nods.
 pub fn Auntie.verdict(self, oven: Oven) -> Remark {
+  claim result.by == self
+  claim result.text.starts_with("When!") == oven.tally.is_certain(@watches)
+
   @says(if oven.has_nod(@watches) { "When! {@answer(oven)}" } else { "Not yet. {@doubt()}" })
 }
 
@@ -119,7 +122,22 @@ fn Auntie.answer(self, oven: Oven) -> Text {
 }
 
 fn names_within(oven: Oven, places: Int) -> List<Text> {
-  oven.tally.within(places).sorted().map(who => oven.names[who])
+  require places >= 1
+
+  // These are the names of all who hold such a place, in the order that they were entered.
+  spec now = Finish { scores: oven.tally.scores }
+  spec holders = range_list(0, oven.names.size).filter(who => now.place(who) <= places)
+  claim result.size == holders.size
+  claim every index, who in holders { result[index] == oven.names[who] }
+
+  named = oven.tally.within(places).sorted()
+  proof permutation_distinct(named, oven.tally.within(places), who => who)
+  prove named.strictly_sorted((a, b) => a < b)
+  prove holders.strictly_sorted((a, b) => a < b)
+  prove every who in named { holders.has(who) }
+  prove every who in holders { named.has(who) }
+  proof same_members_sorted<Int>(named, holders, (a, b) => a < b)
+  named.map(who => oven.names[who])
 }
 
 table Auntie.doubt(self) -> Str {

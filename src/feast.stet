@@ -108,6 +108,16 @@ const medals: List<Dye> = [
 ]
 
 fn rosettes(oven: Oven) -> List<Card> {
+  // Each of the top three gets one, with their own name and the place that they hold.
+  spec top = oven.tally.within(3)
+  claim result.size == top.size
+  claim every index, who in top {
+    held = oven.tally.place(who)
+    result[index].caption == [oven.names[who]]
+      and result[index].picture[1] == "(  {words.ordinal(held)}  )"
+      and result[index].dye == medals[held - 1]
+  }
+
   oven.tally.within(3).map(who => {
     place = oven.tally.place(who)
     Card {

@@ -15,6 +15,8 @@ pub type Oven {
   pub readonly peeks: List<Peek> = [],
   pub readonly nods: List<Nod> = [],
 }
+  claim @names.size == @tally.scores.size
+
   // An auntie has nodded exactly when her question can no longer change its answer.
   claim every question: Question {
     @nods.any(nod => nod.question == question) == @tally.is_certain(question)

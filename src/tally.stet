@@ -64,7 +64,24 @@ pub fn Tally.ranking(self) -> List<Size> {
 pub fn Tally.within(self, places: Int) -> List<Size> {
   require places >= 1
 
+  // It has each of them once, and nobody else.
+  claim every who in result { who < @scores.size }
+  claim every who in 0..@scores.size {
+    result.has(who) == (Finish { scores: @scores }.place(who) <= places)
+  }
+
+  claim result.all_distinct(who => who)
+  claim is_ranked(@scores, result)
+
   ranking = @ranking()
+  proof ranking_has_everyone(@scores, ranking)
+  prove every who in 0..@scores.size {
+    (Finish { scores: @scores }.place(who) <= places)
+      == makes_the_cut(@scores, ranking, places, who)
+  } by {
+    cut_decides(@scores, ranking, places, who)
+  }
+
   last = ranking.get(places - 1) else return ranking
   ranking.filter(who => @scores[who] >= @scores[last])
 }
@@ -209,6 +226,13 @@ pub proof fn certainty_lasts(earlier: Tally, later: Tally, question: Question) {
     question.answer(Finish { scores: later.scores }.place(who))
       == question.answer(Finish { scores: earlier.scores }.place(who))
   }
+}
+
+// Those who are named once a question is certain are the ones that every finish would name.
+pub proof fn names_hold(tally: Tally, finish: Finish, who: Size) {
+  require tally.allows(finish), who < tally.scores.size
+  claim if tally.is_certain(:winner) { tally.within(1).has(who) == (finish.place(who) == 1) }
+  claim if tally.is_certain(:top_three) { tally.within(3).has(who) == (finish.place(who) <= 3) }
 }
 
 // No place ever joins a wash.

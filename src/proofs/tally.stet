@@ -1,4 +1,5 @@
-// Why the price that `Tally.wash` works out for a place is the least that any finish pays for it.
+// Why the price that `Tally.wash` works out for a place is the least that any finish pays for it,
+// and why `Tally.within` cuts the ranking in the right place.
 part of tally
 
 spec fn is_ranked(scores: [Int], order: [Int]) -> Bool {
@@ -200,5 +201,41 @@ proof fn places_decide(tally: Tally, who: Int, question: Question) {
   spec now = Finish { scores: tally.scores }.place(who)
   claim tally.is_certain_of(who, question) == every place in 1..tally.scores.size + 1 {
     if tally.can_finish(who, place) { question.answer(place) == question.answer(now) }
+  }
+}
+
+proof fn ranking_has_everyone(scores: [Int], ranking: [Int]) {
+  require is_permutation(ranking, range_list(0, scores.size))
+  claim ranking.size == scores.size
+  claim ranking.all_distinct(who => who)
+  claim every who in ranking { 0 <= who < scores.size }
+  claim every who in 0..scores.size { ranking.has(who) }
+
+  permutation_distinct(ranking, range_list(0, scores.size), who => who)
+}
+
+// `who` has at least the score that stands at `places` in the ranking, if it's that long.
+spec fn makes_the_cut(scores: [Int], ranking: [Int], places: Int, who: Int) -> Bool {
+  ranking.get(places - 1) is not some(last) or score_of(scores, who) >= score_of(scores, last)
+}
+
+proof fn cut_decides(scores: [Int], ranking: [Int], places: Int, who: Int) {
+  require is_permutation(ranking, range_list(0, scores.size)), is_ranked(scores, ranking)
+  require places >= 1, 0 <= who < scores.size
+  claim (Finish { scores }.place(who) <= places) == makes_the_cut(scores, ranking, places, who)
+
+  own = score_of(scores, who)
+  prove range_list(0, scores.size).map(each => score_of(scores, each)) == scores
+  prove scores.count(score => score > own) == count_above(scores, ranking, own)
+  if places > ranking.size {
+    prove scores.count(score => score > own) < scores.size
+  } else if makes_the_cut(scores, ranking, places, who) {
+    prove ranking == ranking[..places - 1] + ranking[places - 1..]
+    prove every other in ranking[places - 1..] { score_of(scores, other) <= own }
+    prove count_above(scores, ranking[places - 1..], own) == 0
+  } else {
+    prove ranking == ranking[..places] + ranking[places..]
+    prove every other in ranking[..places] { score_of(scores, other) > own }
+    prove count_above(scores, ranking[..places], own) == places
   }
 }
