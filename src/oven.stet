@@ -1,5 +1,5 @@
 // A contest from the moment that it's buried: its numbers, and all that has happened to it.
-import ./tally { Award, Points, Question, Tally, certainty_lasts, won }
+import ./tally { Award, Points, Question, Tally, certainty_lasts, score_of, spent, won }
 
 // In these, `results` is how many results were in at the time.
 pub data Peek { by: Text?, results: Size }
@@ -15,7 +15,13 @@ pub type Oven {
   pub readonly peeks: List<Peek> = [],
   pub readonly nods: List<Nod> = [],
 }
-  claim @names.size == @tally.scores.size
+  claim @names.size == @tally.scores.size == @opening.scores.size
+
+  // The tally is the opening one plus the results, and those only name contestants.
+  claim @stood_at(@results.size, @tally)
+  claim every awards in @results {
+    every award in awards { award.to is not some(who) or who < @names.size }
+  }
 
   // An auntie has nodded exactly when her question can no longer change its answer.
   claim every question: Question {
@@ -26,8 +32,33 @@ pub type Oven {
   // Nothing that's done to an oven opens up a finish that had been ruled out.
   claim every method { @tally.narrows(old @tally) }
 
+  // Nobody joins or leaves, and no result, peek or nod is ever taken back.
+  claim every method { @names == old @names and @opening == old @opening }
+  claim every method {
+    (old @results).is_prefix_of(@results)
+      and (old @peeks).is_prefix_of(@peeks)
+      and (old @nods).is_prefix_of(@nods)
+  }
+
+// These two give the numbers as they were when so many results were in.
+pub spec fn Oven.score_after(self, results: Int, who: Int) -> Int {
+  score_of(@opening.scores, who) + @results.first_items(results).sum(awards => won(awards, who))
+}
+
+pub spec fn Oven.remaining_after(self, results: Int) -> Int {
+  @opening.remaining - @results.first_items(results).sum(awards => spent(awards))
+}
+
+pub spec fn Oven.stood_at(self, results: Int, tally: Tally) -> Bool {
+  tally.remaining == @remaining_after(results)
+    and tally.scores.size == @opening.scores.size
+    and every who, score in tally.scores { score == @score_after(results, who) }
+}
+
 pub fn Oven.new(title: Str, names: [Text], tally: Tally) -> Oven {
   require names.size == tally.scores.size
+  claim result.names == names and result.opening == tally and result.tally == tally
+  claim result.results.is_empty() and result.peeks.is_empty()
 
   Oven { title, names: copy names, opening: tally, tally, nods: new_nods([], tally, 0) }
 }
@@ -41,6 +72,8 @@ pub fn Oven.add(edit self, awards: [Award]) {
     @tally.remaining == old @tally.remaining - points
       and every who, score in @tally.scores { score == (old @tally).scores[who] + won(awards, who) }
   }
+
+  claim if succeeds { @results == old @results + [awards] and @peeks == old @peeks }
 
   // An auntie nods at the very result that makes her answer certain, and at no other.
   claim if succeeds {
@@ -92,6 +125,7 @@ pub fn Oven.is_cooked(self) -> Bool { @has_nod(:whole_order) }
 // Leaves a thumbprint.
 pub fn Oven.peek(edit self, by: Text?) {
   claim self == Oven { ..old self, peeks: @peeks }
+  claim @peeks == old @peeks + [Peek { by, results: @results.size }]
 
   @peeks.push(Peek { by, results: @results.size })
 }
@@ -107,6 +141,8 @@ pub fn Oven.replay(self, visit: fn(Size, Tally)) {
   var tally = copy @opening
   visit(0, tally)
   for index, awards in @results {
+    invariant @stood_at(index, tally)
+
     tally.add(awards) catch _ { panic("this result was counted before") }
     visit(index + 1, tally)
   }

@@ -8,6 +8,8 @@ pub type Points = Int where it >= 0
 // The scores so far, and the points that are still out. Each of those may go to anyone, or to
 // nobody.
 pub type Tally { pub readonly scores: List<Points>, pub readonly remaining: Points }
+  // No finish has a score that's too large to hold.
+  claim every score in @scores { score + @remaining <= Int.max_value() }
 
 // Everyone's final score. This and the other specs say what the code has to mean.
 pub spec data Finish { scores: List<Int> }
@@ -38,6 +40,9 @@ pub spec fn Tally.narrows(self, earlier: Tally) -> Bool {
 
 // Returns none if a score could grow too large to hold.
 pub fn Tally.new(scores: [Points], remaining: Points) -> Tally? {
+  claim (result is none) == any score in scores { score + remaining > Int.max_value() }
+  claim if result is some(tally) { tally.scores == scores and tally.remaining == remaining }
+
   if scores.any(score => score > Int.max_value() - remaining) { return none }
   Tally { scores: copy scores, remaining }
 }
@@ -135,6 +140,8 @@ pub spec fn won(awards: [Award], who: Int) -> Int {
   awards.sum(award => if award.to == who { award.points } else { 0 })
 }
 
+pub spec fn spent(awards: [Award]) -> Int { awards.sum(award => award.points) }
+
 // Counts all of the awards, or fails and counts none of them.
 pub fn Tally.add(edit self, awards: [Award]) {
   require awards.all(award => award.to is not some(who) or who < @scores.size)
@@ -150,6 +157,7 @@ pub fn Tally.add(edit self, awards: [Award]) {
   }
 
   claim @narrows(old self)
+  claim never panics
 
   if awards.sum(award => i128(award.points)) > @remaining {
     fail TooManyPoints { remaining: @remaining }
