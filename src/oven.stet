@@ -40,13 +40,17 @@ pub type Oven {
       and (old @nods).is_prefix_of(@nods)
   }
 
+spec fn Oven.first_results(self, count: Int) -> [List<Award>] {
+  if 0 <= count <= @results.size { @results[..count] } else { [] }
+}
+
 // These two give the numbers as they were when so many results were in.
 pub spec fn Oven.score_after(self, results: Int, who: Int) -> Int {
-  score_of(@opening.scores, who) + @results.first_items(results).sum(awards => won(awards, who))
+  score_of(@opening.scores, who) + @first_results(results).sum(awards => won(awards, who))
 }
 
 pub spec fn Oven.remaining_after(self, results: Int) -> Int {
-  @opening.remaining - @results.first_items(results).sum(awards => spent(awards))
+  @opening.remaining - @first_results(results).sum(awards => spent(awards))
 }
 
 pub spec fn Oven.stood_at(self, results: Int, tally: Tally) -> Bool {
@@ -139,24 +143,79 @@ pub fn Oven.progress(self, out_of: Int) -> Int {
 // Visits the opening tally and the one after each result, with the number of results in it.
 pub fn Oven.replay(self, visit: fn(Size, Tally)) {
   var tally = copy @opening
-  visit(0, tally)
-  for index, awards in @results {
-    invariant @stood_at(index, tally)
+  for results in 0..@results.size + 1 {
+    invariant @stood_at(max(results - 1, 0), tally)
 
-    tally.add(awards) catch _ { panic("this result was counted before") }
-    visit(index + 1, tally)
+    if results > 0 {
+      tally.add(@results[results - 1]) catch _ { panic("this result was counted before") }
+    }
+
+    prove @stood_at(results, tally)
+    visit(results, tally)
   }
+}
+
+pub spec fn Oven.was_in_front(self, results: Int, who: Int) -> Bool {
+  every other in 0..@names.size {
+    other == who or @score_after(results, other) < @score_after(results, who)
+  }
+}
+
+// Whoever was last in front alone, by the time that so many results were in.
+pub spec fn Oven.holder_after(self, results: Int) -> Int? {
+  if results < 0 { return none }
+  range_list(0, @names.size).find_where(who => @was_in_front(results, who))
+    else @holder_after(results - 1)
+}
+
+// The moments before `end` at which the lead passed to someone new.
+pub spec fn Oven.turning_points(self, end: Int) -> [Int] {
+  range_list(0, end).filter(results => @holder_after(results) != @holder_after(results - 1))
 }
 
 // Returns each time that someone new went in front alone. Drawing level doesn't take the lead.
 pub fn Oven.lead_changes(self) -> List<LeadChange> {
+  claim result.map(change => Int(change.results)) == @turning_points(@results.size + 1)
+  claim every change in result {
+    change.from == @holder_after(change.results - 1) and change.to == @holder_after(change.results)
+  }
+
+  // Nobody is said to have taken the lead while they were level or behind.
+  claim every change in result { @was_in_front(change.results, change.to) }
+
   var changes = List<LeadChange>(), holder: Size? = none
+  spec var seen = 0
   @replay((results, tally) => {
-    if tally.within(1) is [leader] and holder != leader {
+    invariant holder == @holder_after(seen - 1)
+    invariant changes.map(change => Int(change.results)) == @turning_points(seen)
+    invariant every change in changes {
+      change.from == @holder_after(change.results - 1)
+        and change.to == @holder_after(change.results)
+        and @was_in_front(change.results, change.to)
+    }
+
+    prove results == seen
+    proof lead_step(self, results, tally)
+    if tally.leader() is some(leader) and holder != leader {
       changes.push(LeadChange { from: holder, to: leader, results })
       holder = leader
     }
+
+    spec seen += 1
   })
 
   changes
+}
+
+proof fn lead_step(oven: Oven, results: Int, tally: Tally) {
+  require results >= 0, oven.stood_at(results, tally)
+  claim if tally.leader() is some(who) {
+    oven.was_in_front(results, who) and oven.holder_after(results) == who
+  } else {
+    oven.holder_after(results) == oven.holder_after(results - 1)
+  }
+
+  prove every who in 0..oven.names.size {
+    oven.was_in_front(results, who) == (tally.leader() == who)
+  }
 }

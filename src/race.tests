@@ -1,4 +1,4 @@
-import ./samples { oven_of }
+import ./samples { Move, oven_of }
 
 fn rows(oven: Oven) -> List<Text> { draw(oven, 40).map(line => line.text()) }
 
@@ -35,4 +35,34 @@ test "a long contest is drawn at even stops, and no lead change is left out of i
 
 test "a contest with no results has straight ribbons" {
   expect rows(oven_of("Ana: 1, Ben: 2", 0))[1] == "████████████████Ben█████████████████ Ben"
+}
+
+type FewColumns = Int where 30 <= it <= 90
+
+test "at each stop, the ribbons are in the order of the scores then" (
+  columns: FewColumns,
+  moves: List<Move>,
+) {
+  var lines = List<Text>(), history: List<List<Int>> = [[1, 3, 0, 3, 2]]
+  for move in moves {
+    :score(seat, gain) = move else continue
+    var scores = copy history[history.size - 1]
+    if seat < scores.size { scores[seat] += gain }
+    history.push(scores)
+    lines.push(move.line())
+  }
+
+  oven = oven_of("A: 1, B: 3, C, D: 3, E: 2", 3 * lines.size, lines.map(line => line[..]))
+  track = Track(columns, lines.size)
+  stops = lanes_at_stops(oven, track)
+  expect stops.size == track.legs + 1 and track.results_at(track.legs) == lines.size
+  for stop, lanes in stops {
+    scores = history[track.results_at(stop)]
+    expect lanes.sorted() == [0, 1, 2, 3, 4]
+    for who in 0..5 {
+      for other in 0..5 {
+        expect scores[who] <= scores[other] or lanes[who] < lanes[other]
+      }
+    }
+  }
 }

@@ -91,6 +91,17 @@ pub fn Tally.within(self, places: Int) -> List<Size> {
   ranking.filter(who => @scores[who] >= @scores[last])
 }
 
+// Returns the contestant who is in front alone, if there is one.
+pub fn Tally.leader(self) -> Size? {
+  claim if result is some(who) { who < @scores.size }
+  claim every who in 0..@scores.size {
+    (result == who)
+      == every other in 0..@scores.size { other == who or @scores[other] < @scores[who] }
+  }
+
+  if @within(1) is [leader] { leader } else { none }
+}
+
 // Returns an item for each place, starting with first. It's the fewest of the remaining points that
 // would leave `who` in that place, or none if no finish does. Ties can leave gaps: someone just
 // behind a pack of three can reach first place with a point, but not second.
