@@ -27,7 +27,13 @@ pub type Oven {
   claim every question: Question {
     @nods.any(nod => nod.question == question) == @tally.is_certain(question)
   }
-  claim every nod in @nods { nod.results <= @results.size }
+
+  // She nods once, and her nod records the result that made her sure and the points then out.
+  claim @nods.all_distinct(nod => nod.question)
+  claim every nod in @nods {
+    nod.results <= @results.size and nod.remaining == @remaining_after(nod.results)
+  }
+  claim every nod in @nods { @became_certain(nod.question, nod.results) }
 
   // Nothing that's done to an oven opens up a finish that had been ruled out.
   claim every method { @tally.narrows(old @tally) }
@@ -57,6 +63,14 @@ pub spec fn Oven.stood_at(self, results: Int, tally: Tally) -> Bool {
   tally.remaining == @remaining_after(results)
     and tally.scores.size == @opening.scores.size
     and every who, score in tally.scores { score == @score_after(results, who) }
+}
+
+// The question was certain when so many results were in, and not before the last of them.
+pub spec fn Oven.became_certain(self, question: Question, results: Int) -> Bool {
+  (any then: Tally { @stood_at(results, then) and then.is_certain(question) })
+    and (results == 0 or any before: Tally {
+      @stood_at(results - 1, before) and not before.is_certain(question)
+    })
 }
 
 pub fn Oven.new(title: Str, names: [Text], tally: Tally) -> Oven {
@@ -100,7 +114,8 @@ pub fn Oven.add(edit self, awards: [Award]) {
 
 // Returns a nod for each question that's settled and doesn't have one yet.
 fn new_nods(nods: [Nod], tally: Tally, results: Size) -> List<Nod> {
-  claim every nod in result { nod.results == results }
+  claim every nod in result { nod.results == results and nod.remaining == tally.remaining }
+  claim result.all_distinct(nod => nod.question)
   claim every question: Question {
     result.any(nod => nod.question == question)
       == (tally.is_certain(question) and not nods.any(nod => nod.question == question))
@@ -124,7 +139,16 @@ pub fn Oven.has_just_nodded(self, question: Question) -> Bool {
   @nods.any(nod => nod.question == question and nod.results == @results.size)
 }
 
-pub fn Oven.is_cooked(self) -> Bool { @has_nod(:whole_order) }
+pub fn Oven.is_cooked(self) -> Bool {
+  claim result == @tally.is_certain(:whole_order)
+
+  // Nobody nods after the eldest, so the feast doesn't talk over an auntie.
+  claim every question: Question {
+    if result { @has_nod(question) }
+  }
+
+  @has_nod(:whole_order)
+}
 
 // Leaves a thumbprint.
 pub fn Oven.peek(edit self, by: Text?) {
