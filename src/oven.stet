@@ -37,6 +37,7 @@ pub type Oven {
 
   // Nothing that's done to an oven opens up a finish that had been ruled out.
   claim every method { @tally.narrows(old @tally) }
+  claim @tally.narrows(@opening)
 
   // Nobody joins or leaves, and no result, peek or nod is ever taken back.
   claim every method { @names == old @names and @opening == old @opening }

@@ -4,7 +4,7 @@ import random
 import unicode
 import ./oven { Oven }
 import ./paint { Canvas, Dye, Line, Width }
-import ./tally { Points, Tally }
+import ./tally { Finish, Points, Tally, reach_only_narrows, scores_in_reach }
 import ./words
 
 // How strongly a cell is dyed, from the weakest up.
@@ -23,10 +23,28 @@ data Layout { left: Int, columns: Int, ceiling: Points }
 const min_columns = 8
 
 fn Layout.new(oven: Oven, width: Width) -> Layout {
+  claim result.columns >= min_columns
+
+  // No finish runs off the end of its bar.
+  claim every score in oven.tally.scores { score + oven.tally.remaining <= result.ceiling }
+
+  prove every who in 0..oven.names.size {
+    oven.tally.scores[who] + oven.tally.remaining
+      <= oven.opening.scores[who] + oven.opening.remaining
+  } by {
+    reach_only_narrows(oven.opening, oven.tally, who)
+  }
+
   ceiling = (oven.opening.scores.max() else 0) + oven.opening.remaining
   left = paint.name_columns(oven.names, width) + 2
   widest = max(ceiling.with_commas().size, words.ordinal(oven.names.size).size)
   Layout { left, columns: max(width - left - (2 * widest + 5), min_columns), ceiling }
+}
+
+// The scales stay as they are all through a contest.
+pub proof fn layout_holds_still(earlier: Oven, later: Oven, width: Width) {
+  require later.names == earlier.names, later.opening == earlier.opening
+  claim Layout(later, width) == Layout(earlier, width)
 }
 
 pub fn draw(oven: Oven, width: Width) -> List<Line> {
@@ -53,8 +71,26 @@ fn draw_points(oven: Oven, layout: Layout) -> List<Line> {
   canvas.lines()
 }
 
+// A bar of this score would reach into the column.
+spec fn Layout.reaches(self, score: Int, column: Int) -> Bool {
+  column * @ceiling < score * @columns
+}
+
+// A bar of this score would fill the column.
+spec fn Layout.fills(self, score: Int, column: Int) -> Bool {
+  (column + 1) * @ceiling <= score * @columns
+}
+
 // The wash is rounded outward, so that it covers every score from `score` to the best possible.
 fn point_stains(score: Points, remaining: Points, layout: Layout) -> List<Stain> {
+  claim result.size == layout.columns
+  claim every column, stain in result { (stain == :set) == layout.fills(score, column) }
+  claim every column, stain in result {
+    if layout.ceiling > 0 {
+      (stain != :bare) == layout.reaches(score + remaining, column)
+    }
+  }
+
   List.filled_by(layout.columns, column => {
     // These are all multiplied by the number of columns, to keep them exact.
     held = i128(score) * layout.columns
@@ -68,6 +104,29 @@ fn point_stains(score: Points, remaining: Points, layout: Layout) -> List<Stain>
       Stain.bare
     }
   })
+}
+
+// The bar of any finish lies inside the wash, and fills all that's shown as set.
+pub proof fn point_washes_cover(tally: Tally, finish: Finish, who: Size, layout: Layout) {
+  require tally.allows(finish), who < tally.scores.size, layout.columns > 0
+  claim every column, stain in point_stains(tally.scores[who], tally.remaining, layout) {
+    (if layout.reaches(finish.scores[who], column) { stain != :bare })
+      and (if stain == :set { layout.fills(finish.scores[who], column) })
+  }
+
+  scores_in_reach(tally, who, finish.scores[who])
+}
+
+// A column that's bare stays bare, and one that has set stays set.
+pub proof fn point_washes_narrow(earlier: Tally, later: Tally, who: Size, layout: Layout) {
+  require later.narrows(earlier), who < later.scores.size, layout.columns > 0
+  claim if point_stains(later.scores[who], later.remaining, layout) returns now {
+    every column, was in point_stains(earlier.scores[who], earlier.remaining, layout) {
+      if was is :bare | :set { now[column] == was }
+    }
+  }
+
+  reach_only_narrows(earlier, later, who)
 }
 
 fn wash_stain(price: i128, pot: i128) -> Stain {

@@ -254,6 +254,39 @@ pub proof fn names_hold(tally: Tally, finish: Finish, who: Size) {
   claim if tally.is_certain(:top_three) { tally.within(3).has(who) == (finish.place(who) <= 3) }
 }
 
+// The scores that someone could finish on run from what they have to that plus all that remains.
+pub proof fn scores_in_reach(tally: Tally, who: Size, score: Int) {
+  require who < tally.scores.size
+  claim (any finish: Finish {
+    tally.allows(finish) and score_of(finish.scores, who) == score
+  }) == (tally.scores[who] <= score <= tally.scores[who] + tally.remaining)
+
+  spec lone_gain = Finish { scores: tally.scores.map(own => Int(own)).with_item_at(who, score) }
+  prove if tally.scores[who] <= score <= tally.scores[who] + tally.remaining {
+    tally.allows(lone_gain)
+  }
+
+  prove every finish: Finish {
+    if tally.allows(finish) {
+      score_of(finish.scores, who) <= tally.scores[who] + tally.remaining
+    }
+  } by {
+    gain_is_limited(tally, finish, who)
+  }
+}
+
+// That range only narrows.
+pub proof fn reach_only_narrows(earlier: Tally, later: Tally, who: Size) {
+  require later.narrows(earlier), who < later.scores.size
+  claim later.scores[who] >= earlier.scores[who]
+  claim later.scores[who] + later.remaining <= earlier.scores[who] + earlier.remaining
+
+  scores_in_reach(later, who, later.scores[who])
+  scores_in_reach(earlier, who, later.scores[who])
+  scores_in_reach(later, who, later.scores[who] + later.remaining)
+  scores_in_reach(earlier, who, later.scores[who] + later.remaining)
+}
+
 // No place ever joins a wash.
 pub proof fn washes_only_narrow(earlier: Tally, later: Tally, who: Size) {
   require later.narrows(earlier), who < later.scores.size

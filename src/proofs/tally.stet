@@ -239,3 +239,16 @@ proof fn cut_decides(scores: [Int], ranking: [Int], places: Int, who: Int) {
     prove count_above(scores, ranking[..places], own) == places
   }
 }
+
+proof fn gain_is_limited(tally: Tally, finish: Finish, who: Int) {
+  require tally.allows(finish), 0 <= who < tally.scores.size
+  claim finish.scores[who] <= tally.scores[who] + tally.remaining
+
+  sum_gains(tally.scores, finish.scores, who)
+}
+
+proof fn sum_gains(scores: [Int], final: [Int], who: Int) {
+  require final.size == scores.size, every each in 0..scores.size { final[each] >= scores[each] }
+  require 0 <= who < scores.size
+  claim final[who] - scores[who] <= final.sum() - scores.sum()
+}
