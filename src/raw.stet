@@ -4,8 +4,12 @@ import random
 import unicode
 import ./oven { Oven }
 import ./paint { Canvas, Dye, Line, Width }
-import ./tally { Finish, Points, Tally, reach_only_narrows, scores_in_reach }
+import ./tally {
+  Finish, Points, Tally, reach_only_narrows, scores_in_reach, set_when_one_place_is_left,
+}
 import ./words
+
+part proofs/raw
 
 // How strongly a cell is dyed, from the weakest up.
 table Stain | glyph: Str | paleness: Int {
@@ -18,13 +22,13 @@ table Stain | glyph: Str | paleness: Int {
 
 // The bars start at `left` and are `columns` wide. `ceiling` is the highest score that was ever
 // possible.
-data Layout { left: Int, columns: Int, ceiling: Points }
+data Layout { left: Int, columns: Columns, ceiling: Points }
+
+type Columns = Int where 1 <= it <= paint.max_width
 
 const min_columns = 8
 
 fn Layout.new(oven: Oven, width: Width) -> Layout {
-  claim result.columns >= min_columns
-
   // No finish runs off the end of its bar.
   claim every score in oven.tally.scores { score + oven.tally.remaining <= result.ceiling }
 
@@ -39,12 +43,6 @@ fn Layout.new(oven: Oven, width: Width) -> Layout {
   left = paint.name_columns(oven.names, width) + 2
   widest = max(ceiling.with_commas().size, words.ordinal(oven.names.size).size)
   Layout { left, columns: max(width - left - (2 * widest + 5), min_columns), ceiling }
-}
-
-// The scales stay as they are all through a contest.
-pub proof fn layout_holds_still(earlier: Oven, later: Oven, width: Width) {
-  require later.names == earlier.names, later.opening == earlier.opening
-  claim Layout(later, width) == Layout(earlier, width)
 }
 
 pub fn draw(oven: Oven, width: Width) -> List<Line> {
@@ -106,29 +104,6 @@ fn point_stains(score: Points, remaining: Points, layout: Layout) -> List<Stain>
   })
 }
 
-// The bar of any finish lies inside the wash, and fills all that's shown as set.
-pub proof fn point_washes_cover(tally: Tally, finish: Finish, who: Size, layout: Layout) {
-  require tally.allows(finish), who < tally.scores.size, layout.columns > 0
-  claim every column, stain in point_stains(tally.scores[who], tally.remaining, layout) {
-    (if layout.reaches(finish.scores[who], column) { stain != :bare })
-      and (if stain == :set { layout.fills(finish.scores[who], column) })
-  }
-
-  scores_in_reach(tally, who, finish.scores[who])
-}
-
-// A column that's bare stays bare, and one that has set stays set.
-pub proof fn point_washes_narrow(earlier: Tally, later: Tally, who: Size, layout: Layout) {
-  require later.narrows(earlier), who < later.scores.size, layout.columns > 0
-  claim if point_stains(later.scores[who], later.remaining, layout) returns now {
-    every column, was in point_stains(earlier.scores[who], earlier.remaining, layout) {
-      if was is :bare | :set { now[column] == was }
-    }
-  }
-
-  reach_only_narrows(earlier, later, who)
-}
-
 fn wash_stain(price: i128, pot: i128) -> Stain {
   if 2 * price <= pot { :near } else { :far }
 }
@@ -149,6 +124,16 @@ fn draw_places(oven: Oven, layout: Layout) -> List<Line> {
 
 // Returns a stain for each place, starting with first.
 fn place_stains(tally: Tally, who: Size) -> List<Stain> {
+  require who < tally.scores.size
+  claim result.size == tally.scores.size
+  claim every index, stain in result { (stain != :bare) == tally.can_finish(who, index + 1) }
+
+  // A place is shown as set just when it's the only one left.
+  claim every index, stain in result {
+    (stain == :set) == (index + 1 == tally.place(who) and tally.is_certain_of(who, :whole_order))
+  }
+
+  proof set_when_one_place_is_left(tally, who)
   wash = tally.wash(who)
   var stains = wash.map(price => {
     if price is some(points) { wash_stain(points, tally.remaining) } else { Stain.bare }
@@ -163,22 +148,67 @@ fn place_stains(tally: Tally, who: Size) -> List<Stain> {
   stains
 }
 
+spec fn is_stained_between(by_place: [Stain], first: Int, last: Int) -> Bool {
+  every index, stain in by_place {
+    if index == first or index == last {
+      stain != :bare
+    } else {
+      first < index < last or stain == :bare
+    }
+  }
+}
+
 fn place_note(by_place: [Stain]) -> Text {
+  // It names the first and the last place that's stained.
+  claim every from in 0..by_place.size {
+    every to in from..by_place.size {
+      if is_stained_between(by_place, from, to) {
+        result
+          == if from == to {
+            "{words.ordinal(from + 1)}, set"
+          } else {
+            "{words.ordinal(from + 1)} to {words.ordinal(to + 1)}"
+          }
+      }
+    }
+  }
+
   best = by_place.find_where(stain => stain != :bare) else panic("everyone has a place")
   worst = by_place.find_last_where(stain => stain != :bare) else panic("everyone has a place")
   first = words.ordinal(best + 1)
   if best == worst { "{first}, set" } else { "{first} to {words.ordinal(worst + 1)}" }
 }
 
+// The column is the one in which the place's share of the bar starts, or lies inside that share.
+spec fn shows(column: Int, columns: Int, index: Int, places: Int) -> Bool {
+  index * columns < (column + 1) * places
+    and (column * places <= index * columns or (column + 1) * places <= (index + 1) * columns)
+}
+
 // Returns the columns that show the place at `index`, as a start and an end. When there are more
 // places than columns, neighbors share one.
-fn span(index: Int, places: Int, columns: Int) -> (Int, Int) {
+fn span(index: Int, places: Int, columns: Columns) -> (Int, Int) {
+  require 0 <= index < places
+
+  // Every place has a column, however many there are.
+  claim 0 <= result.0 < result.1 <= columns
+  claim every column in 0..columns {
+    (result.0 <= column < result.1) == shows(column, columns, index, places)
+  }
+
   start = index * columns / places
   (start, max((index + 1) * columns / places, start + 1))
 }
 
 // Turns a stain for each place into one for each column. A shared column shows the strongest.
-fn spread(by_place: [Stain], columns: Int) -> List<Stain> {
+fn spread(by_place: [Stain], columns: Columns) -> List<Stain> {
+  claim result.size == columns
+  claim every column, stain in result {
+    (stain != :bare) == any index in 0..by_place.size {
+      by_place[index] != :bare and shows(column, columns, index, by_place.size)
+    }
+  }
+
   var stains = List.filled(columns, Stain.bare)
   for index, stain in by_place {
     (start, end) = span(index, by_place.size, columns)

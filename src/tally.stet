@@ -254,6 +254,19 @@ pub proof fn names_hold(tally: Tally, finish: Finish, who: Size) {
   claim if tally.is_certain(:top_three) { tally.within(3).has(who) == (finish.place(who) <= 3) }
 }
 
+// A wash always has the place that's held now, and has no other just when that one is certain.
+pub proof fn set_when_one_place_is_left(tally: Tally, who: Size) {
+  require who < tally.scores.size
+  claim tally.can_finish(who, tally.place(who)) and 1 <= tally.place(who) <= tally.scores.size
+  claim (tally.wash(who).count(price => price is not none) == 1)
+    == tally.is_certain_of(who, :whole_order)
+
+  prove tally.allows(Finish { scores: tally.scores })
+
+  places_decide(tally, who, :whole_order)
+  counts_one(tally.wash(who), tally.place(who) - 1)
+}
+
 // The scores that someone could finish on run from what they have to that plus all that remains.
 pub proof fn scores_in_reach(tally: Tally, who: Size, score: Int) {
   require who < tally.scores.size

@@ -252,3 +252,12 @@ proof fn sum_gains(scores: [Int], final: [Int], who: Int) {
   require 0 <= who < scores.size
   claim final[who] - scores[who] <= final.sum() - scores.sum()
 }
+
+proof fn counts_one(wash: [Points?], at: Int) {
+  require 0 <= at < wash.size, wash[at] is not none
+  claim (wash.count(price => price is not none) == 1)
+    == every index, price in wash { index == at or price is none }
+
+  count_with(wash, at, none, price => price is not none)
+  count_range(wash.with_item_at(at, none), price => price is not none)
+}
