@@ -1,5 +1,6 @@
 import ./model { FewPoints }
 import ./samples { Move, oven_of }
+import ./tally { Award }
 import ./typed
 
 // Returns the bars of the contestant called `name`: first the points, and then the places.
@@ -60,5 +61,191 @@ test "the drawn washes cover every finish, and only narrow" (
         expect points[..tip].all(cell => cell != ' ')
       }
     }
+  }
+}
+
+// One row of a printed chart: the cells of its bar, and the words beside them.
+data Row { cells: List<Char>, note: Text }
+
+// A printed chart, with its rows in the order that the contestants were entered.
+data Chart { points: List<Row> = [], places: List<Row> = [] }
+
+fn read_chart(oven: Oven, width: Width) -> Chart {
+  layout = Layout(oven, width)
+  lines = draw(oven, width).map(line => line.text())
+  var chart = Chart {}
+  for name in oven.names {
+    rows = lines.filter(line => line.starts_with("{name} ")).map(line => Row {
+      cells: copy line.char_list()[layout.left..layout.left + layout.columns],
+      note: line.char_list()[layout.left + layout.columns + 1..].map(char => "{char}").join(""),
+    })
+
+    expect rows.size == 2
+    chart.points.push(rows[0])
+    chart.places.push(rows[1])
+  }
+
+  chart
+}
+
+// The names are as long as a chart 40 wide can show, to leave it few columns.
+fn bury(scores: [Int], remaining: Int) -> Oven {
+  entrants = List.filled_by(scores.size, who => "Cousin {100 + who}: {scores[who]}")
+  oven_of(entrants.join(", "), Points(remaining))
+}
+
+// Gives `points` to one of the contestants or to nobody, if that many remain.
+fn play(edit oven: Oven, seat: Int, points: Int) {
+  who = Size(seat % (oven.names.size + 1))
+  award = Award { to: if who < oven.names.size { who } else { none }, points: Points(points) }
+  oven.add([award]) catch _ { expect points > oven.tally.remaining }
+}
+
+// Expects `row` to show the scores from `low` to `high` of `ceiling`, to the column.
+fn expect_scores(row: Row, low: Int, high: Int, ceiling: Int) {
+  expect row.note == "{low.with_commas()} to {high.with_commas()}"
+  full = Int(i128(low) * row.cells.size / ceiling)
+  tip = Int((i128(high) * row.cells.size + ceiling - 1) / ceiling)
+  expect row.cells[..full].all(cell => cell == '█')
+  expect row.cells[full..tip].all(cell => cell is '░' | '▒')
+  expect row.cells[tip..].all(cell => cell == ' ')
+}
+
+// Returns the best and the worst place that the words beside a wash allow.
+fn noted_places(row: Row) -> (Int, Int) {
+  numbers = row.note.words().filter_map(word => word.trim_chars(ascii_set("stndrh,")).to_int())
+  (numbers[0], numbers[numbers.size - 1])
+}
+
+fn expect_covered(row: Row, place: Int, places: Int) {
+  expect row.cells[(place - 1) * row.cells.size / places] != ' '
+  (best, worst) = noted_places(row)
+  expect best <= place <= worst
+}
+
+fn expect_narrower(chart: Chart, before: Chart) {
+  for who in 0..chart.points.size {
+    for column, was in before.points[who].cells {
+      expect was is not (' ' | '█') or chart.points[who].cells[column] == was
+      expect before.places[who].cells[column] != ' ' or chart.places[who].cells[column] == ' '
+    }
+
+    (best, worst) = noted_places(chart.places[who])
+    (old_best, old_worst) = noted_places(before.places[who])
+    expect old_best <= best <= worst <= old_worst
+  }
+}
+
+// Expects the chart to show all that any finish does, and nothing else.
+fn expect_exact(chart: Chart, oven: Oven, ceiling: Int) {
+  finishes = model.finishes(oven.tally.scores.map(score => Int(score)), oven.tally.remaining)
+  orders = finishes.map(finish => model.places(finish))
+  for who, row in chart.places {
+    scores = finishes.map(finish => finish[who]).sorted()
+    expect_scores(chart.points[who], scores[0], scores[scores.size - 1], ceiling)
+
+    reached = Set.of(orders.map(order => order[who])).keys().sorted()
+    for place in reached { expect_covered(row, place, oven.names.size) }
+    for column, cell in row.cells {
+      // A washed column overlaps the share of the bar that belongs to one of those places.
+      expect cell == ' ' or reached.any(place => {
+        (place - 1) * row.cells.size < (column + 1) * oven.names.size
+          and column * oven.names.size < place * row.cells.size
+      })
+    }
+
+    best = words.ordinal(reached[0])
+    worst = words.ordinal(reached[reached.size - 1])
+    expect row.note == if reached.size == 1 { "{best}, set" } else { "{best} to {worst}" }
+    expect row.cells.has('█') == (reached.size == 1)
+  }
+}
+
+type Cast = List<FewPoints> where 2 <= it.size <= 6
+type AnyWidth = Int where 40 <= it <= 130
+type Results = List<(u8, FewPoints)> where it.size <= 3
+
+// Draws a chart before each result and after the last, for as long as any points remain.
+fn expect_exact_charts(scores: [Int], remaining: Int, results: Results, width: Width) {
+  ceiling = (scores.max() else 0) + remaining
+  var oven = bury(scores, remaining)
+  var before = read_chart(oven, width)
+  expect_exact(before, oven, ceiling)
+  for (seat, points) in results {
+    play(edit oven, seat, points % 3)
+    if oven.tally.remaining == 0 { return }
+    chart = read_chart(oven, width)
+    expect_exact(chart, oven, ceiling)
+    expect_narrower(chart, before)
+    before = chart
+  }
+}
+
+test "for any cast and width, the washes and their words are those of the list of finishes" (
+  cast: Cast,
+  remaining: FewPoints,
+  results: Results,
+  width: AnyWidth,
+) {
+  expect_exact_charts(cast.map(score => Int(score)), 1 + remaining % 4, results, width)
+}
+
+test "the same holds with more places than columns" (seed: u64, results: Results) {
+  set_time_limit(120s)
+  var rng = random.new(seed)
+  size = 9 + rng.below(10)
+  spread = 1 + rng.below(2 * size)
+  scores = List.filled_by(size, _ => 1_000_000 + rng.below(spread))
+  expect Layout(bury(scores, 2), 40).columns < size
+  expect_exact_charts(scores, 2, results, 40)
+}
+
+// There are too many finishes to list, so this tries those that hand out whole units, and the one
+// that the contest really has.
+test "with scores far larger than the width, the washes still cover and only narrow" (
+  cast: Cast,
+  seed: u64,
+  width: AnyWidth,
+) {
+  var rng = random.new(seed)
+  unit = [1009, 1_000_000_007, Int.max_value() / 9][rng.below(3)]
+  opening = cast.map(units => units * unit + rng.below(3))
+  ceiling = (opening.max() else 0) + 3 * unit
+  var oven = bury(opening, 3 * unit), charts = List<Chart>()
+  for _ in 0..3 {
+    chart = read_chart(oven, width)
+    if charts.last() is some(before) { expect_narrower(chart, before) }
+    scores = oven.tally.scores
+    for who, score in scores {
+      expect_scores(chart.points[who], score, score + oven.tally.remaining, ceiling)
+    }
+
+    for gains in model.finishes(List.filled(cast.size, 0), oven.tally.remaining / unit) {
+      finish = List.filled_by(cast.size, who => scores[who] + gains[who] * unit)
+      for who, place in model.places(finish) { expect_covered(chart.places[who], place, cast.size) }
+    }
+
+    charts.push(chart)
+    play(edit oven, rng.below(cast.size + 1), rng.below(unit))
+  }
+
+  play(edit oven, rng.below(cast.size), oven.tally.remaining)
+  for who, place in model.places(oven.tally.scores.map(score => Int(score))) {
+    for chart in charts { expect_covered(chart.places[who], place, cast.size) }
+  }
+}
+
+test "a place's name stands over the column that shows it" {
+  size = each(2, 5, 9, 23, 120)
+  width: Width = each(40, 80)
+  oven = bury(List.filled_by(size, who => 10 * (size - who)), 1)
+  layout = Layout(oven, width)
+  chart = read_chart(oven, width)
+  heading = draw_places(oven, layout)[0].text()
+  expect heading.words().first() == "1st"
+  for who, row in chart.places {
+    expect row.note == "{words.ordinal(who + 1)}, set"
+    name = " {words.ordinal(who + 1)}"
+    if heading.find_bytes(name) is some(space) { expect row.cells[space + 1 - layout.left] == '█' }
   }
 }
