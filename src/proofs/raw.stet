@@ -33,9 +33,11 @@ pub proof fn point_washes_narrow(earlier: Tally, later: Tally, who: Size, layout
 // A column is washed just when it shows a place that some finish leaves `who` in.
 pub proof fn place_washes_cover(tally: Tally, who: Size, columns: Columns) {
   require who < tally.scores.size
-  claim every column, stain in spread(place_stains(tally, who), columns) {
-    (stain != :bare) == any index in 0..tally.scores.size {
-      tally.can_finish(who, index + 1) and shows(column, columns, index, tally.scores.size)
+  claim if spread(place_stains(tally, who), columns) returns stains {
+    every column, stain in stains {
+      (stain != :bare) == any index in 0..tally.scores.size {
+        tally.can_finish(who, index + 1) and shows(column, columns, index, tally.scores.size)
+      }
     }
   }
 }
