@@ -46,11 +46,14 @@ pub fn points(text: Str) -> Points {
   Points(groups.join("").to_int() else fail Mistake.too_large)
 }
 
-// Splits a list at its commas, apart from those inside a number such as 1,200.
-fn items(line: Str) -> List<Text> {
+// Splits a list at its commas, apart from those inside a number such as 1,200. If points need a
+// colon, digits that don't follow one are part of a name, which a comma ends.
+fn items(line: Str, points_need_colon: Bool) -> List<Text> {
   var found = List<Text>()
   for part in line.split(',') {
-    if edit found.last() is some(before) and continues_number(before, part) {
+    if edit found.last() is some(before)
+        and (before.has(':') or not points_need_colon)
+        and continues_number(before, part) {
       before.add(",{part}")
     } else {
       found.push(part)
@@ -74,7 +77,7 @@ fn ends_in_digit(text: Str) -> Bool { text.bytes.last() is some(byte) and byte.i
 // end in a number.
 pub fn entrants(line: Str) -> List<Entrant> {
   var found = List<Entrant>(), keys = Set<Text>()
-  for item in items(line) {
+  for item in items(line, points_need_colon: true) {
     (before, score) = item.cut(':')
     name = before.trim()
     key = unicode.name_key(name)
@@ -92,7 +95,7 @@ pub fn entrants(line: Str) -> List<Entrant> {
 pub fn command(line: Str, names: [Text]) -> Command {
   if keyword(line) is some(found) { return found }
   keys = names.map(name => unicode.name_key(name))
-  awards = items(line).map(item => award(item, keys))
+  awards = items(line, points_need_colon: false).map(item => award(item, keys))
   if awards.is_empty() { :blank } else { :result(awards) }
 }
 

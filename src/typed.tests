@@ -67,3 +67,8 @@ test "any line is read or refused" (line: Text) {
   _ = entrants(line) catch _ { [] }
   _ = command(line, names) catch _ { :blank }
 }
+
+test "a name never holds a comma, even between digits" {
+  expect entrants("Table 1,2,3, Ben").map(entrant => entrant.name) == ["Table 1", "2", "3", "Ben"]
+  expect entrants("101,102,103").map(entrant => entrant.name) == ["101", "102", "103"]
+}
