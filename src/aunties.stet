@@ -75,6 +75,9 @@ pub fn correction(mistake: Mistake) -> Remark {
     :ambiguous_name(name) => Auntie.mele.says(
       "Shout \"{name}\" here and half the yard turns round. More of the name, please."
     )
+    :unclear_comma(item) => Auntie.losa.says(
+      "Is \"{item}\" one big number, or a number and a name? Drop the comma, or put a space after."
+    )
     :repeated_name(name) =>
       Auntie.sina.says("Two called {name}? Make one of them Little {name}, like we always do.")
     :reserved_name(name) =>

@@ -20,6 +20,7 @@ pub type Mistake =
   | missing_name
   | unknown_name(Text)
   | ambiguous_name(Text)
+  | unclear_comma(Text)
   | repeated_name(Text)
   | reserved_name(Text)
   | too_few_names
@@ -71,6 +72,8 @@ fn is_digits(text: Str) -> Bool {
   not text.is_empty() and text.bytes.all(byte => byte.is_digit())
 }
 
+fn has_digit(text: [u8]) -> Bool { text.any(byte => byte.is_digit()) }
+
 fn ends_in_digit(text: Str) -> Bool { text.bytes.last() is some(byte) and byte.is_digit() }
 
 // Reads a list such as "Ana: 3, Ben, Table 7". A starting score needs its colon, since a name may
@@ -119,8 +122,15 @@ fn award(item: Str, keys: [Text]) -> Award {
 
   (name, some(amount)) = (if item.has(':') { item.cut(':') } else { item.cut_last(' ') })
     else fail Mistake.unknown_name(item)
-  if not amount.bytes.any(byte => byte.is_digit()) { fail Mistake.unknown_name(item) }
+  if not has_digit(amount) { fail Mistake.unknown_name(item) }
+  if comma_could_start_name(amount, keys) { fail Mistake.unclear_comma(item) }
   Award { to: recipient(name.trim(), keys), points: points(amount.trim()) }
+}
+
+// Where a contestant is called 102, "Ana 5,102" could be one award or two.
+fn comma_could_start_name(amount: Str, keys: [Text]) -> Bool {
+  (_, some(groups)) = amount.cut(',') else return false
+  groups.split(',').any(group => keys.any(key => key == group))
 }
 
 // Returns the contestant whose name is `name` or starts with it, or none for "nobody".
@@ -133,7 +143,8 @@ fn recipient(name: Str, keys: [Text]) -> Size? {
   who = keys.find_where(full => full.starts_with(key)) else fail Mistake.unknown_name(name)
   if keys.count(full => full.starts_with(key)) > 1 { fail Mistake.ambiguous_name(name) }
 
-  // "Table 8" is more likely a slip than eight points for Table 7.
-  if ends_in_digit(keys[who]) { fail Mistake.unknown_name(name) }
+  // "Table 8" is more likely a slip than eight points for Table 7, and "Year 7" isn't seven points
+  // for Year 7 Blue.
+  if has_digit(keys[who].bytes[key.size..]) { fail Mistake.unknown_name(name) }
   who
 }

@@ -72,3 +72,17 @@ test "a name never holds a comma, even between digits" {
   expect entrants("Table 1,2,3, Ben").map(entrant => entrant.name) == ["Table 1", "2", "3", "Ben"]
   expect entrants("101,102,103").map(entrant => entrant.name) == ["101", "102", "103"]
 }
+
+test "a number in a name that's cut short isn't taken for points" {
+  classes: List<Text> = ["Year 7 Blue", "Staff"]
+  expect command(each("Year 7", "Year 8"), classes) fails Mistake.unknown_name("Year")
+  expect command(each("Year 7 3", "year 7 b 3", "Year 7: 3"), classes) == one(0, 3)
+}
+
+test "a comma that could be in a number or before a name is refused" {
+  rooms: List<Text> = ["101", "102"]
+  expect command("101 5,102", rooms) fails Mistake.unclear_comma("101 5,102")
+  expect command("101 5, 102", rooms) == :result([to(0, 5), to(1, 1)])
+  expect command("101 5102", rooms) == one(0, 5102)
+  expect command("101 102,000", rooms) == one(0, 102_000)
+}
