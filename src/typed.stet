@@ -39,19 +39,45 @@ pub fn tidy(line: [u8]) -> Text {
 
 // Reads a whole number, such as 12, +12 or 1,200.
 pub fn points(text: Str) -> Points {
+  claim if succeeds { is_number(text, result) }
+
   groups = text.trim_prefix("+").split(',').list()
   for index, group in groups {
     if not is_digits(group) or (index > 0 and group.size != 3) { fail Mistake.not_points(text) }
   }
 
+  proof digits_of_groups(text.trim_prefix("+").bytes.parts(','))
+  proof parts_rejoin(text.trim_prefix("+"), text.trim_prefix("+").bytes.parts(','), ",")
+  prove groups.join("") == text.trim_prefix("+").bytes.filter(byte => byte.is_digit())
+  prove groups.join("") == text.bytes.filter(byte => byte.is_digit())
   Points(groups.join("").to_int() else fail Mistake.too_large)
+}
+
+proof fn digits_of_groups(groups: [[u8]]) {
+  require every group in groups {
+    every byte in group { byte.is_digit() }
+  }
+
+  claim groups.join(",").filter(byte => byte.is_digit()) == groups.join("")
+}
+
+// Returns the items of a list, without any that are blank.
+fn items(line: Str, points_need_colon: Bool) -> List<Text> {
+  pieces(line, points_need_colon).map(item => Text(item.trim())).filter(item => not item.is_empty())
 }
 
 // Splits a list at its commas, apart from those inside a number such as 1,200. If points need a
 // colon, digits that don't follow one are part of a name, which a comma ends.
-fn items(line: Str, points_need_colon: Bool) -> List<Text> {
+fn pieces(line: Str, points_need_colon: Bool) -> List<Text> {
+  // Nothing is lost, added or moved.
+  claim result.join(",") == line
+
+  proof parts_rejoin(line, line.bytes.parts(','), ",")
+  parts = line.split(',').list()
   var found = List<Text>()
-  for part in line.split(',') {
+  for at, part in parts {
+    invariant found.join(",") == parts[..at].join(",") and found.is_empty() == (at == 0)
+
     if edit found.last() is some(before)
         and (before.has(':') or not points_need_colon)
         and continues_number(before, part) {
@@ -61,7 +87,7 @@ fn items(line: Str, points_need_colon: Bool) -> List<Text> {
     }
   }
 
-  found.map(item => Text(item.trim())).filter(item => not item.is_empty())
+  found
 }
 
 fn continues_number(before: Str, after: Str) -> Bool {
@@ -76,11 +102,24 @@ fn has_digit(text: [u8]) -> Bool { text.any(byte => byte.is_digit()) }
 
 fn ends_in_digit(text: Str) -> Bool { text.bytes.last() is some(byte) and byte.is_digit() }
 
+pub spec fn can_be_told_apart(entrants: [Entrant]) -> Bool {
+  every later, entrant in entrants {
+    key = unicode.name_key(entrant.name)
+    key != nobody and every earlier in 0..later { unicode.name_key(entrants[earlier].name) != key }
+  }
+}
+
 // Reads a list such as "Ana: 3, Ben, Table 7". A starting score needs its colon, since a name may
 // end in a number.
 pub fn entrants(line: Str) -> List<Entrant> {
+  // No name could be taken for another, or for nobody.
+  claim if succeeds { result.size >= 2 and can_be_told_apart(result) }
+
   var found = List<Entrant>(), keys = Set<Text>()
   for item in items(line, points_need_colon: true) {
+    invariant can_be_told_apart(found)
+    invariant every entrant in found { keys.has(unicode.name_key(entrant.name)) }
+
     (before, score) = item.cut(':')
     name = before.trim()
     key = unicode.name_key(name)
@@ -94,10 +133,26 @@ pub fn entrants(line: Str) -> List<Entrant> {
   found
 }
 
+pub spec fn is_reading(line: Str, names: [Text], awards: [Award]) -> Bool {
+  parts = items(line, points_need_colon: false)
+  awards.size == parts.size
+    and every index, award in awards { says(parts[index], keys_of(names), award) }
+}
+
+fn keys_of(names: [Text]) -> List<Text> {
+  claim result.size == names.size
+  claim every who, name in names { result[who] == unicode.name_key(name) }
+
+  names.map(name => unicode.name_key(name))
+}
+
 // Reads a tidied line that was typed while the contestants called `names` are in the oven.
 pub fn command(line: Str, names: [Text]) -> Command {
+  // Each part of the line gives just the points that it says, to the one that it names.
+  claim if succeeds and result is :result(awards) { is_reading(line, names, awards) }
+
   if keyword(line) is some(found) { return found }
-  keys = names.map(name => unicode.name_key(name))
+  keys = keys_of(names)
   awards = items(line, points_need_colon: false).map(item => award(item, keys))
   if awards.is_empty() { :blank } else { :result(awards) }
 }
@@ -113,9 +168,25 @@ pub fn keyword(line: Str) -> Command? {
   }
 }
 
+// The item is just a whole name, for one point. Or it's a name, a colon or a space, and the points.
+pub spec fn says(item: Str, keys: [Text], award: Award) -> Bool {
+  (award.points == 1 and is_whole_name(unicode.name_key(item), keys, award.to))
+    or any at in 0..item.size {
+      item[at] is ':' | ' '
+        and refers_to(unicode.name_key(item[..at].trim()), keys, award.to)
+        and is_number(item[at + 1..].trim(), award.points)
+    }
+}
+
+pub spec fn is_number(text: [u8], number: Int) -> Bool {
+  parsed_int(text.filter(byte => byte.is_digit())) == number
+}
+
 // Reads "Ana 3" or "Ana: 3", or just "Ana" for one point. A result can't be taken back, so a name
 // may be cut short only if points follow it. Otherwise a mistyped command could be a vote.
 fn award(item: Str, keys: [Text]) -> Award {
+  claim if succeeds { says(item, keys, result) }
+
   key = unicode.name_key(item)
   if keys.find(key) is some(who) { return Award { to: who, points: 1 } }
   if key == nobody { return Award { to: none, points: 1 } }
@@ -124,6 +195,9 @@ fn award(item: Str, keys: [Text]) -> Award {
     else fail Mistake.unknown_name(item)
   if not has_digit(amount) { fail Mistake.unknown_name(item) }
   if comma_could_start_name(amount, keys) { fail Mistake.unclear_comma(item) }
+  prove item[name.size] is ':' | ' '
+    and item[..name.size] == name
+    and item[name.size + 1..] == amount
   Award { to: recipient(name.trim(), keys), points: points(amount.trim()) }
 }
 
@@ -133,8 +207,30 @@ fn comma_could_start_name(amount: Str, keys: [Text]) -> Bool {
   groups.split(',').any(group => keys.any(key => key == group))
 }
 
+pub spec fn refers_to(key: [u8], keys: [Text], to: Size?) -> Bool {
+  is_whole_name(key, keys, to) or (to is some(who) and is_short_for(key, keys, who))
+}
+
+pub spec fn is_whole_name(key: [u8], keys: [Text], to: Size?) -> Bool {
+  if to is some(who) { who < keys.size and keys[who] == key } else { key == nobody }
+}
+
+// `key` starts that contestant's name and no other, and leaves off no digit.
+pub spec fn is_short_for(key: [u8], keys: [Text], who: Size) -> Bool {
+  who < keys.size
+    and key.size > 0
+    and key != nobody
+    and (every other in 0..keys.size { key.is_prefix_of(keys[other].bytes) == (other == who) })
+    and every at in key.size..keys[who].size { not keys[who][at].is_digit() }
+}
+
 // Returns the contestant whose name is `name` or starts with it, or none for "nobody".
 fn recipient(name: Str, keys: [Text]) -> Size? {
+  claim if succeeds { refers_to(unicode.name_key(name), keys, result) }
+
+  // A whole name is never refused.
+  claim if not unicode.name_key(name).is_empty() and keys.has(unicode.name_key(name)) { succeeds }
+
   key = unicode.name_key(name)
   if key.is_empty() { fail Mistake.missing_name }
   if key == nobody { return none }

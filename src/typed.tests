@@ -86,3 +86,42 @@ test "a comma that could be in a number or before a name is refused" {
   expect command("101 5102", rooms) == one(0, 5102)
   expect command("101 102,000", rooms) == one(0, 102_000)
 }
+
+// Ways to write each of these names, and nobody's, that are easy to mistake for one another.
+const lookalikes: List<Text> = [
+  "Ana", "Anaru", "Table 7", "Table 70", "Nob", "Ask Me", "Mālia", "12",
+]
+
+table Spelling | text: Str      | who: Size? | is_whole: Bool {
+  ana          | "ana"          | 0          | true
+  anaru        | "ANARU"        | 1          | true
+  anar         | "Anar"         | 1          | false
+  table_7      | "Table 7"      | 2          | true
+  table_70     | "table 70"     | 3          | true
+  nob          | "Nob"          | 4          | true
+  ask_me       | "ask me"       | 5          | true
+  ask          | "ask"          | 5          | false
+  malia        | "Ma\u{304}lia" | 6          | true
+  twelve       | "12"           | 7          | true
+  unclaimed    | "Nobody"       | none       | true
+}
+
+type Form = bare | spaced | signed | colon | grouped
+type Round = List<(Spelling, Form, Points)> where 1 <= it.size <= 4
+
+test "a round that's written in any of the allowed ways is read as it was meant" (round: Round) {
+  var parts = List<Text>(), meant = List<Award>()
+  for (name, form, amount) in round {
+    is_vote = form == :bare and name.is_whole
+    meant.push(to(name.who, if is_vote { 1 } else { amount }))
+    parts.push(match form {
+      :bare if is_vote => "{name.text}"
+      :bare | :spaced => "{name.text}  {amount}"
+      :signed => "{name.text} +{amount}"
+      :colon => " {name.text} :{amount}"
+      :grouped => "{name.text} {amount.with_commas()}"
+    })
+  }
+
+  expect command(tidy(parts.join(", ")), lookalikes) == :result(meant)
+}
