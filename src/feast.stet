@@ -7,6 +7,7 @@ import ./race
 import ./words
 
 pub fn draw(oven: Oven, width: Width) -> List<Line> {
+  proved require oven.tally.is_certain(:whole_order)
   require oven.is_cooked()
 
   peeling_leaves(oven.title, width)

@@ -7,8 +7,8 @@ import ./mound
 import ./oven { Oven }
 import ./paint { Line, Width }
 import ./raw
-import ./tally { Award, Points, Tally, TooManyPoints }
-import ./typed { Entrant, Mistake }
+import ./tally { Award, Points, Tally, TooManyPoints, spent }
+import ./typed { Command, Entrant, Mistake }
 import ./words
 
 type Stage =
@@ -21,6 +21,29 @@ pub type Session {
   stage: Stage,
   next_move: Size? = none,  // This is none unless the made-up contest is being played.
   pub readonly is_over: Bool = false,
+}
+
+// A contest that was buried at `before` is still there, and has at most moved on.
+spec fn Stage.follows(self, before: Stage) -> Bool {
+  before is not :cooking(was)
+    or self is :cooking(now)
+      and now.names == was.names
+      and now.opening == was.opening
+      and was.results.is_prefix_of(now.results)
+      and now.tally.narrows(was.tally)
+}
+
+// All that a command may do to the oven. A blank line is the only one that plays the made-up
+// contest.
+spec fn Stage.obeys(self, command: Command, was: Oven, is_playing: Bool) -> Bool {
+  :cooking(now) = self else return false
+  match command {
+    :result(awards) if spent(awards) <= was.tally.remaining =>
+      now.results == was.results + [awards] and now.peeks == was.peeks
+    :peek(_) => now.tally == was.tally and now.results == was.results and now.nods == was.nods
+    :blank => is_playing or now == was
+    :result(_) | :ask | :help | :quit => now == was
+  }
 }
 
 // The lines to print in reply to one that was typed.
@@ -45,6 +68,17 @@ pub fn Session.open(is_demo: Bool, edit page: Page) -> Session {
 }
 
 pub fn Session.hear(edit self, line: [u8], edit page: Page) {
+  claim @stage.follows(old @stage)
+
+  // A line that can't be read changes nothing, and one that can does just what it says.
+  claim if typed.tidy(line) fails _ { self == old self }
+  claim if old @stage is :cooking(was) and typed.tidy(line) returns text {
+    (if typed.command(text, was.names) fails _ { self == old self })
+      and if typed.command(text, was.names) returns command {
+        @stage.obeys(command, was, old @next_move is not none)
+      }
+  }
+
   @answer(typed.tidy(line), edit page) catch e {
     page.say(match e {
       Mistake(mistake) => aunties.correction(mistake)
@@ -61,6 +95,17 @@ pub fn Session.close(edit self, edit page: Page) {
 }
 
 fn Session.answer(edit self, line: Str, edit page: Page) {
+  claim @stage.follows(old @stage)
+
+  // So it's true that nothing on a refused line was counted.
+  claim if fails { self == old self }
+  claim if old @stage is :cooking(was) {
+    (if typed.command(line, was.names) fails _ { fails })
+      and if typed.command(line, was.names) returns command {
+        @stage.obeys(command, was, old @next_move is not none)
+      }
+  }
+
   if edit @stage is :cooking(oven) {
     match typed.command(line, oven.names) {
       :blank => @play_move(edit page)
@@ -102,6 +147,12 @@ fn Session.prepare(edit self, line: Str, edit page: Page) {
 }
 
 fn load(title: Str, entrants: [Entrant], remaining: Points) -> Oven {
+  claim if succeeds {
+    result.names == entrants.map(entrant => entrant.name)
+      and result.tally.scores == entrants.map(entrant => entrant.score)
+      and result.tally.remaining == remaining
+  }
+
   tally = Tally.new(entrants.map(entrant => entrant.score), remaining) else fail Mistake.too_large
   Oven.new(title, entrants.map(entrant => entrant.name), tally)
 }
@@ -120,6 +171,9 @@ fn Session.start_demo(edit self, edit page: Page) {
 // Plays the next line of the made-up contest as if it had been typed. The last one ends the
 // session.
 fn Session.play_move(edit self, edit page: Page) {
+  claim @stage.follows(old @stage)
+  claim if old @next_move is none { self == old self }
+
   index = @next_move.take() else return
   (scene, line) = demo.moves[index]
   page.tell(scene)
@@ -186,6 +240,8 @@ fn show_progress(oven: Oven, edit page: Page) {
 }
 
 fn serve(oven: Oven, edit page: Page) {
+  proved require oven.tally.is_certain(:whole_order)
+
   page.lines += feast.draw(oven, page.width)
   page.gap()
   page.say(aunties.grace(oven))
