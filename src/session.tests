@@ -1,4 +1,5 @@
 import unicode
+import ./model { FewPoints }
 import ./samples { Move }
 
 // Returns the lines that are printed in reply to the last of `typed`.
@@ -136,4 +137,137 @@ test "the largest numbers are shown whole" {
     .any(row => row.ends_with("0 to 9,223,372,036,854,774,807"))
   expect reply_lines(huge + ["Ben {Int.max_value() - 1000}"], 40)
     .any(row => row.ends_with("█ 9,223,372,036,854,774,807"))
+}
+
+// A contest as someone would keep it on paper, to compare with all that a session prints.
+data Paper {
+  scores: List<Int>,
+  remaining: Int,
+  results: Int = 0,
+  holder: Int? = none,
+  story: Text = "",
+}
+
+const cousins: List<Text> = ["Ana", "Ben", "Cy", "Dee", "Eti", "Fa"]
+
+// Notes a lead change, if someone new is in front alone.
+fn Paper.note_lead(edit self) {
+  places = model.places(@scores)
+  leader = places.find(1) else panic("someone is first")
+  if places.count(place => place == 1) > 1 or @holder == leader { return }
+  deed = if @holder is some(who) { "took the lead from {cousins[who]}" } else { "led" }
+  moment = if @results == 0 { "at the start" } else { "after result {@results}" }
+  @story.add("▼ {cousins[leader]} {deed} {moment}. ")
+  @holder = leader
+}
+
+// Returns how each auntie's verdict has to start, or none if some finish could still change it.
+fn Paper.verdicts(self) -> List<Text?> {
+  [winner, top_three, whole_order] =
+    model.settled(@scores, @remaining) else panic("there are three")
+  winners = @names_in_top(1)
+  win = if winners.size == 1 { "The winner is" } else { "It's a tie:" }
+  [
+    if winner { "Auntie Mele: When! {win} {words.list(winners)}." } else { none },
+    if top_three {
+      "Auntie Sina: When! The top three: {words.list(@names_in_top(3))}."
+    } else {
+      none
+    },
+    if whole_order { "Old Auntie Losa: When!" } else { none },
+  ]
+}
+
+fn Paper.names_in_top(self, count: Int) -> List<Text> {
+  var names = List<Text>()
+  for who, is_in in model.is_in_top(count, @scores) {
+    if is_in { names.push(cousins[who]) }
+  }
+
+  names
+}
+
+fn Paper.expect_feast(self, said: Str) {
+  places = model.places(@scores)
+  bars = said.chars.filter(char => char is not '█'..='▏').map(char => "{char}").join("")
+  for who, place in places {
+    expect bars.words()
+      .list()
+      .join(" ")
+      .contains(" {words.ordinal(place)} {cousins[who]} {@scores[who]} ")
+  }
+
+  for place in 1..=@scores.size {
+    rosettes = if place <= 3 { places.count(held => held == place) } else { 0 }
+    expect said.count("( {words.ordinal(place)} )") == rosettes
+  }
+
+  story = if @story.is_empty() { "Nobody was ever in front alone. " } else { @story[..] }
+  expect said.contains("keep their lanes. {story}Auntie")
+}
+
+fn Session.reply_to(edit self, line: Str) -> Text {
+  var page = Page(80)
+  @hear(line, edit page)
+  unicode.words(page.lines.map(each => each.text()).join(" ")).join(" ")
+}
+
+type Turn = gives(Seat, FewPoints) | slips(Seat) | peeks | asks | helps | waits
+type Seat = Int where 0 <= it <= 6
+type Opening = List<FewPoints> where 2 <= it.size <= cousins.size
+type Turns = List<Turn> where it.size <= 8
+
+test "all that's said of who won, who led and when agrees with a contest kept on paper" (
+  opening: Opening,
+  remaining: FewPoints,
+  turns: Turns,
+) {
+  var paper = Paper { scores: opening.map(score => Int(score)), remaining }
+  paper.note_lead()
+  var session = Session { stage: :needs_title }
+  _ = session.reply_to("Vote")
+  _ = session.reply_to(
+    List.filled_by(opening.size, who => "{cousins[who]}: {opening[who]}").join(", ")
+  )
+  var said = session.reply_to("{remaining}"), known: List<Text?> = [none, none, none]
+
+  // The last points go one by one, so that every contest reaches its feast.
+  for turn in turns + List.filled_by(6, at => Turn.gives(Seat(at), 1)) + [:waits] {
+    // Each auntie speaks up just once, as soon as she can, and never changes her answer.
+    verdicts = paper.verdicts()
+    news = verdicts.filter(verdict => not known.has(verdict)).filter_map(verdict => verdict)
+    expect said.count("When!") == news.size and news.all(verdict => said.contains(verdict))
+    expect known.all(verdict => verdict is none or verdicts.has(verdict))
+    if known[2] is none {
+      expect said.contains("F E A S T") == (verdicts[2] is not none)
+      if verdicts[2] is not none { paper.expect_feast(said) }
+    }
+
+    known = verdicts
+    said = match turn {
+      :gives(seat, points) => {
+        who = seat % (opening.size + 1)
+        if points <= paper.remaining {
+          if who < opening.size { paper.scores[who] += points }
+          paper.remaining -= points
+          paper.results += 1
+          paper.note_lead()
+        }
+
+        session.reply_to("{if who < opening.size { cousins[who][..] } else { "nobody" }} {points}")
+      }
+      :slips(seat) => session.reply_to("{cousins[seat % opening.size]} 1, Zed 1")
+      :peeks => session.reply_to("peek Ana 1")
+      :helps => session.reply_to("help")
+      :waits => session.reply_to("")
+      :asks => {
+        asked = session.reply_to("ask")
+        expect asked.count("Not yet.") == known.count(verdict => verdict is none)
+        expect known.all(verdict => verdict is not some(text) or asked.contains(text))
+        ""
+      }
+    }
+  }
+
+  paper.expect_feast(session.reply_to("peek"))
 }
