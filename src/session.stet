@@ -70,6 +70,9 @@ pub fn Session.open(is_demo: Bool, edit page: Page) -> Session {
 pub fn Session.hear(edit self, line: [u8], edit page: Page) {
   claim @stage.follows(old @stage)
 
+  // The made-up contest's results never turn up in one of your own.
+  claim if old @stage is :cooking(_) and old @next_move is none { @next_move is none }
+
   // A line that can't be read changes nothing, and one that can does just what it says.
   claim if typed.tidy(line) fails _ { self == old self }
   claim if old @stage is :cooking(was) and typed.tidy(line) returns text {
@@ -96,6 +99,7 @@ pub fn Session.close(edit self, edit page: Page) {
 
 fn Session.answer(edit self, line: Str, edit page: Page) {
   claim @stage.follows(old @stage)
+  claim if old @stage is :cooking(_) and old @next_move is none { @next_move is none }
 
   // So it's true that nothing on a refused line was counted.
   claim if fails { self == old self }
