@@ -35,8 +35,6 @@ fn Layout.new(oven: Oven, width: Width) -> Layout {
   prove every who in 0..oven.names.size {
     oven.tally.scores[who] + oven.tally.remaining
       <= oven.opening.scores[who] + oven.opening.remaining
-  } by {
-    reach_only_narrows(oven.opening, oven.tally, who)
   }
 
   ceiling = (oven.opening.scores.max() else 0) + oven.opening.remaining

@@ -261,8 +261,6 @@ pub proof fn set_when_one_place_is_left(tally: Tally, who: Size) {
   claim (tally.wash(who).count(price => price is not none) == 1)
     == tally.is_certain_of(who, :whole_order)
 
-  prove tally.allows(Finish { scores: tally.scores })
-
   places_decide(tally, who, :whole_order)
   counts_one(tally.wash(who), tally.place(who) - 1)
 }
@@ -295,9 +293,7 @@ pub proof fn reach_only_narrows(earlier: Tally, later: Tally, who: Size) {
   claim later.scores[who] + later.remaining <= earlier.scores[who] + earlier.remaining
 
   scores_in_reach(later, who, later.scores[who])
-  scores_in_reach(earlier, who, later.scores[who])
   scores_in_reach(later, who, later.scores[who] + later.remaining)
-  scores_in_reach(earlier, who, later.scores[who] + later.remaining)
 }
 
 // No place ever joins a wash.

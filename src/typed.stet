@@ -47,9 +47,6 @@ pub fn points(text: Str) -> Points {
   }
 
   proof digits_of_groups(text.trim_prefix("+").bytes.parts(','))
-  proof parts_rejoin(text.trim_prefix("+"), text.trim_prefix("+").bytes.parts(','), ",")
-  prove groups.join("") == text.trim_prefix("+").bytes.filter(byte => byte.is_digit())
-  prove groups.join("") == text.bytes.filter(byte => byte.is_digit())
   Points(groups.join("").to_int() else fail Mistake.too_large)
 }
 
@@ -117,7 +114,6 @@ pub fn entrants(line: Str) -> List<Entrant> {
 
   var found = List<Entrant>(), keys = Set<Text>()
   for item in items(line, points_need_colon: true) {
-    invariant can_be_told_apart(found)
     invariant every entrant in found { keys.has(unicode.name_key(entrant.name)) }
 
     (before, score) = item.cut(':')
@@ -195,9 +191,6 @@ fn award(item: Str, keys: [Text]) -> Award {
     else fail Mistake.unknown_name(item)
   if not has_digit(amount) { fail Mistake.unknown_name(item) }
   if comma_could_start_name(amount, keys) { fail Mistake.unclear_comma(item) }
-  prove item[name.size] is ':' | ' '
-    and item[..name.size] == name
-    and item[name.size + 1..] == amount
   Award { to: recipient(name.trim(), keys), points: points(amount.trim()) }
 }
 

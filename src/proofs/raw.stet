@@ -14,8 +14,6 @@ pub proof fn point_washes_cover(tally: Tally, finish: Finish, who: Size, layout:
     (if layout.reaches(finish.scores[who], column) { stain != :bare })
       and (if stain == :set { layout.fills(finish.scores[who], column) })
   }
-
-  scores_in_reach(tally, who, finish.scores[who])
 }
 
 // A column that's bare stays bare, and one that has set stays set.

@@ -210,8 +210,6 @@ proof fn ranking_has_everyone(scores: [Int], ranking: [Int]) {
   claim ranking.all_distinct(who => who)
   claim every who in ranking { 0 <= who < scores.size }
   claim every who in 0..scores.size { ranking.has(who) }
-
-  permutation_distinct(ranking, range_list(0, scores.size), who => who)
 }
 
 // `who` has at least the score that stands at `places` in the ranking, if it's that long.
@@ -225,39 +223,23 @@ proof fn cut_decides(scores: [Int], ranking: [Int], places: Int, who: Int) {
   claim (Finish { scores }.place(who) <= places) == makes_the_cut(scores, ranking, places, who)
 
   own = score_of(scores, who)
-  prove range_list(0, scores.size).map(each => score_of(scores, each)) == scores
   prove scores.count(score => score > own) == count_above(scores, ranking, own)
-  if places > ranking.size {
-    prove scores.count(score => score > own) < scores.size
-  } else if makes_the_cut(scores, ranking, places, who) {
-    prove ranking == ranking[..places - 1] + ranking[places - 1..]
-    prove every other in ranking[places - 1..] { score_of(scores, other) <= own }
-    prove count_above(scores, ranking[places - 1..], own) == 0
-  } else {
-    prove ranking == ranking[..places] + ranking[places..]
-    prove every other in ranking[..places] { score_of(scores, other) > own }
+  if not makes_the_cut(scores, ranking, places, who) {
+    // Everyone before the cut is in front of `who`.
     prove count_above(scores, ranking[..places], own) == places
+  } else if places <= ranking.size {
+    // Nobody from the cut on is in front of `who`.
+    prove ranking == ranking[..places - 1] + ranking[places - 1..]
   }
 }
 
 proof fn gain_is_limited(tally: Tally, finish: Finish, who: Int) {
   require tally.allows(finish), 0 <= who < tally.scores.size
   claim finish.scores[who] <= tally.scores[who] + tally.remaining
-
-  sum_gains(tally.scores, finish.scores, who)
-}
-
-proof fn sum_gains(scores: [Int], final: [Int], who: Int) {
-  require final.size == scores.size, every each in 0..scores.size { final[each] >= scores[each] }
-  require 0 <= who < scores.size
-  claim final[who] - scores[who] <= final.sum() - scores.sum()
 }
 
 proof fn counts_one(wash: [Points?], at: Int) {
   require 0 <= at < wash.size, wash[at] is not none
   claim (wash.count(price => price is not none) == 1)
     == every index, price in wash { index == at or price is none }
-
-  count_with(wash, at, none, price => price is not none)
-  count_range(wash.with_item_at(at, none), price => price is not none)
 }
