@@ -146,6 +146,7 @@ data Paper {
   results: Int = 0,
   holder: Int? = none,
   story: Text = "",
+  nods: Text = "",
 }
 
 const cousins: List<Text> = ["Ana", "Ben", "Cy", "Dee", "Eti", "Fa"]
@@ -156,9 +157,26 @@ fn Paper.note_lead(edit self) {
   leader = places.find(1) else panic("someone is first")
   if places.count(place => place == 1) > 1 or @holder == leader { return }
   deed = if @holder is some(who) { "took the lead from {cousins[who]}" } else { "led" }
-  moment = if @results == 0 { "at the start" } else { "after result {@results}" }
-  @story.add("▼ {cousins[leader]} {deed} {moment}. ")
+  @story.add("▼ {cousins[leader]} {deed} {@moment()}. ")
   @holder = leader
+}
+
+// Notes a nod for each question that has just been settled.
+fn Paper.note_nods(edit self) {
+  knew = [
+    "Auntie Mele knew the winner",
+    "Auntie Sina knew the top three",
+    "Old Auntie Losa knew the whole order",
+  ]
+  for index, is_settled in model.settled(@scores, @remaining) {
+    if is_settled and not @nods.contains(knew[index]) {
+      @nods.add("{knew[index]} {@moment()}, with {words.points(@remaining)} out. ")
+    }
+  }
+}
+
+fn Paper.moment(self) -> Text {
+  if @results == 0 { "at the start" } else { "after result {@results}" }
 }
 
 // Returns how each auntie's verdict has to start, or none if some finish could still change it.
@@ -203,7 +221,7 @@ fn Paper.expect_feast(self, said: Str) {
   }
 
   story = if @story.is_empty() { "Nobody was ever in front alone. " } else { @story[..] }
-  expect said.contains("keep their lanes. {story}Auntie")
+  expect said.contains("keep their lanes. {story}{@nods}── RIBBONS")
 }
 
 fn Session.reply_to(edit self, line: Str) -> Text {
@@ -224,6 +242,7 @@ test "all that's said of who won, who led and when agrees with a contest kept on
 ) {
   var paper = Paper { scores: opening.map(score => Int(score)), remaining }
   paper.note_lead()
+  paper.note_nods()
   var session = Session { stage: :needs_title }
   _ = session.reply_to("Vote")
   _ = session.reply_to(
@@ -252,6 +271,7 @@ test "all that's said of who won, who led and when agrees with a contest kept on
           paper.remaining -= points
           paper.results += 1
           paper.note_lead()
+          paper.note_nods()
         }
 
         session.reply_to("{if who < opening.size { cousins[who][..] } else { "nobody" }} {points}")
