@@ -56,6 +56,7 @@ proof fn digits_of_groups(groups: [[u8]]) {
   }
 
   claim groups.join(",").filter(byte => byte.is_digit()) == groups.join("")
+  claim every byte in groups.join(",") { byte.is_digit() or byte == ',' }
 }
 
 // Returns the items of a list, without any that are blank.
@@ -174,8 +175,10 @@ pub spec fn says(item: Str, keys: [Text], award: Award) -> Bool {
     }
 }
 
+// The text has the number's digits, and at most some commas and a leading plus besides.
 pub spec fn is_number(text: [u8], number: Int) -> Bool {
   parsed_int(text.filter(byte => byte.is_digit())) == number
+    and every at, byte in text { byte.is_digit() or byte == ',' or (at == 0 and byte == '+') }
 }
 
 // Reads "Ana 3" or "Ana: 3", or just "Ana" for one point. A result can't be taken back, so a name
