@@ -17,6 +17,7 @@
 4. A wash only ever narrows.
 5. Peeking never alters the numbers.
 6. A result counts in full or not at all, and never for more points than remain.
+7. A line gives points only to those whom it names, and any other line leaves the numbers alone.
 
 ## Other rules
 - Contestants who are level share a place, and the next place is skipped: 1st, 1st, 3rd. So the top

@@ -50,19 +50,58 @@ a place. A result can't be taken back. NOTES.md has the smaller rules.
 
 ## What's proved
 
-These hold for any number of contestants and any scores, of the numbers behind the chart:
+These hold for any number of contestants and any scores, of the values behind what's printed.
 
-- An auntie has nodded exactly when no finish could change her answer. She nods at the very result
-  that makes it so, and the answer stays the same from then on.
-- A contestant's wash holds every place that some finish leaves them in, and no other.
-- No result ever adds a place to a wash.
+**The aunties**
+- An auntie has nodded exactly when no finish could change her answer. She nods once, at the very
+  result that makes it so, and the answer stays the same from then on. Her verdict starts with
+  "When!" just when she has nodded.
+- The lists of winners and of the top three hold everyone in such a place, once, and nobody else.
+  When she has nodded, every finish has the same ones.
+- The feast is never drawn before the whole order is certain, and by then all three have nodded.
+
+**The washes**
+- A contestant's wash holds every place that some finish leaves them in, and no other. No result
+  ever adds a place to it. A place is set just when it's the only one left, and the words for a
+  wash give its best and its worst place.
+- However few columns a chart has, every place has one, and a column is washed just when one of its
+  places can be reached.
+- The bar of any finish lies inside the wash over points, and fills all that's shown as set.
+- At any one width, the scales stay the same all through a contest. A column that's bare stays
+  bare, and a column of points that has set stays set.
+
+**The results**
+- Each part of a line that's read as a result gives just the points that it says, to the contestant
+  whom it names: in full, or by a start that no other name shares. No two contestants' names are
+  the same apart from case.
+- A result that was read is refused just when it has more points than remain. Otherwise each
+  contestant gets exactly their points.
+- A refused line, `ask`, `help` and `quit` leave the oven as it was. So does a blank line, except
+  in the made-up contest.
 - Peeking leaves the scores, the points remaining, the results and the nods as they were.
-- A result is refused, and changes nothing, just when it has more points than remain. Otherwise
-  each contestant gets exactly their points.
+- The scores are always the starting ones plus the results. No result, peek or nod is taken back.
+
+**The feast**
+- The lead changes are just the moments when someone new was in front alone, each with who took the
+  lead and from whom.
+- Each of the top three has one rosette, with their name and their place.
 
 ## What's only tested
 
-Reading the typed lines, and all that's printed: the aunties' words and the names in them, how the
-washes are drawn and shaded, the range of points on each bar, the mound and the feast. On small
-contests, the drawn washes are compared with a list of every possible finish. Freedom from crashes
-isn't proved: indexes and arithmetic are checked at run time.
+The proofs stop where those values are put on the page, and where a line is sorted into its kind.
+
+- **Reading.** Tidying a line, telling a command from a result, splitting it into its parts, which
+  lines can't be read, the starting scores, and handing the three opening answers to the oven.
+  Generated rounds with look-alike names have to be read as they were meant. Comparing names
+  without case is left to the `unicode` library.
+- **Speaking.** That an auntie speaks up when she nods, and which list of names goes in her
+  sentence. Whole sessions are compared with a contest kept on paper, as are the feast's places,
+  scores, lead changes and nods.
+- **Drawing.** That each wash lands on its contestant's row, the range of points beside a bar, the
+  shading, the spelling of "2nd", the mound, the bars, the ribbons and the thumbprints. Printed
+  charts are compared with a list of every finish, for casts of 2 to 6 at many widths and for
+  crowds with more places than columns. With huge scores, they're compared with a sample of
+  finishes.
+
+Counting a result into the scores is proved never to overflow. Otherwise freedom from crashes isn't
+proved: indexes and arithmetic are checked at run time.
