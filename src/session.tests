@@ -291,3 +291,8 @@ test "all that's said of who won, who led and when agrees with a contest kept on
 
   paper.expect_feast(session.reply_to("peek"))
 }
+
+test "a result that follows a peek on its line isn't passed over in silence" {
+  line = each("peek Joe, Ana 3", "uncover Joe, Ana", "peek Ana: 3")
+  expect reply_in_vote([line]).contains("Nothing on that line was counted.")
+}
