@@ -148,6 +148,11 @@ pub fn command(line: Str, names: [Text]) -> Command {
   // Each part of the line gives just the points that it says, to the one that it names.
   claim if succeeds and result is :result(awards) { is_reading(line, names, awards) }
 
+  // No result is passed over. A line that has a list or a score in it is counted or refused.
+  claim if succeeds and (line.has(',') or line.has(':')) {
+    result is :result(_) or items(line, points_need_colon: false).is_empty()
+  }
+
   if keyword(line) is some(found) { return found }
   keys = keys_of(names)
   awards = items(line, points_need_colon: false).map(item => award(item, keys))
