@@ -78,6 +78,9 @@ pub fn correction(mistake: Mistake) -> Remark {
     :unclear_comma(item) => Auntie.losa.says(
       "Is \"{item}\" one big number, or a number and a name? Drop the comma, or put a space after."
     )
+    :crowded_peek => Auntie.mele.says(
+      "Peek or score, darling, not both at once. A peek gets its own line, with no comma or colon."
+    )
     :repeated_name(name) =>
       Auntie.sina.says("Two called {name}? Make one of them Little {name}, like we always do.")
     :reserved_name(name) =>

@@ -21,6 +21,7 @@ pub type Mistake =
   | unknown_name(Text)
   | ambiguous_name(Text)
   | unclear_comma(Text)
+  | crowded_peek
   | repeated_name(Text)
   | reserved_name(Text)
   | too_few_names
@@ -153,7 +154,11 @@ pub fn command(line: Str, names: [Text]) -> Command {
     result is :result(_) or items(line, points_need_colon: false).is_empty()
   }
 
-  if keyword(line) is some(found) { return found }
+  if keyword(line) is some(found) {
+    if line.has(',') or line.has(':') { fail Mistake.crowded_peek }
+    return found
+  }
+
   keys = keys_of(names)
   awards = items(line, points_need_colon: false).map(item => award(item, keys))
   if awards.is_empty() { :blank } else { :result(awards) }
