@@ -79,6 +79,11 @@ test "a number in a name that's cut short isn't taken for points" {
   expect command(each("Year 7 3", "year 7 b 3", "Year 7: 3"), classes) == one(0, 3)
 }
 
+test "nor is a number in a name that's written in another script" {
+  expect command("Table 7", ["Table ７", "Staff"]) fails Mistake.unknown_name("Table")
+  expect command("فريق 7", ["فريق ٧", "Staff"]) fails Mistake.unknown_name("فريق")
+}
+
 test "a comma that could be in a number or before a name is refused" {
   rooms: List<Text> = ["101", "102"]
   expect command("101 5,102", rooms) fails Mistake.unclear_comma("101 5,102")
