@@ -221,13 +221,15 @@ pub spec fn is_whole_name(key: [u8], keys: [Text], to: Size?) -> Bool {
   if to is some(who) { who < keys.size and keys[who] == key } else { key == nobody }
 }
 
-// `key` starts that contestant's name and no other, and leaves off no digit.
+// `key` starts that contestant's name and no other, and leaves off no numeral of any script.
 pub spec fn is_short_for(key: [u8], keys: [Text], who: Size) -> Bool {
   who < keys.size
     and key.size > 0
     and key != nobody
     and (every other in 0..keys.size { key.is_prefix_of(keys[other].bytes) == (other == who) })
-    and every at in key.size..keys[who].size { not keys[who][at].is_digit() }
+    and every char in keys[who][key.size..].chars {
+      unicode.category(char) is not (:decimal_number | :letter_number | :other_number)
+    }
 }
 
 // Returns the contestant whose name is `name` or starts with it, or none for "nobody".
