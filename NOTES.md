@@ -26,8 +26,8 @@
 - A contest has at least two contestants, and nobody joins or leaves once it's buried.
 - Names are compared without case. A name can't hold a comma or a colon, be `nobody`, or read as a
   command.
-- A name may be cut short only when points follow it, no other name starts that way, and no digit is
-  cut off. So `Year 7` isn't seven points for Year 7 Blue.
+- A name may be cut short only when points follow it, no other name starts that way, and no numeral
+  of any script is cut off. So `Year 7` isn't seven points for Year 7 Blue.
 - A whole name is read as one vote before it's read as a name and points. With an Ana and an Ana 2,
   Ana gets two points by `Ana: 2`.
 - A comma between digits is part of the points, as in `Ana 5,102`. If someone is called 102, that

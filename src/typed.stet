@@ -97,7 +97,9 @@ fn is_digits(text: Str) -> Bool {
   not text.is_empty() and text.bytes.all(byte => byte.is_digit())
 }
 
-fn has_digit(text: [u8]) -> Bool { text.any(byte => byte.is_digit()) }
+fn has_numeral(text: Str) -> Bool {
+  text.chars.any(char => unicode.category(char) is :decimal_number | :letter_number | :other_number)
+}
 
 fn ends_in_digit(text: Str) -> Bool { text.bytes.last() is some(byte) and byte.is_digit() }
 
@@ -202,7 +204,7 @@ fn award(item: Str, keys: [Text]) -> Award {
 
   (name, some(amount)) = (if item.has(':') { item.cut(':') } else { item.cut_last(' ') })
     else fail Mistake.unknown_name(item)
-  if not has_digit(amount) { fail Mistake.unknown_name(item) }
+  if not has_numeral(amount) { fail Mistake.unknown_name(item) }
   if comma_could_start_name(amount, keys) { fail Mistake.unclear_comma(item) }
   Award { to: recipient(name.trim(), keys), points: points(amount.trim()) }
 }
@@ -249,6 +251,6 @@ fn recipient(name: Str, keys: [Text]) -> Size? {
 
   // "Table 8" is more likely a slip than eight points for Table 7, and "Year 7" isn't seven points
   // for Year 7 Blue.
-  if has_digit(keys[who].bytes[key.size..]) { fail Mistake.unknown_name(name) }
+  if has_numeral(keys[who][key.size..]) { fail Mistake.unknown_name(name) }
   who
 }
