@@ -16,6 +16,11 @@ test "points are whole numbers from zero up" {
   expect points("9223372036854775808") fails Mistake.too_large
 }
 
+test "a comma that can't be marking thousands isn't dropped" {
+  expect command("Ana 0,500", names) fails Mistake.not_points("0,500")
+  expect entrants("Ana: 1200,101,Ben") fails Mistake.not_points("1200,101")
+}
+
 test "a starting score follows a colon" {
   expect entrants("Ana: 1,200, Table 7,Ben :3,") == [
     Entrant { name: "Ana", score: 1200 },
