@@ -21,6 +21,25 @@ test "a comma that can't be marking thousands isn't dropped" {
   expect entrants("Ana: 1200,101,Ben") fails Mistake.not_points("1200,101")
 }
 
+test "a number with commas is read just when they mark its thousands" {
+  digits = each("0000000", "0500000", "1200101").first_bytes(each(1..8))
+
+  // Each bit puts a comma before one of the digits, counting from the last.
+  commas = each(1..1 << digits.size)
+  var text = ""
+  for at, digit in digits.bytes {
+    if (commas >> (digits.size - 1 - at)) % 2 == 1 { text.push(',') }
+    text.push_char(Char(digit))
+  }
+
+  thousands = if digits.size > 6 { 0b100100 } else if digits.size > 3 { 0b100 } else { 0 }
+  if commas == thousands and not digits.starts_with("0") {
+    expect points(text) == digits.to_int()
+  } else {
+    expect points(text) fails Mistake.not_points(_)
+  }
+}
+
 test "a starting score follows a colon" {
   expect entrants("Ana: 1,200, Table 7,Ben :3,") == [
     Entrant { name: "Ana", score: 1200 },
