@@ -31,7 +31,7 @@
 - A whole name is read as one vote before it's read as a name and points. With an Ana and an Ana 2,
   Ana gets two points by `Ana: 2`.
 - A comma between digits is part of the points, as in `Ana 5,102`. If someone is called 102, that
-  line is refused as unclear.
+  line is refused as unclear. A comma that isn't marking thousands, as in `Ana 0,500`, is refused.
 - A peek has its line to itself. One with a comma or a colon is refused, as it may hold a result.
 - The lead changes when someone new is in front alone. Drawing level doesn't take it.
 - A line that's refused is answered on standard output, and doesn't change the exit code.

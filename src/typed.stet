@@ -42,13 +42,14 @@ pub fn tidy(line: [u8]) -> Text {
 pub fn points(text: Str) -> Points {
   claim if succeeds { is_number(text, result) }
 
-  groups = text.trim_prefix("+").split(',').list()
-  for index, group in groups {
-    if not is_digits(group) or (index > 0 and group.size != 3) { fail Mistake.not_points(text) }
-  }
+  unsigned = text.trim_prefix("+")
+  groups = unsigned.split(',').list()
+  if not groups.all(group => is_digits(group)) { fail Mistake.not_points(text) }
 
-  proof digits_of_groups(text.trim_prefix("+").bytes.parts(','))
-  Points(groups.join("").to_int() else fail Mistake.too_large)
+  proof digits_of_groups(unsigned.bytes.parts(','))
+  number = groups.join("").to_int() else fail Mistake.too_large
+  if groups.size > 1 and unsigned != number.with_commas() { fail Mistake.not_points(text) }
+  Points(number)
 }
 
 proof fn digits_of_groups(groups: [[u8]]) {
