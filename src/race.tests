@@ -37,6 +37,18 @@ test "a contest with no results has straight ribbons" {
   expect rows(oven_of("Ana: 1, Ben: 2", 0))[1] == "████████████████Ben█████████████████ Ben"
 }
 
+// Returns all that's written on the ribbon of `who`.
+fn labels_on(oven: Oven, who: Size, width: Width) -> List<Text> {
+  style = Style { color: :black, background: paint.dye_of(who).color() }
+  draw(oven, width)
+    .flat_map(line => line.runs.filter(run => run.style == style).map(run => run.text))
+}
+
+test "Anaru's ribbon isn't labeled Ana" {
+  oven = oven_of("Ana, Anaru", 7, ["Ana", "Anaru 2", "Ana 2", "Anaru 2"])
+  expect not labels_on(oven, 1, each(40, 44, 48)).has("Ana")
+}
+
 type FewColumns = Int where 30 <= it <= 90
 
 test "at each stop, the ribbons are in the order of the scores then" (
