@@ -1,4 +1,5 @@
 import ./samples { Move, oven_of }
+import ./tally { Award }
 
 fn rows(oven: Oven) -> List<Text> { draw(oven, 40).map(line => line.text()) }
 
@@ -50,6 +51,25 @@ test "Anaru's ribbon isn't labeled Ana" {
 }
 
 type FewColumns = Int where 30 <= it <= 90
+
+type AnyWidth = Int where 40 <= it <= 130
+
+test "a ribbon says its owner's whole name, or shows that it's been cut" (
+  width: AnyWidth,
+  moves: List<Move>,
+) {
+  var oven = oven_of("Ana, Anaru, Table 1, Table 12, 芋芋芋芋芋", 3 * moves.size)
+  for move in moves {
+    :score(seat, gain) = move else continue
+    oven.add([Award { to: Size(seat % oven.names.size), points: gain }])
+  }
+
+  for who, name in oven.names {
+    for label in labels_on(oven, who, width) {
+      expect label == name or (label.strip_suffix("…") is some(start) and name.starts_with(start))
+    }
+  }
+}
 
 test "at each stop, the ribbons are in the order of the scores then" (
   columns: FewColumns,
