@@ -146,7 +146,7 @@ fn glyph(upper: Size?, lower: Size?) -> (Text, Style)? {
 
 // Writes as much of the name as fits on a level stretch, so that it can be followed without color.
 fn draw_label(edit canvas: Canvas, left: Int, row: Int, columns: Int, name: Str, dye: Dye) {
-  label = unicode.truncate(name, columns, "")
+  label = unicode.truncate(name, columns)
   style = Style { color: :black, background: dye.color() }
   canvas.put(left + (columns - paint.width_of(label)) / 2, row, label, style)
 }
