@@ -32,3 +32,8 @@ test "each peek leaves a thumbprint" {
   expect feast.count(" ((@))") == 2  // Under the ribbons, peeks at the same moment share one.
   expect served(oven_of("A, B", 0)).contains("None.")
 }
+
+test "a thumbprint says which result it came after, even in the millions" {
+  print = Card { picture: ["@"], dye: paint.earth, caption: [words.moment(1_100_000)] }
+  expect rows(cards(List.filled(4, print), 80)).join(" ").count("1100000") == 4
+}

@@ -34,6 +34,11 @@ test "a long contest is drawn at even stops, and no lead change is left out of i
   expect drawn.count(row => row.contains("took the lead")) == 200
 }
 
+test "the first result's number doesn't run into the word before it" {
+  drawn = draw(oven_of("Grandkids, Ben", 17, List.filled(17, "Ben"[..])), 80)
+  expect drawn[5].text().words().first() == "start"
+}
+
 test "a contest with no results has straight ribbons" {
   expect rows(oven_of("Ana: 1, Ben: 2", 0))[1] == "████████████████Ben█████████████████ Ben"
 }
