@@ -37,3 +37,12 @@ test "a thumbprint says which result it came after, even in the millions" {
   print = Card { picture: ["@"], dye: paint.earth, caption: [words.moment(1_100_000)] }
   expect rows(cards(List.filled(4, print), 80)).join(" ").count("1100000") == 4
 }
+
+type AnyWidth = Int where 40 <= it <= 130
+
+test "a card shows every word of its caption whole" (numbers: List<u32>, width: AnyWidth) {
+  captions = numbers.map(number => words.moment(number))
+  dealt = captions.map(caption => Card { picture: [], dye: paint.earth, caption: [caption] })
+  shown = rows(cards(dealt, width)).join(" ")
+  expect shown.words().list().sorted() == captions.join(" ").words().list().sorted()
+}

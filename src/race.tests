@@ -57,6 +57,25 @@ test "Anaru's ribbon isn't labeled Ana" {
 
 type FewColumns = Int where 30 <= it <= 90
 
+test "each number on the axis is whole, stands apart, and is under its own stop" (
+  columns: FewColumns,
+  count: u8,
+) {
+  track = Track(columns, Size(each(1, 1000, 1_000_000) * Int(count)))
+  var canvas = Canvas()
+  draw_axis(edit canvas, 0, track)
+  axis = canvas.lines()[0].text()
+  labels = axis.words().list()
+  expect labels[0] == "start" and (track.results == 0 or labels.last() == "{track.results}")
+
+  stops = List.filled_by(track.legs, leg => track.results_at(Size(leg + 1)))
+  for label in labels[1..] {
+    results = stops.first_where(each => "{each}" == label) else panic("{label} isn't a stop")
+    left = "{axis} ".find_bytes(" {label} ") else panic("it's on the axis")
+    expect left < track.column_of(results) <= left + label.size
+  }
+}
+
 type AnyWidth = Int where 40 <= it <= 130
 
 test "a ribbon says its owner's whole name, or shows that it's been cut" (
