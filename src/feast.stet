@@ -88,7 +88,8 @@ fn cards(all: [Card], width: Width) -> List<Line> {
     var canvas = Canvas()
     columns = width / dealt.size
     for index, card in dealt {
-      for row, text in card.picture + card.caption {
+      caption = card.caption.flat_map(text => paint.wrap(text, columns - 1))
+      for row, text in card.picture + caption {
         style = if row < card.picture.size { card.dye.bold_ink() } else { paint.plain }
         put_centered(edit canvas, index * columns, columns - 1, row, text, style)
       }

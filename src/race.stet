@@ -163,11 +163,23 @@ fn draw_thumbprints(edit canvas: Canvas, bottom: Int, oven: Oven, track: Track) 
   for column in columns { canvas.put(column, bottom, "@", paint.earth.bold_ink()) }
 }
 
+// Returns what the axis says under a stop, and the column in which that starts.
+fn Track.label_at(self, stop: Size) -> (Text, Int) {
+  results = @results_at(stop)
+  label = if results == 0 { "start" } else { "{results}" }
+  (label, @column_of(results) - label.size / 2)
+}
+
+// Labels the first and the last stop, and those between whose labels wouldn't touch another.
 fn draw_axis(edit canvas: Canvas, row: Int, track: Track) {
+  (_, last_left) = track.label_at(track.legs)
+  var free_from = 0
   for stop in 0..=track.legs {
-    results = track.results_at(stop)
-    label = if results == 0 { "start" } else { "{results}" }
-    canvas.put(track.column_of(results) - label.size / 2, row, label, paint.faint)
+    (label, left) = track.label_at(stop)
+    if stop == track.legs or (free_from <= left and left + label.size < last_left) {
+      canvas.put(left, row, label, paint.faint)
+      free_from = left + label.size + 1
+    }
   }
 }
 
