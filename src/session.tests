@@ -296,3 +296,12 @@ test "a result that follows a peek on its line isn't passed over in silence" {
   line = each("peek Joe, Ana 3", "uncover Joe, Ana", "peek Ana: 3")
   expect reply_in_vote([line]).contains("Nothing on that line was counted.")
 }
+
+test "the charts say who is who, though the names only differ at their ends" {
+  days = ["Monday: 6", "Tuesday: 4", "Friday: 2", "Thursday"]
+  motions = days.map(day => "Move the meeting to {day}").join(", ")
+
+  // With one point out this shows the feast, and with nine the raw chart.
+  (chart, _) = reply(["When?", motions, each("1", "9"), "peek"]).cut_text("LEAD CHANGES")
+  expect chart.contains("Thursday")
+}
