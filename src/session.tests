@@ -305,3 +305,40 @@ test "the charts say who is who, though the names only differ at their ends" {
   (chart, _) = reply(["When?", motions, each("1", "9"), "peek"]).cut_text("LEAD CHANGES")
   expect chart.contains("Thursday")
 }
+
+// Returns the name that a reader would take a row to start with. If it's been cut and numbered,
+// that's the one which a note under the chart gives for the number.
+fn name_on(row: Str, chart: [Text]) -> Text {
+  (label, _) = row.cut_text("  ")
+  (_, some(mark)) = label.cut_text("…[") else return label
+  note = chart.find_where(line => line.starts_with("[{mark} ")) else panic("it has no note")
+  (name, _) = chart[note..].join(" ").trim_prefix("[{mark} ").cut('[')
+  name.trim()
+}
+
+type NameLength = Int where 0 <= it <= 12
+type NameLengths = List<NameLength> where 2 <= it.size <= 12
+
+test "whatever the names and the width, each bar can be traced to its owner" (
+  lengths: NameLengths,
+  width: AnyWidth,
+) {
+  // Each has two points more than the one before, and that score stands beside their bars.
+  word = each("Team ", "芋芋 ")
+  names = List.filled_by(lengths.size, who => "{word.repeat(lengths[who])}No. {who}")
+  entrants = List.filled_by(names.size, who => "{names[who]}: {100 + 2 * who}")
+  oven = samples.oven_of(entrants.join(", "), 1)
+  raw_chart = raw.draw(oven, width).map(line => line.text())
+  bars = feast.bars(samples.oven_of(entrants.join(", "), 0), width).map(line => line.text())
+  for who, name in names {
+    score = 100 + 2 * who
+    place = words.ordinal(names.size - who)
+    for ending in [" {score} to {score + 1}", " {place}, set"] {
+      row = raw_chart.first_where(line => line.ends_with(ending)) else panic("it has a row")
+      expect name_on(row, raw_chart) == name
+    }
+
+    bar = bars.first_where(line => line.ends_with(" {score}")) else panic("it has a bar")
+    expect name_on(bar.trim_prefix(place).trim_start(), bars) == name
+  }
+}
