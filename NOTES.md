@@ -42,6 +42,7 @@
   count. A peek then serves the feast again, and leaves no thumbprint.
 - Typing a result of your own into the made-up contest stops its script.
 - Output is at least 40 columns wide, and 80 if it isn't going to a terminal. A name that's too long
-  for a chart is cut, but a number never is, even if its line runs over.
-- When there are more results than the ribbons have room for, they show evenly spaced ones. Every
-  lead change is still listed.
+  to stand beside its bar is cut and numbered, and given in full under the bars. One that's cut on a
+  ribbon ends in "…". A number is never cut, even if its line runs over.
+- When there are more results than the ribbons have room for, they show evenly spaced ones, and
+  number those that there's room to. Every lead change is still listed.

@@ -62,12 +62,13 @@ pub fn bars(oven: Oven, width: Width) -> List<Line> {
     length = if top == 0 { 0 } else { Int(i128(score) * columns * 8 / top) }
     bar = "█".repeat(length / 8) + eighths[length % 8]
     canvas.put(0, row, words.ordinal(oven.tally.place(who)), paint.bold)
-    canvas.put(place_columns, row, unicode.truncate(oven.names[who], name_columns), dye.bold_ink())
+    canvas.put(place_columns, row, paint.name_label(oven.names, who, name_columns), dye.bold_ink())
     canvas.put(left, row, bar, dye.ink())
     canvas.put(left + paint.width_of(bar) + 1, row, score.with_commas(), paint.bold)
   }
 
-  course("BARS", canvas.lines(), width) + leftovers(oven, width)
+  footnotes = paint.name_footnotes(oven.names, name_columns, width)
+  course("BARS", canvas.lines() + footnotes, width) + leftovers(oven, width)
 }
 
 fn leftovers(oven: Oven, width: Width) -> List<Line> {

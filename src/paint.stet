@@ -56,6 +56,26 @@ pub fn name_columns(names: [Text], width: Width) -> Int {
   min(names.map(name => width_of(name)).max() else 0, width / 4)
 }
 
+// Fits a contestant's name into so many columns. Two that are cut could look the same, so each
+// gets the number of its footnote.
+pub fn name_label(names: [Text], who: Size, columns: Int) -> Text {
+  unicode.truncate(names[who], columns, "…{footnote_mark(who)}")
+}
+
+// Gives in full the names that don't fit in so many columns, after a blank line.
+pub fn name_footnotes(names: [Text], columns: Int, width: Width) -> List<Line> {
+  var lines = List<Line>()
+  for who, name in names {
+    if width_of(name) > columns {
+      lines += paragraph("{footnote_mark(who)} {name}", dye_of(who).ink(), width)
+    }
+  }
+
+  if lines.is_empty() { [] } else { [Line {}] + lines }
+}
+
+fn footnote_mark(who: Size) -> Text { "[{who + 1}]" }
+
 pub fn Line.of(text: Str, style: Style) -> Line { Line { runs: [Run { text, style }] } }
 
 pub fn Line.text(self) -> Text { @runs.map(run => run.text).join("") }

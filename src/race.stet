@@ -48,7 +48,7 @@ pub fn draw(oven: Oven, width: Width) -> List<Line> {
   draw_thumbprints(edit canvas, bottom, oven, track)
   draw_ribbons(edit canvas, weave(stops, track), oven.names)
   for who, lane in stops[track.legs] {
-    name = unicode.truncate(oven.names[who], name_columns)
+    name = paint.name_label(oven.names, who, name_columns)
     canvas.put(track.columns + 1, 1 + 2 * lane, name, paint.dye_of(who).bold_ink())
   }
 

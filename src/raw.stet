@@ -1,7 +1,6 @@
 // The chart that's uncovered too early. Its scales depend only on how the contest opened, so the
 // washes of a later peek lie inside those of an earlier one on the screen too.
 import random
-import unicode
 import ./oven { Oven }
 import ./paint { Canvas, Dye, Line, Width }
 import ./tally {
@@ -53,6 +52,7 @@ pub fn draw(oven: Oven, width: Width) -> List<Line> {
     + [Line {}, Line.of("Places they could finish in", paint.faint)]
     + draw_places(oven, layout)
     + paint.paragraph(key, paint.faint, width)
+    + paint.name_footnotes(oven.names, layout.left - 2, width)
 }
 
 fn draw_points(oven: Oven, layout: Layout) -> List<Line> {
@@ -242,7 +242,7 @@ fn draw_bar(
   note: Str,
 ) {
   dye = paint.dye_of(who)
-  canvas.put(0, row, unicode.truncate(oven.names[who], layout.left - 2), dye.bold_ink())
+  canvas.put(0, row, paint.name_label(oven.names, who, layout.left - 2), dye.bold_ink())
   for column, stain in stains {
     canvas.put(layout.left + column, row, stain.glyph, dye.paled(stain.paleness).ink())
   }
