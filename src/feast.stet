@@ -48,6 +48,8 @@ const eighths: List<Text> = ["", "▏", "▎", "▍", "▌", "▋", "▊", "▉"
 
 // The winner's bar and score reach the right edge.
 pub fn bars(oven: Oven, width: Width) -> List<Line> {
+  proved require oven.tally.is_certain(:whole_order)
+
   top = oven.tally.scores.max() else 0
   place_columns = words.ordinal(oven.names.size).size + 1
   name_columns = paint.name_columns(oven.names, width)

@@ -254,6 +254,8 @@ fn serve(oven: Oven, edit page: Page) {
 
 // A result that comes after the feast can only lengthen the bars.
 fn serve_seconds(oven: Oven, edit page: Page) {
+  proved require oven.tally.is_certain(:whole_order)
+
   page.lines += feast.bars(oven, page.width)
   page.gap()
   page.say(aunties.leftovers())
