@@ -178,14 +178,19 @@ pub fn keyword(line: Str) -> Command? {
   }
 }
 
-// The item is just a whole name, for one point. Or it's a name, a colon or a space, and the points.
+// An item that's just a whole name is one point, even if that name ends in a number. Any other is a
+// name, a colon or a space, and the points.
 pub spec fn says(item: Str, keys: [Text], award: Award) -> Bool {
-  (award.points == 1 and is_whole_name(unicode.name_key(item), keys, award.to))
-    or any at in 0..item.size {
+  key = unicode.name_key(item)
+  if keys.has(key) or key == nobody {
+    award.points == 1 and is_whole_name(key, keys, award.to)
+  } else {
+    any at in 0..item.size {
       item[at] is ':' | ' '
         and refers_to(unicode.name_key(item[..at].trim()), keys, award.to)
         and is_number(item[at + 1..].trim(), award.points)
     }
+  }
 }
 
 // The text has the number's digits, and at most some commas and a leading plus besides.

@@ -67,6 +67,11 @@ test "a result is a name, with points if there's more than one" {
     == :result([to(1, 1000), to(3, 1), to(none, 1)])
 }
 
+test "a whole name is one vote, even if it could be another name and points" {
+  expect command("Ana 2", ["Ana", "Ana 2"]) == one(1, 1)
+  expect command("Ana: 2", ["Ana", "Ana 2"]) == one(0, 2)
+}
+
 test "a name may be cut short only if that's clear" {
   expect command("anar 2", names) == one(1, 2)
   expect command("an 2", names) fails Mistake.ambiguous_name("an")
