@@ -9,6 +9,15 @@
   auntie can nod before the winner is known. The order is the eldest's job.
 - **Can a mistyped result be taken back?** I took "only ever narrow" to mean no. Start again, and
   give the right scores as the starting ones.
+- **Should a short name count at all?** It does, so a heading such as `Round 2` gives the Rounders
+  two points for good, and `Year 7` gives Year Seven seven. Asking for whole names would stop that,
+  at the cost of more typing.
+- **Is `peek Ana 3` a peek, or a slip for a peek and a result?** It's a peek by "Ana 3" and counts
+  nothing, since `peek Table 7` looks just the same. It could be refused when it reads as a result.
+- **May a starting score have commas?** It may, so `101: 5,102,103` is two contestants, and 101
+  starts on 5,102. Only the list of who's in the oven shows it. Such commas could be refused.
+- **Should a refused line stop piped input?** It doesn't, and the exit code is 0. So if the line of
+  contestants is refused, a later round such as `Ana 3, Ben 1` is taken for their names.
 
 ## Rules that must always hold
 1. An auntie never says so while her answer could still change.
@@ -18,6 +27,7 @@
 5. Peeking never alters the numbers.
 6. A result counts in full or not at all, and never for more points than remain.
 7. A line gives points only to those whom it names, and any other line leaves the numbers alone.
+8. A chart never leaves it unclear whose bar is whose, or puts one's name on another's ribbon.
 
 ## Other rules
 - Contestants who are level share a place, and the next place is skipped: 1st, 1st, 3rd. So the top

@@ -72,8 +72,9 @@ These hold for any number of contestants and any scores, of the values behind wh
 
 **The results**
 - Each part of a line that's read as a result gives just the points that it says, to the contestant
-  whom it names: in full, or by a start that no other name shares. No two contestants' names are
-  the same apart from case.
+  whom it names: in full, or by a start that no other name shares. A whole name alone is one point,
+  even if it ends in a number. No two contestants' names are the same apart from case.
+- During a contest, a line with a comma or a colon in it is never taken for a command.
 - A result that was read is refused just when it has more points than remain. Otherwise each
   contestant gets exactly their points.
 - A refused line, `ask`, `help` and `quit` leave the oven as it was. So does a blank line, except
@@ -90,10 +91,10 @@ These hold for any number of contestants and any scores, of the values behind wh
 
 The proofs stop where those values are put on the page, and where a line is sorted into its kind.
 
-- **Reading.** Tidying a line, telling a command from a result, splitting it into its parts, which
-  lines can't be read, the starting scores, and handing the three opening answers to the oven.
-  Generated rounds with look-alike names have to be read as they were meant. Comparing names
-  without case is left to the `unicode` library.
+- **Reading.** Tidying a line, telling a command from a lone result, splitting a line into its
+  parts, which lines can't be read, where a number may have commas, the starting scores, and handing
+  the three opening answers to the oven. Generated rounds with look-alike names have to be read as
+  they were meant. Comparing names without case is left to the `unicode` library.
 - **Speaking.** That an auntie speaks up when she nods, and which list of names goes in her
   sentence. Whole sessions are compared with a contest kept on paper, as are the feast's places,
   scores, lead changes and nods.
@@ -101,7 +102,7 @@ The proofs stop where those values are put on the page, and where a line is sort
   shading, the spelling of "2nd", the mound, the bars, the ribbons and the thumbprints. Printed
   charts are compared with a list of every finish, for casts of 2 to 6 at many widths and for
   crowds with more places than columns. With huge scores, they're compared with a sample of
-  finishes.
+  finishes. With names too long to fit, each bar has to be traced to its owner.
 
 Counting a result into the scores is proved never to overflow. Otherwise freedom from crashes isn't
 proved: indexes and arithmetic are checked at run time.
