@@ -14,7 +14,7 @@
   at the cost of more typing.
 - **Is `peek Ana 3` a peek, or a slip for a peek and a result?** It's a peek by "Ana 3" and counts
   nothing, since `peek Table 7` looks just the same. It could be refused when it reads as a result.
-- **May a starting score have commas?** It may, so `101: 5,102,103` is two contestants, and 101
+- **May a starting score have commas?** It may, so `101: 5,102,103: 2` is two contestants, and 101
   starts on 5,102. Only the list of who's in the oven shows it. Such commas could be refused.
 - **Should a refused line stop piped input?** It doesn't, and the exit code is 0. So if the line of
   contestants is refused, a later round such as `Ana 3, Ben 1` is taken for their names.
