@@ -1,23 +1,7 @@
 # Notes
 
 ## Open questions
-- **Are the remaining points one shared pot?** I took them to be: a point that one contestant wins
-  is a point that nobody else can. That fits a vote or a buzzer quiz. Where every team can score on
-  every question, count the points of all the teams, and enter the misses as `nobody`. The aunties
-  are then never early, but they may be late, as they don't know that a team can't win the lot.
-- **Is "the top three" who they are, or also their order?** I took it to be who they are. So that
-  auntie can nod before the winner is known. The order is the eldest's job.
-- **Can a mistyped result be taken back?** I took "only ever narrow" to mean no. Start again, and
-  give the right scores as the starting ones.
-- **Should a short name count at all?** It does, so a heading such as `Round 2` gives the Rounders
-  two points for good, and `Year 7` gives Year Seven seven. Asking for whole names would stop that,
-  at the cost of more typing.
-- **Is `peek Ana 3` a peek, or a slip for a peek and a result?** It's a peek by "Ana 3" and counts
-  nothing, since `peek Table 7` looks just the same. It could be refused when it reads as a result.
-- **May a starting score have commas?** It may, so `101: 5,102,103: 2` is two contestants, and 101
-  starts on 5,102. Only the list of who's in the oven shows it. Such commas could be refused.
-- **Should a refused line stop piped input?** It doesn't, and the exit code is 0. So if the line of
-  contestants is refused, a later round such as `Ana 3, Ben 1` is taken for their names.
+None.
 
 ## Rules that must always hold
 1. An auntie never says so while her answer could still change.
@@ -25,26 +9,36 @@
 3. Wherever someone could still finish, their wash is there.
 4. A wash only ever narrows.
 5. Peeking never alters the numbers.
-6. A result counts in full or not at all, and never for more points than remain.
+6. A result counts in full or not at all, and never for more points than remain in a pot.
 7. A line gives points only to those whom it names, and any other line leaves the numbers alone.
 8. A chart never leaves it unclear whose bar is whose, or puts one's name on another's ribbon.
+9. In a quiz, nobody gets two sheets in a round, or more than its limit.
+10. Once a round has closed, the order in which its sheets were typed makes no difference to the
+    lead changes, the ribbons or the table.
+
+Rules 1 to 8 hold for a pot and for a quiz alike.
 
 ## Other rules
 - Contestants who are level share a place, and the next place is skipped: 1st, 1st, 3rd. So the top
   three can be more than three, and a tie that could still be made or broken is an open question.
+- "The top three" is who they are, and not their order. So Sina can nod before the winner is known.
 - Points are whole numbers from 0 up, and a score has to fit in 63 bits.
 - A contest has at least two contestants, and nobody joins or leaves once it's buried.
 - Names are compared without case. A name can't hold a comma or a colon, be `nobody`, or read as a
   command.
 - A name may be cut short only when points follow it, no other name starts that way, and no numeral
-  of any script is cut off. So `Year 7` isn't seven points for Year 7 Blue.
+  of any script is cut off. So `Year 7` isn't seven points for Year 7 Blue, but `Round 2` is two
+  for the Rounders.
 - A whole name is read as one vote before it's read as a name and points. With an Ana and an Ana 2,
-  Ana gets two points by `Ana: 2`.
+  Ana gets two points by `Ana: 2`. In a quiz, `Ana 2` is then refused as a name without points.
 - A comma between digits is part of the points, as in `Ana 5,102`. If someone is called 102, that
   line is refused as unclear. A comma that isn't marking thousands, as in `Ana 0,500`, is refused.
+- A starting score may have commas too, so `101: 5,102,103: 2` is two contestants.
 - A peek has its line to itself. One with a comma or a colon is refused, as it may hold a result.
+  `peek Ana 3` is a peek by "Ana 3", and counts nothing.
 - The lead changes when someone new is in front alone. Drawing level doesn't take it.
-- A line that's refused is answered on standard output, and doesn't change the exit code.
+- A line that's refused is answered on standard output, and doesn't change the exit code or stop
+  piped input.
 - A session lasts until `quit` or the end of input, so a result beyond the last point is refused
   aloud and not dropped. Nothing is saved.
 - A wash leaves out a place that no finish reaches, even between two that it covers.
@@ -55,4 +49,17 @@
   to stand beside its bar is cut and numbered, and given in full under the bars. One that's cut on a
   ribbon ends in "…". A number is never cut, even if its line runs over.
 - When there are more results than the ribbons have room for, they show evenly spaced ones, and
-  number those that there's room to. Every lead change is still listed.
+  number those that there's room to. Every lead change is still listed. A quiz's rounds are shown
+  in the same way.
+
+## Other rules of a quiz
+- An answer with "round" in it is read as a list of rounds, and any other as the points in a pot.
+- A list of rounds may have thousands, as in `1,000 rounds of 1,500`. A comma between two of its
+  items needs a space after it if either number beside it has commas of its own.
+- Rounds are numbered from 1 even if there are starting scores, which belong to no round.
+- No round closes without everyone's sheet, so a team that has gone home needs a 0 in each.
+- A second sheet that's also over the limit is refused as a second sheet.
+- A wash is shaded by how many points that contestant needs themselves, against the most that they
+  can still score. So a place that they could drop to is always in the darker shade.
+- Under the ribbons, a thumbprint from a part-marked round sits halfway through that round.
+- Each block of the score table repeats the names, and the totals are in the last.
