@@ -1,0 +1,147 @@
+// The rounds of a quiz, and the sheets that have been marked in them. In each round, everyone
+// scores from 0 to its limit, whatever the others score.
+import ./tally { Award, Points }
+
+pub type Positive = Int where it >= 1
+
+// Rounds in a row that have the same limit. There may be billions, so they're never listed singly.
+pub data Stretch { rounds: Positive, limit: Positive }
+
+// The limit of the round that comes after `played` others, or 0 if there's no such round.
+pub spec fn limit_after(schedule: [Stretch], played: Int) -> Int {
+  claim result >= 0
+
+  first = schedule.first() else return 0
+  if played < first.rounds {
+    first.limit
+  } else {
+    limit_after(schedule[1..], played - first.rounds)
+  }
+}
+
+// The most that one contestant can score in all the rounds that come after `played` others.
+pub spec fn worth_after(schedule: [Stretch], played: Int) -> Int {
+  claim result >= 0
+
+  first = schedule.first() else return 0
+  max(first.rounds - played, 0) * first.limit
+    + worth_after(schedule[1..], max(played - first.rounds, 0))
+}
+
+pub type Quiz {
+  pub readonly schedule: List<Stretch>,
+  pub readonly sheets: List<List<Points>>,  // Each contestant's, starting with round 1.
+  pub readonly rooms: List<Points>,         // The most that each can still score.
+  pub readonly closed: Size = 0,            // The number of rounds that everyone has a sheet for.
+}
+  // Nobody has two sheets in the open round, and somebody has none.
+  claim every own in @sheets { @closed <= own.size <= @closed + 1 }
+  claim any own in @sheets { own.size == @closed }
+
+  // Each sheet is for a round of the quiz, and is within that round's limit.
+  claim every own in @sheets {
+    every played, points in own {
+      limit_after(@schedule, played) > 0 and points <= limit_after(@schedule, played)
+    }
+  }
+
+  claim @rooms.size == @sheets.size
+  claim every who, own in @sheets { @rooms[who] == worth_after(@schedule, own.size) }
+
+// Returns none if the rounds are worth more than a score can hold.
+pub fn Quiz.new(schedule: [Stretch], contestants: Size) -> Quiz? {
+  require contestants >= 1
+  claim (result is none) == (worth_after(schedule, 0) > Int.max_value())
+  claim if result is some(quiz) {
+    quiz.schedule == schedule and quiz.sheets.size == contestants and quiz.is_unmarked()
+  }
+
+  var worth: Points = 0
+  for at, stretch in schedule {
+    invariant worth + worth_after(schedule[at..], 0) == worth_after(schedule, 0)
+
+    worth = try worth.checked_add(try stretch.rounds.checked_mul(stretch.limit))
+  }
+
+  Quiz {
+    schedule: copy schedule,
+    sheets: List.filled(contestants, []),
+    rooms: List.filled(contestants, worth),
+  }
+}
+
+pub fn Quiz.is_unmarked(self) -> Bool { @sheets.all(own => own.is_empty()) }
+
+pub fn Quiz.rounds(self) -> Int { @schedule.sum(stretch => stretch.rounds) }
+
+// Returns the open round's limit, or none once the last round has closed.
+fn Quiz.limit(self) -> Positive? {
+  claim (result else 0) == limit_after(@schedule, @closed)
+
+  var played: Points = @closed
+  for at, stretch in @schedule {
+    invariant limit_after(@schedule[at..], played) == limit_after(@schedule, @closed)
+
+    if played < stretch.rounds { return stretch.limit }
+    played -= stretch.rounds
+  }
+
+  none
+}
+
+pub fn Quiz.is_over(self) -> Bool { @limit() is none }
+
+pub fn Quiz.has_sheet(self, who: Size) -> Bool { @sheets[who].size > @closed }
+
+pub fn Quiz.is_part_marked(self) -> Bool { @sheets.any(own => own.size > @closed) }
+
+// Why a line of sheets can't be marked.
+pub type Refusal =
+  | after_last_round
+  | unclaimed
+  | second_sheet(who: Size)
+  | over_limit(who: Size, limit: Points)
+
+// Each award is the first sheet of a contestant in the open round, and is within its limit.
+pub spec fn Quiz.accepts(self, awards: [Award]) -> Bool {
+  limit = limit_after(@schedule, @closed)
+  limit > 0 and awards.all_distinct(award => award.to) and every award in awards {
+    award.to is some(who)
+      and who < @sheets.size
+      and @sheets[who].size == @closed
+      and award.points <= limit
+  }
+}
+
+pub spec fn sheets_in(awards: [Award], who: Int) -> List<Points> {
+  awards.filter(award => award.to == who).map(award => award.points)
+}
+
+// Marks all of the sheets, or fails and marks none of them.
+pub fn Quiz.mark(edit self, awards: [Award]) {
+  require awards.all(award => award.to is not some(who) or who < @sheets.size)
+
+  claim succeeds == (old self).accepts(awards)
+  claim if fails { self == old self }
+  claim @schedule == old @schedule and @sheets.size == old @sheets.size
+  claim if succeeds {
+    every who, own in @sheets { own == (old @sheets)[who] + sheets_in(awards, who) }
+  }
+
+  limit = @limit() else fail Refusal.after_last_round
+  var line = List<Points?>.filled(@sheets.size, none)
+  for award in awards {
+    who = award.to else fail Refusal.unclaimed
+    if @has_sheet(who) or line[who] is not none { fail Refusal.second_sheet(who) }
+    if award.points > limit { fail Refusal.over_limit(who, limit) }
+    line[who] = award.points
+  }
+
+  for who, sheet in line {
+    points = sheet else continue
+    @sheets[who].push(points)
+    @rooms[who] -= limit
+  }
+
+  if @sheets.all(own => own.size > @closed) { @closed += 1 }
+}
