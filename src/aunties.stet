@@ -68,6 +68,13 @@ pub fn correction(mistake: Mistake) -> Remark {
       "\"{text}\" is not points. Whole numbers, from 0 up. Nothing comes back out of this oven."
     )
     :too_large => Auntie.losa.says("Nobody has dug a pit that big. A smaller number.")
+    :not_rounds => Auntie.losa.says(
+      "Those are not rounds. Each lot needs how many and out of what, both from 1 up, with a "
+        + "comma and a space before the next lot."
+    )
+    :bare_name(name) => Auntie.sina.says(
+      "That sheet has a name and no points, love. Even a zero gets written down, like {name}: 0"
+    )
     :missing_name => Auntie.sina.says("Somebody there has no name. Everybody gets a name.")
     :unknown_name(name) => Auntie.mele.says(
       "I don't know any \"{name}\", and I know everybody. Type help to see who's in."

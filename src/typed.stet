@@ -1,5 +1,6 @@
 // Reads the lines that people type.
 import unicode
+import ./quiz { Positive, Stretch }
 import ./tally { Award, Points }
 
 pub type Command =
@@ -17,6 +18,8 @@ pub type Mistake =
   | not_text
   | not_points(Text)
   | too_large
+  | not_rounds
+  | bare_name(Text)
   | missing_name
   | unknown_name(Text)
   | ambiguous_name(Text)
@@ -59,6 +62,34 @@ proof fn digits_of_groups(groups: [[u8]]) {
 
   claim groups.join(",").filter(byte => byte.is_digit()) == groups.join("")
   claim every byte in groups.join(",") { byte.is_digit() or byte == ',' }
+}
+
+// Returns true if the line is meant as a list of rounds, and not as the points in a pot.
+pub fn mentions_rounds(line: [u8]) -> Bool { line.lower_ascii().contains("round") }
+
+// Reads a tidied list such as "3 rounds of 10, 1 round of 20".
+pub fn rounds(line: Str) -> List<Stretch> {
+  // Numbers may have commas too, so this splits at the words. That leaves "3", "10, 1" and "20".
+  text = line.lower_ascii().replace(" rounds of ", " round of ")
+  parts = text.split_text(" round of ").list()
+  if parts.size < 2 { fail Mistake.not_rounds }
+
+  var schedule = List<Stretch>(), count = positive(parts[0])
+  for part in parts[1..parts.size - 1] {
+    (limit, some(next)) = (if part.count(",") == 1 { part.cut(',') } else { part.cut_text(", ") })
+      else fail Mistake.not_rounds
+    schedule.push(Stretch { rounds: count, limit: positive(limit) })
+    count = positive(next)
+  }
+
+  schedule + [Stretch { rounds: count, limit: positive(parts[parts.size - 1]) }]
+}
+
+fn positive(text: Str) -> Positive {
+  claim if succeeds { is_number(text.trim(), result) }
+
+  number = points(text.trim()) catch Mistake.not_points(_) { fail Mistake.not_rounds }
+  Positive.of(number) else fail Mistake.not_rounds
 }
 
 // Returns the items of a list, without any that are blank.
@@ -148,9 +179,16 @@ fn keys_of(names: [Text]) -> List<Text> {
 }
 
 // Reads a tidied line that was typed while the contestants called `names` are in the oven.
-pub fn command(line: Str, names: [Text]) -> Command {
+pub fn command(line: Str, names: [Text], is_quiz: Bool = false) -> Command {
   // Each part of the line gives just the points that it says, to the one that it names.
   claim if succeeds and result is :result(awards) { is_reading(line, names, awards) }
+
+  // In a quiz, a name alone never uses up someone's sheet.
+  claim if is_quiz and succeeds and result is :result(_) {
+    every item in items(line, points_need_colon: false) {
+      not keys_of(names).has(unicode.name_key(item))
+    }
+  }
 
   // No result is passed over. A line that has a list or a score in it is counted or refused.
   claim if succeeds and (line.has(',') or line.has(':')) {
@@ -163,7 +201,7 @@ pub fn command(line: Str, names: [Text]) -> Command {
   }
 
   keys = keys_of(names)
-  awards = items(line, points_need_colon: false).map(item => award(item, keys))
+  awards = items(line, points_need_colon: false).map(item => award(item, keys, is_quiz))
   if awards.is_empty() { :blank } else { :result(awards) }
 }
 
@@ -199,12 +237,15 @@ pub spec fn is_number(text: [u8], number: Int) -> Bool {
     and every at, byte in text { byte.is_digit() or byte == ',' or (at == 0 and byte == '+') }
 }
 
-// Reads "Ana 3" or "Ana: 3", or just "Ana" for one point. A result can't be taken back, so a name
-// may be cut short only if points follow it. Otherwise a mistyped command could be a vote.
-fn award(item: Str, keys: [Text]) -> Award {
+// Reads "Ana 3" or "Ana: 3", or outside a quiz just "Ana" for one point. A result can't be taken
+// back, so a name may be cut short only if points follow it. Otherwise a mistyped command could be
+// a vote.
+fn award(item: Str, keys: [Text], is_quiz: Bool) -> Award {
   claim if succeeds { says(item, keys, result) }
+  claim if is_quiz and keys.has(unicode.name_key(item)) { fails }
 
   key = unicode.name_key(item)
+  if is_quiz and keys.has(key) { fail Mistake.bare_name(item) }
   if keys.find(key) is some(who) { return Award { to: who, points: 1 } }
   if key == nobody { return Award { to: none, points: 1 } }
 

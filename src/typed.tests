@@ -94,6 +94,7 @@ test "commands" {
 
 test "any line is read or refused" (line: Text) {
   _ = entrants(line) catch _ { [] }
+  _ = rounds("{line} rounds of {line}") catch _ { [] }
   _ = command(line, names) catch _ { :blank }
 }
 
@@ -158,4 +159,58 @@ test "a round that's written in any of the allowed ways is read as it was meant"
   }
 
   expect command(tidy(parts.join(", ")), lookalikes) == :result(meant)
+}
+
+fn stretch(count: Positive, limit: Positive) -> Stretch { Stretch { rounds: count, limit } }
+
+test "rounds are listed in order, in any case, singular or plural" {
+  expect rounds(each("8 rounds of 10", "8 ROUND Of 10")) == [stretch(8, 10)]
+  expect rounds("3 rounds of 10{each(", ", ",", " , ")}1 rounds of 200")
+    == [stretch(3, 10), stretch(1, 200)]
+}
+
+test "a bad list of rounds is refused" {
+  line = each(
+    "0 rounds of 10",
+    "3 rounds of 0",
+    "3 rounds",
+    "3 rounds of",
+    "rounds of 10",
+    "3 rounds of -1",
+    "3 rounds of 10, 5",
+    "5, 3 rounds of 10",
+    "3 rounds of 10,",
+    "3 rounds of 10 1 round of 5",
+    "3 rounds of 10, 0 rounds of 5",
+    "3 rounds of rounds of 5",
+    "3 roundss of 10",
+  )
+  expect mentions_rounds(line)
+  expect rounds(line) fails Mistake.not_rounds
+  expect rounds("1 round of 9223372036854775808") fails Mistake.too_large
+}
+
+test "a comma that could be in either number of a list of rounds is refused" {
+  expect rounds("1 round of 1,100,200 rounds of 5") fails Mistake.not_rounds
+  expect rounds("1 round of 1, 100,200 rounds of 5") == [stretch(1, 1), stretch(100_200, 5)]
+}
+
+type Schedule = List<Stretch> where 1 <= it.size <= 4
+
+test "any list of rounds is read as it was meant" (schedule: Schedule, is_grouped: Bool) {
+  parts = schedule.map(each => {
+    if is_grouped {
+      "{each.rounds.with_commas()} Rounds of {each.limit.with_commas()}"
+    } else {
+      "{each.rounds} round of {each.limit}"
+    }
+  })
+
+  expect rounds(parts.join(", ")) == schedule
+}
+
+test "a sheet needs its points, even if the name ends in a number" {
+  expect command("Table 7 0, anar 1", names, is_quiz: true) == :result([to(2, 0), to(1, 1)])
+  bare = each("ana", "Table 7")
+  expect command("Mālia 2, {bare}", names, is_quiz: true) fails Mistake.bare_name(bare)
 }
