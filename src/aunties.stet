@@ -3,6 +3,7 @@ import unicode
 import extra/tui { Run }
 import ./oven { Oven }
 import ./paint { Dye, Line }
+import ./quiz { Refusal }
 import ./tally { Finish, Points, Question }
 import ./typed { Mistake }
 import ./words
@@ -103,6 +104,22 @@ pub fn overflow(remaining: Points) -> Remark {
   )
 }
 
+pub fn refusal(reason: Refusal, names: [Text]) -> Remark {
+  match reason {
+    :after_last_round =>
+      Auntie.mele.says("The last round is marked, darling. That sheet can light the next fire.")
+    :unclaimed => Auntie.sina.says(
+      "There's no sheet for nobody in a quiz, love. If a team got nothing, give them a 0."
+    )
+    :second_sheet(who) => Auntie.mele.says(
+      "A second sheet for {names[who]}? One each in a round, and a new round gets a new line."
+    )
+    :over_limit(who, limit) => Auntie.losa.says(
+      "This round's limit is {words.points(limit)}, even for {names[who]}. I always count."
+    )
+  }
+}
+
 // What she says when she's asked, and when she nods.
 pub fn Auntie.verdict(self, oven: Oven) -> Remark {
   claim result.by == self
@@ -162,7 +179,7 @@ table Auntie.doubt(self) -> Str {
 pub fn farewell(oven: Oven?) -> Remark {
   if oven is some(buried) and not buried.is_cooked() {
     Auntie.losa.says(
-      "Leaving with {words.points(buried.tally.remaining)} still out? Then we'll "
+      "Leaving with {words.outstanding(buried.tally.remaining)}? Then we'll "
         + "never know. Take some bread for the road."
     )
   } else {
@@ -170,7 +187,7 @@ pub fn farewell(oven: Oven?) -> Remark {
   }
 }
 
-// Small talk for the first, middle and last third of the pot. None of it says who is ahead.
+// Small talk for the first, middle and last third of a contest. None of it says who is ahead.
 const small_talk: List<List<Remark>> = [
   [
     Auntie.mele.says("Hear that hiss? That's a rumor. We don't serve rumors."),
@@ -232,13 +249,12 @@ pub fn cover_up(oven: Oven) -> Remark {
 }
 
 pub fn grace(oven: Oven) -> Remark {
-  Auntie.losa.says(
-    if oven.tally.remaining == 0 {
-      "Every point is in. Last place eats first. That is the rule. Type quit when you are full."
-    } else {
-      "Last place eats first. That is the rule. Bring the other results if you like a tidy number."
-    }
-  )
+  rule = "Last place eats first. That is the rule."
+  Auntie.losa.says(match oven.tally.remaining {
+    :pot(0) => "Every point is in. {rule} Type quit when you are full."
+    :quiz(quiz) if quiz.is_over() => "Every sheet is in. {rule} Type quit when you are full."
+    :pot(_) | :quiz(_) => "{rule} Bring the other results if you like a tidy number."
+  })
 }
 
 pub fn leftovers() -> Remark {

@@ -74,8 +74,13 @@ pub fn bars(oven: Oven, width: Width) -> List<Line> {
 }
 
 fn leftovers(oven: Oven, width: Width) -> List<Line> {
-  if oven.tally.remaining == 0 { return [] }
-  note = "The {words.points(oven.tally.remaining)} still out can't change anyone's place."
+  note = match oven.tally.remaining {
+    :pot(0) => return []
+    :pot(points) => "The {words.points(points)} still out can't change anyone's place."
+    :quiz(quiz) if quiz.is_over() => return []
+    :quiz(quiz) => "Round {words.open_round(quiz)} is open, but no sheet can change anyone's place."
+  }
+
   [Line {}] + paint.paragraph(note, paint.faint, width)
 }
 

@@ -16,6 +16,18 @@ pub fn finishes(scores: [Int], remaining: Int) -> List<List<Int>> {
   found
 }
 
+// The same for a quiz. `unmarked` has the limit of each sheet that each contestant has yet to get.
+pub fn quiz_finishes(scores: [Int], unmarked: [List<Int>]) -> List<List<Int>> {
+  if scores.is_empty() { return [[]] }
+  var totals: List<Int> = [scores[0]]
+  for limit in unmarked[0] {
+    totals =
+      Set.of(totals.flat_map(total => List.filled_by(limit + 1, gain => total + gain))).keys()
+  }
+
+  quiz_finishes(scores[1..], unmarked[1..]).flat_map(rest => totals.map(total => [total] + rest))
+}
+
 pub fn place(scores: [Int], who: Int) -> Int {
   (scores.sorted().reversed().find(scores[who]) else panic("a score is in its own list")) + 1
 }
@@ -28,8 +40,9 @@ pub fn is_in_top(count: Int, scores: [Int]) -> List<Bool> {
 }
 
 // Returns whether all the finishes agree on the winner, on the top three and on the whole order.
-pub fn settled(scores: [Int], remaining: Int) -> List<Bool> {
-  all = finishes(scores, remaining)
+pub fn settled(scores: [Int], remaining: Int) -> List<Bool> { agree(finishes(scores, remaining)) }
+
+pub fn agree(all: [List<Int>]) -> List<Bool> {
   [
     all.all(finish => is_in_top(1, finish) == is_in_top(1, all[0])),
     all.all(finish => is_in_top(3, finish) == is_in_top(3, all[0])),

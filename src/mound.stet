@@ -45,7 +45,13 @@ fn draw_steam(edit canvas: Canvas, oven: Oven) {
 }
 
 fn draw_status(edit canvas: Canvas, column: Int, row: Int, oven: Oven) {
-  canvas.put(column, row, "{words.points(oven.tally.remaining)} still out", paint.bold)
+  heading = match oven.tally.remaining {
+    :pot(_) => words.outstanding(oven.tally.remaining)
+    :quiz(quiz) if quiz.is_over() => "Every round is marked"
+    :quiz(quiz) => "Round {words.open_round(quiz)}"
+  }
+
+  canvas.put(column, row, heading, paint.bold)
   for index, auntie in Auntie.all {
     (state, style) = if oven.has_nod(auntie.watches) {
       ("done", auntie.dye.bold_ink())

@@ -1,9 +1,10 @@
 // A contest from the moment that it's buried: its numbers, and all that has happened to it.
-import ./tally { Award, Points, Question, Tally, certainty_lasts, score_of, spent, won }
+import ./quiz { sheets_in }
+import ./tally { Award, Points, Question, Remaining, Tally, certainty_lasts, score_of, spent, won }
 
 // In these, `results` is how many results were in at the time.
 pub data Peek { by: Text?, results: Size }
-pub data Nod { question: Question, results: Size, remaining: Points }
+pub data Nod { question: Question, results: Size, remaining: Remaining }
 pub data LeadChange { from: Size?, to: Size, results: Size }
 
 pub type Oven {
@@ -16,6 +17,7 @@ pub type Oven {
   pub readonly nods: List<Nod> = [],
 }
   claim @names.size == @tally.scores.size == @opening.scores.size
+  claim @opening.remaining is not :quiz(quiz) or quiz.is_unmarked()
 
   // The tally is the opening one plus the results, and those only name contestants.
   claim @stood_at(@results.size, @tally)
@@ -28,10 +30,10 @@ pub type Oven {
     @nods.any(nod => nod.question == question) == @tally.is_certain(question)
   }
 
-  // She nods once, and her nod records the result that made her sure and the points then out.
+  // She nods once, and her nod records the result that made her sure and what then remained.
   claim @nods.all_distinct(nod => nod.question)
   claim every nod in @nods {
-    nod.results <= @results.size and nod.remaining == @remaining_after(nod.results)
+    nod.results <= @results.size and @had_left(nod.results, nod.remaining)
   }
   claim every nod in @nods { @became_certain(nod.question, nod.results) }
 
@@ -51,17 +53,28 @@ spec fn Oven.first_results(self, count: Int) -> [List<Award>] {
   if 0 <= count <= @results.size { @results[..count] } else { [] }
 }
 
-// These two give the numbers as they were when so many results were in.
+// These give the numbers as they were when so many results were in.
 pub spec fn Oven.score_after(self, results: Int, who: Int) -> Int {
   score_of(@opening.scores, who) + @first_results(results).sum(awards => won(awards, who))
 }
 
-pub spec fn Oven.remaining_after(self, results: Int) -> Int {
-  @opening.remaining - @first_results(results).sum(awards => spent(awards))
+pub spec fn Oven.sheets_after(self, results: Int, who: Int) -> List<Points> {
+  @first_results(results).flat_map(awards => sheets_in(awards, who))
+}
+
+pub spec fn Oven.had_left(self, results: Int, remaining: Remaining) -> Bool {
+  match @opening.remaining {
+    :pot(points) => remaining is :pot(left)
+      and left == points - @first_results(results).sum(awards => spent(awards))
+    :quiz(start) => remaining is :quiz(quiz)
+      and quiz.schedule == start.schedule
+      and quiz.sheets.size == start.sheets.size
+      and every who, own in quiz.sheets { own == @sheets_after(results, who) }
+  }
 }
 
 pub spec fn Oven.stood_at(self, results: Int, tally: Tally) -> Bool {
-  tally.remaining == @remaining_after(results)
+  @had_left(results, tally.remaining)
     and tally.scores.size == @opening.scores.size
     and every who, score in tally.scores { score == @score_after(results, who) }
 }
@@ -76,6 +89,7 @@ pub spec fn Oven.became_certain(self, question: Question, results: Int) -> Bool 
 
 pub fn Oven.new(title: Str, names: [Text], tally: Tally) -> Oven {
   require names.size == tally.scores.size
+  require tally.remaining is not :quiz(quiz) or quiz.is_unmarked()
   claim result.names == names and result.opening == tally and result.tally == tally
   claim result.results.is_empty() and result.peeks.is_empty()
 
@@ -84,11 +98,10 @@ pub fn Oven.new(title: Str, names: [Text], tally: Tally) -> Oven {
 
 // Counts one result, or fails and changes nothing.
 pub fn Oven.add(edit self, awards: [Award]) {
-  spec points = awards.sum(award => award.points)
-  claim fails == (points > old @tally.remaining)
+  claim succeeds == (old @tally.remaining).accepts(awards)
   claim if fails { self == old self }
   claim if succeeds {
-    @tally.remaining == old @tally.remaining - points
+    @tally.remaining.follows(old @tally.remaining, awards)
       and every who, score in @tally.scores { score == (old @tally).scores[who] + won(awards, who) }
   }
 
@@ -159,10 +172,14 @@ pub fn Oven.peek(edit self, by: Text?) {
   @peeks.push(Peek { by, results: @results.size })
 }
 
-// Returns how much of the pot has been counted, from 0 to `out_of`.
+// Returns how much of the pot or the sheets has been counted, from 0 to `out_of`.
 pub fn Oven.progress(self, out_of: Int) -> Int {
-  pot = @opening.remaining
-  if pot == 0 { out_of } else { Int(i128(pot - @tally.remaining) * out_of / pot) }
+  (done, whole) = match @tally.remaining {
+    :pot(left) => (i128(@opening.remaining.room(0) - left), i128(@opening.remaining.room(0)))
+    :quiz(quiz) => (i128(quiz.sheets.sum(own => own.size)), i128(quiz.rounds()) * @names.size)
+  }
+
+  if whole == 0 { out_of } else { Int(done * out_of / whole) }
 }
 
 // Visits the opening tally and the one after each result, with the number of results in it.

@@ -1,13 +1,13 @@
 import ./model { FewPoints }
-import ./samples { Move, oven_of }
+import ./samples { Move, oven_of, pot_of }
 import ./typed
 
 test "each auntie nods once, at the result that settles her question" {
   oven = oven_of("A, B, C, D", 20, ["A 11", "B 5", "C 3", "D"])
   expect oven.nods == [
-    Nod { question: :winner, results: 1, remaining: 9 },
-    Nod { question: :top_three, results: 3, remaining: 1 },
-    Nod { question: :whole_order, results: 3, remaining: 1 },
+    Nod { question: :winner, results: 1, remaining: :pot(9) },
+    Nod { question: :top_three, results: 3, remaining: :pot(1) },
+    Nod { question: :whole_order, results: 3, remaining: :pot(1) },
   ]
 }
 
@@ -42,7 +42,7 @@ test "all through a contest, nods are exact, washes narrow and peeks change noth
 
     scores = oven.tally.scores.map(score => Int(score))
     expect Question.all.map(question => oven.has_nod(question))
-      == model.settled(scores, oven.tally.remaining)
+      == model.settled(scores, pot_of(oven))
     for who in 0..5 {
       for index, price in oven.tally.wash(who) {
         expect price is none or before.wash(who)[index] is not none

@@ -117,16 +117,19 @@ pub spec fn sheets_in(awards: [Award], who: Int) -> List<Points> {
   awards.filter(award => award.to == who).map(award => award.points)
 }
 
+pub spec fn Quiz.follows(self, before: Quiz, awards: [Award]) -> Bool {
+  @schedule == before.schedule
+    and @sheets.size == before.sheets.size
+    and every who, own in @sheets { own == before.sheets[who] + sheets_in(awards, who) }
+}
+
 // Marks all of the sheets, or fails and marks none of them.
 pub fn Quiz.mark(edit self, awards: [Award]) {
   require awards.all(award => award.to is not some(who) or who < @sheets.size)
 
   claim succeeds == (old self).accepts(awards)
   claim if fails { self == old self }
-  claim @schedule == old @schedule and @sheets.size == old @sheets.size
-  claim if succeeds {
-    every who, own in @sheets { own == (old @sheets)[who] + sheets_in(awards, who) }
-  }
+  claim if succeeds { @follows(old self, awards) }
 
   limit = @limit() else fail Refusal.after_last_round
   var line = List<Points?>.filled(@sheets.size, none)

@@ -200,8 +200,8 @@ fn story(oven: Oven, changes: [LeadChange], width: Width) -> List<Line> {
   lines.push(Line {})
   for nod in oven.nods {
     auntie = Auntie.all.first_where(each => each.watches == nod.question) else panic("unwatched")
-    when = "{words.moment(nod.results)}, with {words.points(nod.remaining)} out"
-    sentence = "{auntie.title} knew {auntie.subject()} {when}."
+    out = if nod.remaining is :pot(points) { ", with {words.points(points)} out" } else { "" }
+    sentence = "{auntie.title} knew {auntie.subject()} {words.moment(nod.results)}{out}."
     lines += paint.paragraph(sentence, auntie.dye.ink(), width)
   }
 

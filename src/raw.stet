@@ -29,14 +29,16 @@ const min_columns = 8
 
 fn Layout.new(oven: Oven, width: Width) -> Layout {
   // No finish runs off the end of its bar.
-  claim every score in oven.tally.scores { score + oven.tally.remaining <= result.ceiling }
-
-  prove every who in 0..oven.names.size {
-    oven.tally.scores[who] + oven.tally.remaining
-      <= oven.opening.scores[who] + oven.opening.remaining
+  claim every who, score in oven.tally.scores {
+    score + oven.tally.remaining.room(who) <= result.ceiling
   }
 
-  ceiling = (oven.opening.scores.max() else 0) + oven.opening.remaining
+  prove every who in 0..oven.names.size {
+    oven.tally.scores[who] + oven.tally.remaining.room(who)
+      <= oven.opening.scores[who] + oven.opening.remaining.room(who)
+  }
+
+  ceiling = oven.opening.bests().max() else 0
   left = paint.name_columns(oven.names, width) + 2
   widest = max(ceiling.with_commas().size, words.ordinal(oven.names.size).size)
   Layout { left, columns: max(width - left - (2 * widest + 5), min_columns), ceiling }
@@ -44,7 +46,7 @@ fn Layout.new(oven: Oven, width: Width) -> Layout {
 
 pub fn draw(oven: Oven, width: Width) -> List<Line> {
   layout = Layout(oven, width)
-  heading = "{oven.title}, RAW, with {words.points(oven.tally.remaining)} still out"
+  heading = "{oven.title}, RAW, with {words.outstanding(oven.tally.remaining)}"
   key = "█ set, ▓ there for now, ▒ takes up to half of the points left, ░ takes more"
   paint.paragraph(heading, paint.bold, width)
     + [Line {}, Line.of("Points they could finish on", paint.faint)]
@@ -59,8 +61,9 @@ fn draw_points(oven: Oven, layout: Layout) -> List<Line> {
   var canvas = Canvas()
   for row, who in oven.tally.ranking() {
     score = oven.tally.scores[who]
-    note = "{score.with_commas()} to {(score + oven.tally.remaining).with_commas()}"
-    stains = point_stains(score, oven.tally.remaining, layout)
+    room = oven.tally.remaining.room(who)
+    note = "{score.with_commas()} to {(score + room).with_commas()}"
+    stains = point_stains(score, room, layout)
     draw_bar(edit canvas, row, oven, who, layout, stains, note)
   }
 
@@ -134,7 +137,7 @@ fn place_stains(tally: Tally, who: Size) -> List<Stain> {
   proof set_when_one_place_is_left(tally, who)
   wash = tally.wash(who)
   var stains = wash.map(price => {
-    if price is some(points) { wash_stain(points, tally.remaining) } else { Stain.bare }
+    if price is some(points) { wash_stain(points, tally.remaining.room(who)) } else { Stain.bare }
   })
 
   stains[tally.place(who) - 1] = if wash.count(price => price is not none) == 1 {

@@ -1,5 +1,5 @@
 import ./model { FewPoints }
-import ./samples { Move, oven_of }
+import ./samples { Move, oven_of, pot_of }
 import ./tally { Award }
 import ./typed
 
@@ -41,7 +41,7 @@ test "the drawn washes cover every finish, and only narrow" (
 
     if oven.is_cooked() { return }
 
-    finishes = model.finishes(oven.tally.scores.map(score => Int(score)), oven.tally.remaining)
+    finishes = model.finishes(oven.tally.scores.map(score => Int(score)), pot_of(oven))
     ceiling = 6 + remaining + 1
     for who, name in oven.names {
       [points, places] = bars(oven, name, width) else panic("there are two")
@@ -98,7 +98,7 @@ fn bury(scores: [Int], remaining: Int) -> Oven {
 fn play(edit oven: Oven, seat: Int, points: Int) {
   who = Size(seat % (oven.names.size + 1))
   award = Award { to: if who < oven.names.size { who } else { none }, points: Points(points) }
-  oven.add([award]) catch _ { expect points > oven.tally.remaining }
+  oven.add([award]) catch _ { expect points > pot_of(oven) }
 }
 
 // Expects `row` to show the scores from `low` to `high` of `ceiling`, to the column.
@@ -138,7 +138,7 @@ fn expect_narrower(chart: Chart, before: Chart) {
 
 // Expects the chart to show all that any finish does, and nothing else.
 fn expect_exact(chart: Chart, oven: Oven, ceiling: Int) {
-  finishes = model.finishes(oven.tally.scores.map(score => Int(score)), oven.tally.remaining)
+  finishes = model.finishes(oven.tally.scores.map(score => Int(score)), pot_of(oven))
   orders = finishes.map(finish => model.places(finish))
   for who, row in chart.places {
     scores = finishes.map(finish => finish[who]).sorted()
@@ -173,7 +173,7 @@ fn expect_exact_charts(scores: [Int], remaining: Int, results: Results, width: W
   expect_exact(before, oven, ceiling)
   for (seat, points) in results {
     play(edit oven, seat, points % 3)
-    if oven.tally.remaining == 0 { return }
+    if pot_of(oven) == 0 { return }
     chart = read_chart(oven, width)
     expect_exact(chart, oven, ceiling)
     expect_narrower(chart, before)
@@ -217,10 +217,10 @@ test "with scores far larger than the width, the washes still cover and only nar
     if charts.last() is some(before) { expect_narrower(chart, before) }
     scores = oven.tally.scores
     for who, score in scores {
-      expect_scores(chart.points[who], score, score + oven.tally.remaining, ceiling)
+      expect_scores(chart.points[who], score, score + pot_of(oven), ceiling)
     }
 
-    for gains in model.finishes(List.filled(cast.size, 0), oven.tally.remaining / unit) {
+    for gains in model.finishes(List.filled(cast.size, 0), pot_of(oven) / unit) {
       finish = List.filled_by(cast.size, who => scores[who] + gains[who] * unit)
       for who, place in model.places(finish) { expect_covered(chart.places[who], place, cast.size) }
     }
@@ -229,7 +229,7 @@ test "with scores far larger than the width, the washes still cover and only nar
     play(edit oven, rng.below(cast.size + 1), rng.below(unit))
   }
 
-  play(edit oven, rng.below(cast.size), oven.tally.remaining)
+  play(edit oven, rng.below(cast.size), pot_of(oven))
   for who, place in model.places(oven.tally.scores.map(score => Int(score))) {
     for chart in charts { expect_covered(chart.places[who], place, cast.size) }
   }

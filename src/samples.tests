@@ -1,10 +1,26 @@
 // Contests for the tests to cook.
 import ./oven { Oven }
-import ./tally { Points, Tally }
+import ./quiz { Quiz }
+import ./tally { Points, Remaining, Tally }
 import ./typed
 
 // Buries these entrants and plays the lines, which are results and peeks.
 pub fn oven_of(entrants: Str, remaining: Points, lines: [Str] = []) -> Oven {
+  cook(entrants, :pot(remaining), lines)
+}
+
+// The same, for a quiz of these rounds.
+pub fn quiz_of(entrants: Str, rounds: Str, lines: [Str] = []) -> Oven {
+  quiz = Quiz.new(typed.rounds(rounds), typed.entrants(entrants).size) else panic("too large")
+  cook(entrants, :quiz(quiz), lines)
+}
+
+pub fn pot_of(oven: Oven) -> Points {
+  :pot(points) = oven.tally.remaining else panic("a quiz has no pot")
+  points
+}
+
+fn cook(entrants: Str, remaining: Remaining, lines: [Str]) -> Oven {
   list = typed.entrants(entrants)
   tally = Tally.new(list.map(entrant => entrant.score), remaining) else panic("too large")
   var oven = Oven.new("Test", list.map(entrant => entrant.name), tally)

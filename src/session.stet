@@ -6,8 +6,9 @@ import ./feast
 import ./mound
 import ./oven { Oven }
 import ./paint { Line, Width }
+import ./quiz { Refusal }
 import ./raw
-import ./tally { Award, Points, Tally, TooManyPoints, spent }
+import ./tally { Award, Remaining, Tally, TooManyPoints }
 import ./typed { Command, Entrant, Mistake }
 import ./words
 
@@ -38,7 +39,7 @@ spec fn Stage.follows(self, before: Stage) -> Bool {
 spec fn Stage.obeys(self, command: Command, was: Oven, is_playing: Bool) -> Bool {
   :cooking(now) = self else return false
   match command {
-    :result(awards) if spent(awards) <= was.tally.remaining =>
+    :result(awards) if was.tally.remaining.accepts(awards) =>
       now.results == was.results + [awards] and now.peeks == was.peeks
     :peek(_) => now.tally == was.tally and now.results == was.results and now.nods == was.nods
     :blank => is_playing or now == was
@@ -86,6 +87,10 @@ pub fn Session.hear(edit self, line: [u8], edit page: Page) {
     page.say(match e {
       Mistake(mistake) => aunties.correction(mistake)
       TooManyPoints(limit) => aunties.overflow(limit.remaining)
+      Refusal(reason) => {
+        :cooking(oven) = @stage else panic("only a buried quiz takes sheets")
+        aunties.refusal(reason, oven.names)
+      }
     })
 
     if @stage is :cooking(_) { page.tell("Nothing on that line was counted.") }
@@ -137,7 +142,7 @@ fn Session.prepare(edit self, line: Str, edit page: Page) {
     @stage = match @stage {
       :needs_title => :needs_names(line)
       :needs_names(title) => :needs_points(title, typed.entrants(line))
-      :needs_points(title, entrants) => :cooking(load(title, entrants, typed.points(line)))
+      :needs_points(title, entrants) => :cooking(load(title, entrants, :pot(typed.points(line))))
       :cooking(_) => panic("the contest is already buried")
     }
   }
@@ -150,7 +155,7 @@ fn Session.prepare(edit self, line: Str, edit page: Page) {
   }
 }
 
-fn load(title: Str, entrants: [Entrant], remaining: Points) -> Oven {
+fn load(title: Str, entrants: [Entrant], remaining: Remaining) -> Oven {
   claim if succeeds {
     result.names == entrants.map(entrant => entrant.name)
       and result.tally.scores == entrants.map(entrant => entrant.score)
@@ -162,7 +167,7 @@ fn load(title: Str, entrants: [Entrant], remaining: Points) -> Oven {
 }
 
 fn Session.start_demo(edit self, edit page: Page) {
-  oven = load(demo.title, typed.entrants(demo.entrants), demo.points) catch _ {
+  oven = load(demo.title, typed.entrants(demo.entrants), :pot(demo.points)) catch _ {
     panic("the made-up contest is valid")
   }
 

@@ -1,24 +1,48 @@
 // The arithmetic of a contest that's still coming in. Contestants are known by their positions in
 // the list of scores.
 
+import ./quiz { Quiz }
+
 part proofs/tally
 
 pub type Points = Int where it >= 0
 
-// The scores so far, and the points that are still out. Each of those may go to anyone, or to
-// nobody.
-pub type Tally { pub readonly scores: List<Points>, pub readonly remaining: Points }
+// What's still to be won. Each point in a pot may go to anyone, or to nobody. In a quiz, everyone
+// has points of their own to win.
+pub type Remaining = pot(Points) | quiz(Quiz)
+
+pub fn Remaining.is_for(self, contestants: Size) -> Bool {
+  self is not :quiz(quiz) or quiz.sheets.size == contestants
+}
+
+// Returns the most that `who` can still gain.
+pub fn Remaining.room(self, who: Size) -> Points {
+  match self {
+    :pot(points) => points
+    :quiz(quiz) => quiz.rooms[who]
+  }
+}
+
+pub type Tally { pub readonly scores: List<Points>, pub readonly remaining: Remaining }
+  claim @remaining.is_for(@scores.size)
+
   // No finish has a score that's too large to hold.
-  claim every score in @scores { score + @remaining <= Int.max_value() }
+  claim every who, score in @scores { score + @remaining.room(who) <= Int.max_value() }
 
 // Everyone's final score. This and the other specs say what the code has to mean.
 pub spec data Finish { scores: List<Int> }
 
-// A contest can end in any way in which nobody loses points, and no more are won than remain.
+// A contest can end in any way in which nobody loses points, and no more are won than remain: by
+// everyone together from a pot, or by each contestant in a quiz.
 pub spec fn Tally.allows(self, finish: Finish) -> Bool {
   finish.scores.size == @scores.size
     and (every who in 0..@scores.size { finish.scores[who] >= @scores[who] })
-    and finish.scores.sum() <= @scores.sum() + @remaining
+    and match @remaining {
+      :pot(points) => finish.scores.sum() <= @scores.sum() + points
+      :quiz(quiz) => every who in 0..@scores.size {
+        finish.scores[who] <= @scores[who] + score_of(quiz.rooms, who)
+      }
+    }
 }
 
 pub spec fn Finish.place(self, who: Int) -> Int {
@@ -39,12 +63,26 @@ pub spec fn Tally.narrows(self, earlier: Tally) -> Bool {
 }
 
 // Returns none if a score could grow too large to hold.
-pub fn Tally.new(scores: [Points], remaining: Points) -> Tally? {
-  claim (result is none) == any score in scores { score + remaining > Int.max_value() }
+pub fn Tally.new(scores: [Points], take remaining: Remaining) -> Tally? {
+  require remaining.is_for(scores.size)
+  claim (result is none)
+    == any who in 0..scores.size { scores[who] + remaining.room(who) > Int.max_value() }
+
   claim if result is some(tally) { tally.scores == scores and tally.remaining == remaining }
 
-  if scores.any(score => score > Int.max_value() - remaining) { return none }
+  for who, score in scores {
+    if score > Int.max_value() - remaining.room(who) { return none }
+  }
+
   Tally { scores: copy scores, remaining }
+}
+
+// Returns the highest score that each contestant can still reach.
+pub fn Tally.bests(self) -> List<Points> {
+  claim result.size == @scores.size
+  claim every who, best in result { best == @scores[who] + @remaining.room(who) }
+
+  List.filled_by(@scores.size, who => Points(@scores[who] + @remaining.room(who)))
 }
 
 // Returns the place that `who` holds now. Contestants who are level share the better place.
@@ -60,9 +98,16 @@ pub fn Tally.ranking(self) -> List<Size> {
   claim is_permutation(result, range_list(0, @scores.size))
   claim is_ranked(@scores, result)
 
-  everyone = List.filled_by(@scores.size, who => Size(who))
-  prove everyone == range_list(0, @scores.size)
-  everyone.sorted_by(who => -@scores[who])
+  rank(@scores)
+}
+
+fn rank(scores: [Points]) -> List<Size> {
+  claim is_permutation(result, range_list(0, scores.size))
+  claim is_ranked(scores, result)
+
+  everyone = List.filled_by(scores.size, who => Size(who))
+  prove everyone == range_list(0, scores.size)
+  everyone.sorted_by(who => -scores[who])
 }
 
 // Returns the contestants in the top `places` places, best first.
@@ -103,12 +148,24 @@ pub fn Tally.leader(self) -> Size? {
 }
 
 // Returns an item for each place, starting with first. It's the fewest of the remaining points that
-// would leave `who` in that place, or none if no finish does. Ties can leave gaps: someone just
-// behind a pack of three can reach first place with a point, but not second.
+// would leave `who` in that place, or none if no finish does. In a quiz, only their own points are
+// counted. Ties can leave gaps: someone just behind a pack of three can reach first place with a
+// point, but not second.
 pub fn Tally.wash(self, who: Size) -> List<Points?> {
   require who < @scores.size
 
   // The wash covers every finish, and nothing else.
+  claim result.size == @scores.size
+  claim every index, price in result { (price is not none) == @can_finish(who, index + 1) }
+
+  match @remaining {
+    :pot(points) => @wash_from_pot(who, points)
+    :quiz(_) => @wash_in_quiz(who)
+  }
+}
+
+fn Tally.wash_from_pot(self, who: Size, pot: Points) -> List<Points?> {
+  proved require who < @scores.size and @remaining == :pot(pot)
   claim result.size == @scores.size
   claim every index, price in result { (price is not none) == @can_finish(who, index + 1) }
 
@@ -135,8 +192,30 @@ pub fn Tally.wash(self, who: Size) -> List<Points?> {
 
     level = next_level
     price = lacking + (level - own)
-    proof price_decides(self, who, rivals, ahead)
-    wash.push(if price <= @remaining { Points(price) } else { none })
+    proof price_decides(self, pot, who, rivals, ahead)
+    wash.push(if price <= pot { Points(price) } else { none })
+  }
+
+  wash
+}
+
+fn Tally.wash_in_quiz(self, who: Size) -> List<Points?> {
+  proved require who < @scores.size and @remaining is :quiz(_)
+  claim result.size == @scores.size
+  claim every index, price in result { (price is not none) == @can_finish(who, index + 1) }
+
+  own = @scores[who]
+  bests = @bests()
+  rivals = @ranking().filter(other => other != who)
+  threats = rank(bests).filter(other => other != who)
+
+  // To finish behind exactly `ahead` rivals, `who` has to draw level with the next one, at the
+  // score `level`, and that many have to be able to pass it. A higher score would only leave fewer.
+  var wash = List<Points?>()
+  for ahead in 0..rivals.size + 1 {
+    level = if ahead < rivals.size { max(own, @scores[rivals[ahead]]) } else { own }
+    is_open = level <= bests[who] and (ahead == 0 or bests[threats[ahead - 1]] > level)
+    wash.push(if is_open { Points(level - own) } else { none })
   }
 
   wash
@@ -153,16 +232,28 @@ pub spec fn won(awards: [Award], who: Int) -> Int {
 
 pub spec fn spent(awards: [Award]) -> Int { awards.sum(award => award.points) }
 
+pub spec fn Remaining.accepts(self, awards: [Award]) -> Bool {
+  match self {
+    :pot(points) => spent(awards) <= points
+    :quiz(quiz) => quiz.accepts(awards)
+  }
+}
+
+// This is what's left of `before` once the awards have come out of it.
+pub spec fn Remaining.follows(self, before: Remaining, awards: [Award]) -> Bool {
+  match before {
+    :pot(points) => self is :pot(left) and left == points - spent(awards)
+    :quiz(was) => self is :quiz(now) and now.follows(was, awards)
+  }
+}
+
 // Counts all of the awards, or fails and counts none of them.
 pub fn Tally.add(edit self, awards: [Award]) {
   require awards.all(award => award.to is not some(who) or who < @scores.size)
 
-  claim fails == (awards.sum(award => award.points) > old @remaining)
+  claim succeeds == (old @remaining).accepts(awards)
   claim if fails { self == old self }
-  claim if succeeds {
-    @remaining == old @remaining - awards.sum(award => award.points)
-  }
-
+  claim if succeeds { @remaining.follows(old @remaining, awards) }
   claim if succeeds {
     every who, score in @scores { score == (old @scores)[who] + won(awards, who) }
   }
@@ -170,15 +261,19 @@ pub fn Tally.add(edit self, awards: [Award]) {
   claim @narrows(old self)
   claim never panics
 
-  if awards.sum(award => i128(award.points)) > @remaining {
-    fail TooManyPoints { remaining: @remaining }
+  match edit @remaining {
+    :pot(points) => {
+      spending = awards.sum(award => i128(award.points))
+      if spending > points { fail TooManyPoints { remaining: points } }
+      points -= Points(spending)
+    }
+    :quiz(quiz) => quiz.mark(awards)
   }
 
   for at, award in awards {
     invariant every who, score in @scores { score == (old @scores)[who] + won(awards[..at], who) }
 
     if award.to is some(who) { @scores[who] += award.points }
-    @remaining -= award.points
   }
 }
 
@@ -265,21 +360,21 @@ pub proof fn set_when_one_place_is_left(tally: Tally, who: Size) {
   counts_one(tally.wash(who), tally.place(who) - 1)
 }
 
-// The scores that someone could finish on run from what they have to that plus all that remains.
+// The scores that someone could finish on run from what they have to that plus all they can gain.
 pub proof fn scores_in_reach(tally: Tally, who: Size, score: Int) {
   require who < tally.scores.size
   claim (any finish: Finish {
     tally.allows(finish) and score_of(finish.scores, who) == score
-  }) == (tally.scores[who] <= score <= tally.scores[who] + tally.remaining)
+  }) == (tally.scores[who] <= score <= tally.scores[who] + tally.remaining.room(who))
 
   spec lone_gain = Finish { scores: tally.scores.map(own => Int(own)).with_item_at(who, score) }
-  prove if tally.scores[who] <= score <= tally.scores[who] + tally.remaining {
+  prove if tally.scores[who] <= score <= tally.scores[who] + tally.remaining.room(who) {
     tally.allows(lone_gain)
   }
 
   prove every finish: Finish {
     if tally.allows(finish) {
-      score_of(finish.scores, who) <= tally.scores[who] + tally.remaining
+      score_of(finish.scores, who) <= tally.scores[who] + tally.remaining.room(who)
     }
   } by {
     gain_is_limited(tally, finish, who)
@@ -290,10 +385,11 @@ pub proof fn scores_in_reach(tally: Tally, who: Size, score: Int) {
 pub proof fn reach_only_narrows(earlier: Tally, later: Tally, who: Size) {
   require later.narrows(earlier), who < later.scores.size
   claim later.scores[who] >= earlier.scores[who]
-  claim later.scores[who] + later.remaining <= earlier.scores[who] + earlier.remaining
+  claim later.scores[who] + later.remaining.room(who)
+    <= earlier.scores[who] + earlier.remaining.room(who)
 
   scores_in_reach(later, who, later.scores[who])
-  scores_in_reach(later, who, later.scores[who] + later.remaining)
+  scores_in_reach(later, who, later.scores[who] + later.remaining.room(who))
 }
 
 // No place ever joins a wash.

@@ -1,7 +1,9 @@
 import ./model { FewPoints, FewScores }
+import ./samples { quiz_of }
 
 fn tally_of(scores: [Int], remaining: Points) -> Tally {
-  Tally.new(scores.map(score => Points(score)), remaining) else panic("the scores are too large")
+  Tally.new(scores.map(score => Points(score)), :pot(remaining))
+    else panic("the scores are too large")
 }
 
 test "contestants who are level share a place" {
@@ -17,7 +19,7 @@ test "a wash skips the places that a tie hides" {
 
 test "the largest scores don't overflow" {
   most = Int.max_value()
-  expect Tally.new([1, 0], most) is none
+  expect Tally.new([1, 0], :pot(most)) is none
   expect tally_of([0, 0, 0], most).wash(0) == [0, 1, 2]
   expect tally_of([most, most, 0, 0], 0).wash(0) == [0, none, none, none]
 }
@@ -104,4 +106,43 @@ test "those named as winners or as the top three are the model's" (scores: FewSc
   places = each(1, 3)
   named = tally_of(start, 0).within(places)
   expect List.filled_by(start.size, who => named.has(who)) == model.is_in_top(places, start)
+}
+
+test "in a quiz, a wash skips the place that a tie hides, and a set score can still be passed" {
+  tally = quiz_of("Ana: 5, Ben: 8, Cy: 8", "1 round of 5", ["Ben 0, Cy 0"]).tally
+  expect tally.bests() == [10, 8, 8]
+  expect tally.wash(0) == [3, none, 0] and tally.wash(1) == [0, 0, none]
+}
+
+test "the largest scores of a quiz don't overflow" {
+  most = Int.max_value()
+  tally = quiz_of("A, B, C", "1 round of {most}", ["A {most}"]).tally
+  expect tally.wash(0) == [0, none, none] and tally.wash(1) == [most, 0, 0]
+}
+
+// A starting score, and a sheet for the first round if it's been marked.
+type Teams = List<(FewPoints, FewPoints?)> where 2 <= it.size <= 5
+
+test "in a quiz, the washes and what's settled are those of the list of finishes" (teams: Teams) {
+  (rounds, limits) = each(
+    ("1 round of 3", List.filled(1, 3)),
+    ("1 round of 2, 1 round of 1", List.filled_by(2, at => 2 - at)),
+  )
+  entrants = List.filled_by(teams.size, who => "T{who}: {teams[who].0}")
+  var tally = quiz_of(entrants.join(", "), rounds).tally
+  var scores = teams.map(team => Int(team.0)), unmarked = List.filled(teams.size, limits)
+  for who, (_, sheet) in teams {
+    points = (sheet else continue) % (unmarked[who].remove(0) + 1)
+    tally.add([Award { to: who, points: Points(points) }])
+    scores[who] += points
+  }
+
+  finishes = model.quiz_finishes(scores, unmarked)
+  expect Question.all.map(question => tally.is_settled(question)) == model.agree(finishes)
+  for who, score in scores {
+    expect tally.wash(who) == List.filled_by(scores.size, index => {
+      there = finishes.filter(finish => model.place(finish, who) == index + 1)
+      there.map(finish => Points(finish[who] - score)).min()
+    })
+  }
 }

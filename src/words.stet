@@ -1,4 +1,6 @@
 // Small pieces of English.
+import ./quiz { Quiz }
+import ./tally { Remaining }
 
 pub fn ordinal(place: Int) -> Text {
   suffix = match (place % 100, place % 10) {
@@ -13,6 +15,17 @@ pub fn ordinal(place: Int) -> Text {
 }
 
 pub fn points(count: Int) -> Text { count.with_noun("point", "points") }
+
+// Says which round is open, as in "3 of 8".
+pub fn open_round(quiz: Quiz) -> Text { "{quiz.closed + 1} of {quiz.rounds()}" }
+
+// Says what's still to come in a contest that isn't over.
+pub fn outstanding(remaining: Remaining) -> Text {
+  match remaining {
+    :pot(left) => "{points(left)} still out"
+    :quiz(quiz) => "round {open_round(quiz)} still open"
+  }
+}
 
 pub fn moment(results: Int) -> Text {
   if results == 0 { "at the start" } else { "after result {results}" }

@@ -10,7 +10,7 @@ pub proof fn layout_holds_still(earlier: Oven, later: Oven, width: Width) {
 // The bar of any finish lies inside the wash, and fills all that's shown as set.
 pub proof fn point_washes_cover(tally: Tally, finish: Finish, who: Size, layout: Layout) {
   require tally.allows(finish), who < tally.scores.size
-  claim every column, stain in point_stains(tally.scores[who], tally.remaining, layout) {
+  claim every column, stain in point_stains(tally.scores[who], tally.remaining.room(who), layout) {
     (if layout.reaches(finish.scores[who], column) { stain != :bare })
       and (if stain == :set { layout.fills(finish.scores[who], column) })
   }
@@ -19,8 +19,8 @@ pub proof fn point_washes_cover(tally: Tally, finish: Finish, who: Size, layout:
 // A column that's bare stays bare, and one that has set stays set.
 pub proof fn point_washes_narrow(earlier: Tally, later: Tally, who: Size, layout: Layout) {
   require later.narrows(earlier), who < later.scores.size
-  claim if point_stains(later.scores[who], later.remaining, layout) returns now {
-    every column, was in point_stains(earlier.scores[who], earlier.remaining, layout) {
+  claim if point_stains(later.scores[who], later.remaining.room(who), layout) returns now {
+    every column, was in point_stains(earlier.scores[who], earlier.remaining.room(who), layout) {
       if was is :bare | :set { now[column] == was }
     }
   }

@@ -177,13 +177,14 @@ proof fn cheapest_pays_the_price(scores: [Int], who: Int, rivals: [Int], ahead: 
   prove count_above(final, back, level) == 0
 }
 
-proof fn price_decides(tally: Tally, who: Int, rivals: [Int], ahead: Int) {
+proof fn price_decides(tally: Tally, pot: Points, who: Int, rivals: [Int], ahead: Int) {
+  require tally.remaining == :pot(pot)
   require are_rivals(tally.scores, who, rivals), 0 <= ahead <= rivals.size
 
   spec price = price_of(tally.scores, who, rivals, ahead)
-  claim tally.can_finish(who, ahead + 1) == (price <= tally.remaining)
+  claim tally.can_finish(who, ahead + 1) == (price <= pot)
 
-  if price <= tally.remaining {
+  if price <= pot {
     cheapest_pays_the_price(tally.scores, who, rivals, ahead)
   } else {
     prove every finish: Finish {
@@ -233,9 +234,9 @@ proof fn cut_decides(scores: [Int], ranking: [Int], places: Int, who: Int) {
   }
 }
 
-proof fn gain_is_limited(tally: Tally, finish: Finish, who: Int) {
+proof fn gain_is_limited(tally: Tally, finish: Finish, who: Size) {
   require tally.allows(finish), 0 <= who < tally.scores.size
-  claim finish.scores[who] <= tally.scores[who] + tally.remaining
+  claim finish.scores[who] <= tally.scores[who] + tally.remaining.room(who)
 }
 
 proof fn counts_one(wash: [Points?], at: Int) {
