@@ -16,6 +16,7 @@ table Stain | glyph: Str | paleness: Int {
   far       | "░"        | 35
   near      | "▒"        | 25
   soft      | "▓"        | 10
+  tip       | "▌"        | 0  // A score that has set ends in this column.
   set       | "█"        | 0
 }
 
@@ -47,7 +48,12 @@ fn Layout.new(oven: Oven, width: Width) -> Layout {
 pub fn draw(oven: Oven, width: Width) -> List<Line> {
   layout = Layout(oven, width)
   heading = "{oven.title}, RAW, with {words.outstanding(oven.tally.remaining)}"
-  key = "█ set, ▓ there for now, ▒ takes up to half of the points left, ░ takes more"
+  whole = match oven.tally.remaining {
+    :pot(_) => "the points left"
+    :quiz(_) => "what they can still score"
+  }
+
+  key = "█ set, ▓ there for now, ▒ takes up to half of {whole}, ░ takes more"
   paint.paragraph(heading, paint.bold, width)
     + [Line {}, Line.of("Points they could finish on", paint.faint)]
     + draw_points(oven, layout)
@@ -62,7 +68,12 @@ fn draw_points(oven: Oven, layout: Layout) -> List<Line> {
   for row, who in oven.tally.ranking() {
     score = oven.tally.scores[who]
     room = oven.tally.remaining.room(who)
-    note = "{score.with_commas()} to {(score + room).with_commas()}"
+    note = if room == 0 {
+      "set on {score.with_commas()}"
+    } else {
+      "{score.with_commas()} to {(score + room).with_commas()}"
+    }
+
     stains = point_stains(score, room, layout)
     draw_bar(edit canvas, row, oven, who, layout, stains, note)
   }
@@ -81,32 +92,30 @@ spec fn Layout.fills(self, score: Int, column: Int) -> Bool {
 }
 
 // The wash is rounded outward, so that it covers every score from `score` to the best possible.
-fn point_stains(score: Points, remaining: Points, layout: Layout) -> List<Stain> {
+fn point_stains(score: Points, room: Points, layout: Layout) -> List<Stain> {
   claim result.size == layout.columns
   claim every column, stain in result { (stain == :set) == layout.fills(score, column) }
   claim every column, stain in result {
-    if layout.ceiling > 0 {
-      (stain != :bare) == layout.reaches(score + remaining, column)
-    }
+    if layout.ceiling > 0 { (stain != :bare) == layout.reaches(score + room, column) }
   }
 
   List.filled_by(layout.columns, column => {
     // These are all multiplied by the number of columns, to keep them exact.
     held = i128(score) * layout.columns
-    pot = i128(remaining) * layout.columns
+    spare = i128(room) * layout.columns
     start = i128(column) * layout.ceiling
     if start + layout.ceiling <= held {
       Stain.set
-    } else if start < held + pot {
-      wash_stain(start - held, pot)
+    } else if start < held + spare {
+      if room == 0 { Stain.tip } else { wash_stain(start - held, spare) }
     } else {
       Stain.bare
     }
   })
 }
 
-fn wash_stain(price: i128, pot: i128) -> Stain {
-  if 2 * price <= pot { :near } else { :far }
+fn wash_stain(price: i128, room: i128) -> Stain {
+  if 2 * price <= room { :near } else { :far }
 }
 
 fn draw_places(oven: Oven, layout: Layout) -> List<Line> {

@@ -1,5 +1,5 @@
 import ./model { FewPoints }
-import ./samples { Move, oven_of, pot_of }
+import ./samples { Move, oven_of, pot_of, quiz_of }
 import ./tally { Award }
 import ./typed
 
@@ -103,11 +103,12 @@ fn play(edit oven: Oven, seat: Int, points: Int) {
 
 // Expects `row` to show the scores from `low` to `high` of `ceiling`, to the column.
 fn expect_scores(row: Row, low: Int, high: Int, ceiling: Int) {
-  expect row.note == "{low.with_commas()} to {high.with_commas()}"
+  range = "{low.with_commas()} to {high.with_commas()}"
+  expect row.note == if low == high { "set on {low.with_commas()}" } else { range }
   full = Int(i128(low) * row.cells.size / ceiling)
   tip = Int((i128(high) * row.cells.size + ceiling - 1) / ceiling)
   expect row.cells[..full].all(cell => cell == '█')
-  expect row.cells[full..tip].all(cell => cell is '░' | '▒')
+  expect row.cells[full..tip].all(cell => if low == high { cell == '▌' } else { cell is '░' | '▒' })
   expect row.cells[tip..].all(cell => cell == ' ')
 }
 
@@ -139,6 +140,10 @@ fn expect_narrower(chart: Chart, before: Chart) {
 // Expects the chart to show all that any finish does, and nothing else.
 fn expect_exact(chart: Chart, oven: Oven, ceiling: Int) {
   finishes = model.finishes(oven.tally.scores.map(score => Int(score)), pot_of(oven))
+  expect_finishes(chart, oven, finishes, ceiling)
+}
+
+fn expect_finishes(chart: Chart, oven: Oven, finishes: [List<Int>], ceiling: Int) {
   orders = finishes.map(finish => model.places(finish))
   for who, row in chart.places {
     scores = finishes.map(finish => finish[who]).sorted()
@@ -247,5 +252,45 @@ test "a place's name stands over the column that shows it" {
     expect row.note == "{words.ordinal(who + 1)}, set"
     name = " {words.ordinal(who + 1)}"
     if heading.find_bytes(name) is some(space) { expect row.cells[space + 1 - layout.left] == '█' }
+  }
+}
+
+test "a half-marked quiz" {
+  oven = quiz_of("Ana: 5, Ben: 8, Cy: 8", "1 round of 5", ["Ben 0, Cy 0"])
+  rows = draw(oven, 40).map(line => line.text())
+  expect rows.filter(row => row.starts_with("Ana") or row.starts_with("Ben")) == [
+    "Ben  ██████████████▌          set on 8",
+    "Ana  █████████▒▒▒▒▒░░░░░      5 to 10",
+    "Ben  ▓▓▓▓▓▓▓▓▒▒▒▒▒▒▒▒         1st to 2nd",
+    "Ana  ░░░░░░░░        ▓▓▓▓▓▓▓▓ 1st to 3rd",
+  ]
+}
+
+type Teams = List<FewPoints> where 2 <= it.size <= 4
+
+test "after each sheet of a quiz, the washes are those of the list of finishes, and only narrow" (
+  teams: Teams,
+  seed: u64,
+  width: AnyWidth,
+) {
+  var rng = random.new(seed), scores = teams.map(score => Int(score))
+  entrants = List.filled_by(scores.size, who => "Cousin {100 + who}: {scores[who]}")
+  var oven = quiz_of(entrants.join(", "), "1 round of 1, 1 round of 2")
+  var unmarked = List.filled(scores.size, List.filled_by(2, at => at + 1))
+  var before = read_chart(oven, width)
+  ceiling = (scores.max() else 0) + 3
+  for limit in [1, 2] {
+    var order = List.filled_by(scores.size, who => Size(who))
+    rng.shuffle(edit order)
+    for who in order {
+      points = rng.below(limit + 1)
+      oven.add([Award { to: who, points: Points(points) }])
+      scores[who] += points
+      _ = unmarked[who].remove(0)
+      chart = read_chart(oven, width)
+      expect_finishes(chart, oven, model.quiz_finishes(scores, unmarked), ceiling)
+      expect_narrower(chart, before)
+      before = chart
+    }
   }
 }
