@@ -60,7 +60,12 @@ pub fn ask_for_names() -> Remark {
   )
 }
 
-pub fn ask_for_points() -> Remark { Auntie.losa.says("How many points remain, all told?") }
+pub fn ask_for_points() -> Remark {
+  Auntie.losa.says(
+    "How many points remain, all told? Or, if every team can score, list the rounds to come, like "
+      + "this: 3 rounds of 10, 1 round of 20"
+  )
+}
 
 pub fn correction(mistake: Mistake) -> Remark {
   match mistake {

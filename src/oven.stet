@@ -96,6 +96,8 @@ pub fn Oven.new(title: Str, names: [Text], tally: Tally) -> Oven {
   Oven { title, names: copy names, opening: tally, tally, nods: new_nods([], tally, 0) }
 }
 
+pub fn Oven.is_quiz(self) -> Bool { @tally.remaining is :quiz(_) }
+
 // Counts one result, or fails and changes nothing.
 pub fn Oven.add(edit self, awards: [Award]) {
   claim succeeds == (old @tally.remaining).accepts(awards)

@@ -91,7 +91,12 @@ fn Quiz.limit(self) -> Positive? {
 
 pub fn Quiz.is_over(self) -> Bool { @limit() is none }
 
-pub fn Quiz.has_sheet(self, who: Size) -> Bool { @sheets[who].size > @closed }
+fn Quiz.has_sheet(self, who: Size) -> Bool { @sheets[who].size > @closed }
+
+// Returns those who have no sheet in the open round.
+pub fn Quiz.missing(self) -> List<Size> {
+  List.filled_by(@sheets.size, who => Size(who)).filter(who => not @has_sheet(who))
+}
 
 pub fn Quiz.is_part_marked(self) -> Bool { @sheets.any(own => own.size > @closed) }
 

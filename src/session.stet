@@ -6,7 +6,7 @@ import ./feast
 import ./mound
 import ./oven { Oven }
 import ./paint { Line, Width }
-import ./quiz { Refusal }
+import ./quiz { Quiz, Refusal }
 import ./raw
 import ./tally { Award, Remaining, Tally, TooManyPoints }
 import ./typed { Command, Entrant, Mistake }
@@ -77,8 +77,8 @@ pub fn Session.hear(edit self, line: [u8], edit page: Page) {
   // A line that can't be read changes nothing, and one that can does just what it says.
   claim if typed.tidy(line) fails _ { self == old self }
   claim if old @stage is :cooking(was) and typed.tidy(line) returns text {
-    (if typed.command(text, was.names) fails _ { self == old self })
-      and if typed.command(text, was.names) returns command {
+    (if typed.command(text, was.names, was.is_quiz()) fails _ { self == old self })
+      and if typed.command(text, was.names, was.is_quiz()) returns command {
         @stage.obeys(command, was, old @next_move is not none)
       }
   }
@@ -94,6 +94,9 @@ pub fn Session.hear(edit self, line: [u8], edit page: Page) {
     })
 
     if @stage is :cooking(_) { page.tell("Nothing on that line was counted.") }
+    if @stage is :needs_points(_, _) and typed.mentions_rounds(line) {
+      page.say(aunties.ask_for_points())
+    }
   }
 }
 
@@ -109,21 +112,24 @@ fn Session.answer(edit self, line: Str, edit page: Page) {
   // So it's true that nothing on a refused line was counted.
   claim if fails { self == old self }
   claim if old @stage is :cooking(was) {
-    (if typed.command(line, was.names) fails _ { fails })
-      and if typed.command(line, was.names) returns command {
+    (if typed.command(line, was.names, was.is_quiz()) fails _ { fails })
+      and if typed.command(line, was.names, was.is_quiz()) returns command {
         @stage.obeys(command, was, old @next_move is not none)
       }
   }
 
   if edit @stage is :cooking(oven) {
-    match typed.command(line, oven.names) {
+    match typed.command(line, oven.names, oven.is_quiz()) {
       :blank => @play_move(edit page)
       :result(awards) => {
         count(edit oven, awards, edit page)
         if @next_move.take() is not none { page.say(aunties.hand_over()) }
       }
       :peek(by) => uncover(edit oven, by, edit page)
-      :ask => for auntie in Auntie.all { page.say(auntie.verdict(oven)) }
+      :ask => {
+        for auntie in Auntie.all { page.say(auntie.verdict(oven)) }
+        name_missing(oven, edit page)
+      }
       :help => explain(oven, edit page)
       :quit => @close(edit page)
     }
@@ -142,7 +148,8 @@ fn Session.prepare(edit self, line: Str, edit page: Page) {
     @stage = match @stage {
       :needs_title => :needs_names(line)
       :needs_names(title) => :needs_points(title, typed.entrants(line))
-      :needs_points(title, entrants) => :cooking(load(title, entrants, :pot(typed.points(line))))
+      :needs_points(title, entrants) =>
+        :cooking(load(title, entrants, read_remaining(line, entrants.size)))
       :cooking(_) => panic("the contest is already buried")
     }
   }
@@ -153,6 +160,11 @@ fn Session.prepare(edit self, line: Str, edit page: Page) {
     :needs_points(_, _) => page.say(aunties.ask_for_points())
     :cooking(oven) => bury(oven, edit page)
   }
+}
+
+fn read_remaining(line: Str, contestants: Size) -> Remaining {
+  if not typed.mentions_rounds(line) { return :pot(typed.points(line)) }
+  :quiz(Quiz.new(typed.rounds(line), contestants) else fail Mistake.too_large)
 }
 
 fn load(title: Str, entrants: [Entrant], remaining: Remaining) -> Oven {
@@ -200,6 +212,25 @@ fn bury(oven: Oven, edit page: Page) {
   show_progress(oven, edit page)
 }
 
+const pot_forms: List<(Text, Text)> = [
+  ("NAME", "one point, or one vote"),
+  ("NAME 3", "three points"),
+  ("NAME 3, NAME 1", "a whole round"),
+  ("nobody 2", "two went unclaimed"),
+]
+
+const quiz_forms: List<(Text, Text)> = [
+  ("NAME 7", "a sheet for this round"),
+  ("NAME 0", "zero is a sheet too"),
+  ("NAME 7, NAME 4", "several sheets"),
+]
+
+const command_forms: List<(Text, Text)> = [
+  ("peek, peek WHO", "uncover it early"),
+  ("ask", "is it ready yet?"),
+  ("help, quit", ""),
+]
+
 fn explain(oven: Oven, edit page: Page) {
   var roster = copy oven.names
   for who, score in oven.opening.scores {
@@ -207,17 +238,13 @@ fn explain(oven: Oven, edit page: Page) {
   }
 
   page.tell("In the oven: {words.list(roster)}.")
+  if oven.tally.remaining is :quiz(quiz) {
+    page.tell("It's {words.schedule(quiz)}. A round closes once everyone has a sheet.")
+  }
+
   page.gap()
   page.tell("Type each result as it comes:")
-  for (example, meaning) in [
-    ("NAME", "one point, or one vote"),
-    ("NAME 3", "three points"),
-    ("NAME 3, NAME 1", "a whole round"),
-    ("nobody 2", "two went unclaimed"),
-    ("peek, peek WHO", "uncover it early"),
-    ("ask", "is it ready yet?"),
-    ("help, quit", ""),
-  ] {
+  for (example, meaning) in (if oven.is_quiz() { quiz_forms } else { pot_forms }) + command_forms {
     page.lines.push(Line.of("  {example.pad_end(16)}{meaning}".trim_end(), paint.plain))
   }
 
@@ -233,7 +260,15 @@ fn count(edit oven: Oven, awards: [Award], edit page: Page) {
   })
 
   page.tell("Result {oven.results.size} goes in: {parts.join(", ")}.")
+  name_missing(oven, edit page)
   if was_cooked { serve_seconds(oven, edit page) } else { show_progress(oven, edit page) }
+}
+
+fn name_missing(oven: Oven, edit page: Page) {
+  if oven.tally.remaining is :quiz(quiz) and quiz.is_part_marked() {
+    missing = quiz.missing().map(who => oven.names[who])
+    page.tell("Sheets missing from round {quiz.closed + 1}: {words.list(missing)}.")
+  }
 }
 
 // Shows the mound, and lets each auntie speak whose question has just been settled. If the

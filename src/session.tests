@@ -342,3 +342,122 @@ test "whatever the names and the width, each bar can be traced to its owner" (
     expect name_on(bar.trim_prefix(place).trim_start(), bars) == name
   }
 }
+
+fn reply_in_quiz(entrants: Str, rounds: Str, typed: [Str]) -> Text {
+  reply(["Quiz", entrants, rounds] + typed)
+}
+
+// Buries a quiz, to be given its lines one at a time.
+fn quiz_session(entrants: Str, rounds: Str) -> Session {
+  var session = Session { stage: :needs_title }
+  for line in ["Quiz"[..], entrants, rounds] { _ = session.reply_to(line) }
+  session
+}
+
+// Returns the aunties who say when.
+fn nodding(said: Str) -> List<Auntie> {
+  Auntie.all.filter(auntie => said.contains("{auntie.title}: When!"))
+}
+
+// Returns the words beside the washes of `name` in a raw chart: the points, and then the places.
+fn Session.peek_at(edit self, name: Str) -> List<Text> {
+  var page = Page(80)
+  @hear("peek", edit page)
+  page.lines
+    .filter(line => line.runs.first()?.text == name)
+    .map(line => Text(line.runs[line.runs.size - 1].text.trim()))
+}
+
+test "a quiz is cooked round by round" {
+  var quiz = quiz_session("Ana, Ben", "3 rounds of 10")
+  closing = quiz.reply_to("Ana 10, Ben 2")
+  expect closing.contains("Round 2 of 3") and not closing.contains("missing")
+  expect not quiz.reply_to("ask").contains("missing")
+  expect quiz.reply_to("Ana 6").contains("Sheets missing from round 2: Ben.")
+  expect quiz.reply_to("ask").contains("Sheets missing from round 2: Ben.")
+  expect quiz.peek_at("Ana")[0] == "16 to 26" and quiz.peek_at("Ben")[0] == "2 to 22"
+  said = quiz.reply_to("Ben 3")
+  expect nodding(said) == [:mele, :losa] and said.contains("The winner is Ana.")
+}
+
+test "nobody nods while a rival could draw level, and then they nod in mid-round" {
+  var quiz = quiz_session("Ana, Ben", "3 rounds of 10")
+  for line in ["Ana 10, Ben 2", "Ana 6", "Ben 4"] { expect nodding(quiz.reply_to(line)) == [] }
+  said = quiz.reply_to("Ana 1")
+  expect nodding(said) == [:mele, :losa] and said.contains("Sheets missing from round 3: Ben.")
+}
+
+test "a score can be set while its place isn't" {
+  var quiz = quiz_session("Ana: 5, Ben: 8, Cy: 8", "1 round of 5")
+  _ = quiz.reply_to("Ben 0, Cy 0")
+  expect quiz.peek_at("Ana") == ["5 to 10", "1st to 3rd"]
+  expect quiz.peek_at(each("Ben", "Cy")) == ["set on 8", "1st to 2nd"]
+  expect quiz.reply_to("Ana 3").count("( 1st )") == 3
+}
+
+test "the top three of a quiz wait on a tie for third" {
+  teams = "Ana: 20, Ben: 18, Cy: 17, Dee: 9"
+  said = reply_in_quiz(teams, "1 round of 10", ["Dee 7"])
+  expect nodding(said) == [:sina] and said.contains("The top three: Ana, Ben and Cy.")
+  expect nodding(reply_in_quiz(teams, "1 round of 10", ["Dee 8"])) == []
+  expect nodding(reply_in_quiz(teams, "1 round of 10", ["Dee 8", "Cy 1"])) == [:sina]
+}
+
+fn Session.expect_refused(edit self, line: Str, why: Str) {
+  before = copy self
+  said = @reply_to(line)
+  expect said.contains(why) and said.contains("Nothing on that line was counted.")
+  expect self == before
+}
+
+test "a line with a bad sheet is refused whole, and the reply says why" {
+  var quiz = quiz_session("Ana, Ben, Table 7", "1 round of 5, 1 round of 20")
+  quiz.expect_refused("Ana 6", "limit is 5 points")
+  expect quiz.reply_to("Ana 5").contains("missing from round 1: Ben and Table 7.")
+  quiz.expect_refused("Ben 2, Ana 1", "A second sheet for Ana?")
+  quiz.expect_refused("Ben 1, Ben 1", "A second sheet for Ben?")
+  quiz.expect_refused("Ben", "a name and no points")
+  quiz.expect_refused("Table 7", "a name and no points")
+  quiz.expect_refused(each("nobody 2", "nobody", "Ben 1, nobody 0"), "no sheet for nobody")
+  quiz.expect_refused("Ben 2, Table 7 0, Ana 20", "A second sheet for Ana?")
+  expect quiz.reply_to("Ben 2, Table 7 0").contains("Round 2 of 2")
+  expect nodding(quiz.reply_to("Ana 20")) == [:mele]
+  expect ["Ana", "Ben", "Table 7"].map(name => quiz.peek_at(name)[0])
+    == ["set on 25", "2 to 22", "0 to 20"]
+  expect quiz.reply_to("Ben 1, Table 7 3").count("( 2nd )") == 2
+  quiz.expect_refused("Ana 0", "The last round is marked")
+}
+
+test "a bad list of rounds is asked for again, and a huge one is cooked at once" {
+  expect reply(["Quiz", "Ana, Ben"]).contains("3 rounds of 10, 1 round of 20")
+  var quiz = quiz_session("Ana, Ben", "")
+  for line in [
+    "0 rounds of 10",
+    "3 rounds of 0",
+    "3 rounds",
+    "3 rounds of 10, 5",
+    "2 rounds of 9223372036854775807",
+  ] {
+    expect quiz.reply_to(line).contains("How many points remain")
+  }
+
+  expect quiz.reply_to("1000000000 Round of 10").contains("Round 1 of 1000000000")
+  expect quiz.peek_at(each("Ana", "Ben"))[0] == "0 to 10,000,000,000"
+  expect reply_in_quiz("Ana: 1, Ben", "1 round of {Int.max_value()}", [])
+    .contains("A smaller number. Old Auntie Losa: How many points remain")
+}
+
+test "help shows a quiz's forms, and nothing in a quiz speaks of a pot" {
+  var quiz = quiz_session("Ana, Ben, Cy", "1 round of 5, 2 rounds of 1")
+  expect quiz.reply_to("help").contains("It's 1 round of 5, then 2 rounds of 1.")
+  expect quiz.reply_to("help").contains("NAME 0 zero is a sheet too")
+  for line in [
+    "help", "peek", "Ana 5", "ask", "Ben 9", "quit", "Ben 0, Cy 3", "Ana 1", "Cy 0", "Ben 0",
+    "peek", "Ana 0, Ben 0, Cy 0", "peek",
+  ] {
+    said = quiz.reply_to(line)
+    for phrase in ["still out", "points out", "points left", "unclaimed", "vote", "Every point"] {
+      expect not said.contains(phrase)
+    }
+  }
+}

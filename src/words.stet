@@ -16,6 +16,12 @@ pub fn ordinal(place: Int) -> Text {
 
 pub fn points(count: Int) -> Text { count.with_noun("point", "points") }
 
+pub fn schedule(quiz: Quiz) -> Text {
+  quiz.schedule
+    .map(each => "{each.rounds.with_noun("round", "rounds")} of {each.limit.with_commas()}")
+    .join(", then ")
+}
+
 // Says which round is open, as in "3 of 8".
 pub fn open_round(quiz: Quiz) -> Text { "{quiz.closed + 1} of {quiz.rounds()}" }
 
