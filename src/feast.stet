@@ -146,7 +146,7 @@ fn thumbprints(oven: Oven, width: Width) -> List<Line> {
   prints = oven.peeks.map(peek => Card {
     picture: [".-=-.", `//.-.\\`, "|((@))|", `\\'-'//`],
     dye: paint.earth,
-    caption: [peek.by else "Somebody", words.moment(peek.results)],
+    caption: [peek.by else "Somebody", words.moment(peek.date)],
   })
 
   cards(prints, width)

@@ -34,14 +34,16 @@ test "each peek leaves a thumbprint" {
 }
 
 test "a thumbprint says which result it came after, even in the millions" {
-  print = Card { picture: ["@"], dye: paint.earth, caption: [words.moment(1_100_000)] }
+  caption = words.moment(:after_result(1_100_000))
+  print = Card { picture: ["@"], dye: paint.earth, caption: [caption] }
   expect rows(cards(List.filled(4, print), 80)).join(" ").count("1100000") == 4
 }
 
 type AnyWidth = Int where 40 <= it <= 130
 
 test "a card shows every word of its caption whole" (numbers: List<u32>, width: AnyWidth) {
-  captions = numbers.map(number => words.moment(number))
+  captions =
+    numbers.map(number => words.moment(if number == 0 { :start } else { :after_result(number) }))
   dealt = captions.map(caption => Card { picture: [], dye: paint.earth, caption: [caption] })
   shown = rows(cards(dealt, width)).join(" ")
   expect shown.words().list().sorted() == captions.join(" ").words().list().sorted()

@@ -2,10 +2,24 @@
 import ./quiz { sheets_in }
 import ./tally { Award, Points, Question, Remaining, Tally, certainty_lasts, score_of, spent, won }
 
-// In these, `results` is how many results were in at the time.
-pub data Peek { by: Text?, results: Size }
+pub type Date = start | after_result(Size) | after_round(Size) | during_round(Size)
+
+// Returns the date on which so many results were in, and this remained.
+fn date_of(results: Size, remaining: Remaining) -> Date {
+  match remaining {
+    :pot(_) => if results == 0 { :start } else { :after_result(results) }
+    :quiz(quiz) if quiz.is_part_marked() => :during_round(quiz.closed + 1)
+    :quiz(quiz) => if quiz.closed == 0 { :start } else { :after_round(quiz.closed) }
+  }
+}
+
+pub data Peek { by: Text?, date: Date }
+pub data LeadChange { from: Size?, to: Size, step: Size }
+
+// `results` is how many results were in at the time.
 pub data Nod { question: Question, results: Size, remaining: Remaining }
-pub data LeadChange { from: Size?, to: Size, results: Size }
+
+pub fn Nod.date(self) -> Date { date_of(@results, @remaining) }
 
 pub type Oven {
   pub readonly title: Text,
@@ -169,9 +183,9 @@ pub fn Oven.is_cooked(self) -> Bool {
 // Leaves a thumbprint.
 pub fn Oven.peek(edit self, by: Text?) {
   claim self == Oven { ..old self, peeks: @peeks }
-  claim @peeks == old @peeks + [Peek { by, results: @results.size }]
+  claim @peeks == old @peeks + [Peek { by, date: date_of(@results.size, @tally.remaining) }]
 
-  @peeks.push(Peek { by, results: @results.size })
+  @peeks.push(Peek { by, date: date_of(@results.size, @tally.remaining) })
 }
 
 // Returns how much of the pot or the sheets has been counted, from 0 to `out_of`.
@@ -184,64 +198,97 @@ pub fn Oven.progress(self, out_of: Int) -> Int {
   if whole == 0 { out_of } else { Int(done * out_of / whole) }
 }
 
-// Visits the opening tally and the one after each result, with the number of results in it.
+// The feast tells the story in steps. For a pot those are the results. For a quiz they're the
+// rounds begun, so that the order of marking can't invent a lead.
+pub fn Oven.steps(self) -> Size {
+  match @tally.remaining {
+    :pot(_) => @results.size
+    :quiz(quiz) => quiz.rounds_begun()
+  }
+}
+
+pub fn Oven.date_of_step(self, step: Size) -> Date {
+  if step == 0 { return :start }
+  match @tally.remaining {
+    :pot(_) => :after_result(step)
+    :quiz(quiz) => if step <= quiz.closed { :after_round(step) } else { :during_round(step) }
+  }
+}
+
+// A contestant's score at the end of a step. A part-marked round counts as it stands.
+pub spec fn Oven.score_at(self, step: Int, who: Int) -> Int {
+  :quiz(quiz) = @tally.remaining else return @score_after(step, who)
+  score_of(@opening.scores, who) + quiz.scored_by(step, who)
+}
+
+spec fn Oven.had_scores(self, step: Int, tally: Tally) -> Bool {
+  tally.scores.size == @names.size
+    and every who, score in tally.scores { score == @score_at(step, who) }
+}
+
+// Visits the opening tally and the one after each step, with the number of steps in it.
 pub fn Oven.replay(self, visit: fn(Size, Tally)) {
   var tally = copy @opening
-  for results in 0..@results.size + 1 {
-    invariant @stood_at(max(results - 1, 0), tally)
+  for step in 0..@steps() + 1 {
+    invariant @had_scores(max(step - 1, 0), tally)
 
-    if results > 0 {
-      tally.add(@results[results - 1]) catch _ { panic("this result was counted before") }
+    if step > 0 {
+      awards = match @tally.remaining {
+        :pot(_) => copy @results[step - 1]
+        :quiz(quiz) => quiz.round_after(step - 1)
+      }
+
+      tally.add(awards) catch _ { panic("this step was counted before") }
     }
 
-    prove @stood_at(results, tally)
-    visit(results, tally)
+    prove @had_scores(step, tally)
+    visit(step, tally)
   }
 }
 
-pub spec fn Oven.was_in_front(self, results: Int, who: Int) -> Bool {
+pub spec fn Oven.was_in_front(self, step: Int, who: Int) -> Bool {
   every other in 0..@names.size {
-    other == who or @score_after(results, other) < @score_after(results, who)
+    other == who or @score_at(step, other) < @score_at(step, who)
   }
 }
 
-// Whoever was last in front alone, by the time that so many results were in.
-pub spec fn Oven.holder_after(self, results: Int) -> Int? {
-  if results < 0 { return none }
-  range_list(0, @names.size).find_where(who => @was_in_front(results, who))
-    else @holder_after(results - 1)
+// Whoever was last in front alone, by the end of this step.
+pub spec fn Oven.holder_after(self, step: Int) -> Int? {
+  if step < 0 { return none }
+  range_list(0, @names.size).find_where(who => @was_in_front(step, who))
+    else @holder_after(step - 1)
 }
 
-// The moments before `end` at which the lead passed to someone new.
+// The steps before `end` at which the lead passed to someone new.
 pub spec fn Oven.turning_points(self, end: Int) -> [Int] {
-  range_list(0, end).filter(results => @holder_after(results) != @holder_after(results - 1))
+  range_list(0, end).filter(step => @holder_after(step) != @holder_after(step - 1))
 }
 
 // Returns each time that someone new went in front alone. Drawing level doesn't take the lead.
 pub fn Oven.lead_changes(self) -> List<LeadChange> {
-  claim result.map(change => Int(change.results)) == @turning_points(@results.size + 1)
+  claim result.map(change => Int(change.step)) == @turning_points(@steps() + 1)
   claim every change in result {
-    change.from == @holder_after(change.results - 1) and change.to == @holder_after(change.results)
+    change.from == @holder_after(change.step - 1) and change.to == @holder_after(change.step)
   }
 
   // Nobody is said to have taken the lead while they were level or behind.
-  claim every change in result { @was_in_front(change.results, change.to) }
+  claim every change in result { @was_in_front(change.step, change.to) }
 
   var changes = List<LeadChange>(), holder: Size? = none
   spec var seen = 0
-  @replay((results, tally) => {
+  @replay((step, tally) => {
     invariant holder == @holder_after(seen - 1)
-    invariant changes.map(change => Int(change.results)) == @turning_points(seen)
+    invariant changes.map(change => Int(change.step)) == @turning_points(seen)
     invariant every change in changes {
-      change.from == @holder_after(change.results - 1)
-        and change.to == @holder_after(change.results)
-        and @was_in_front(change.results, change.to)
+      change.from == @holder_after(change.step - 1)
+        and change.to == @holder_after(change.step)
+        and @was_in_front(change.step, change.to)
     }
 
-    prove results == seen
-    proof lead_step(self, results, tally)
+    prove step == seen
+    proof lead_step(self, step, tally)
     if tally.leader() is some(leader) and holder != leader {
-      changes.push(LeadChange { from: holder, to: leader, results })
+      changes.push(LeadChange { from: holder, to: leader, step })
       holder = leader
     }
 
@@ -251,15 +298,13 @@ pub fn Oven.lead_changes(self) -> List<LeadChange> {
   changes
 }
 
-proof fn lead_step(oven: Oven, results: Int, tally: Tally) {
-  require results >= 0, oven.stood_at(results, tally)
+proof fn lead_step(oven: Oven, step: Int, tally: Tally) {
+  require step >= 0, oven.had_scores(step, tally)
   claim if tally.leader() is some(who) {
-    oven.was_in_front(results, who) and oven.holder_after(results) == who
+    oven.was_in_front(step, who) and oven.holder_after(step) == who
   } else {
-    oven.holder_after(results) == oven.holder_after(results - 1)
+    oven.holder_after(step) == oven.holder_after(step - 1)
   }
 
-  prove every who in 0..oven.names.size {
-    oven.was_in_front(results, who) == (tally.leader() == who)
-  }
+  prove every who in 0..oven.names.size { oven.was_in_front(step, who) == (tally.leader() == who) }
 }

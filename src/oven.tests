@@ -19,9 +19,9 @@ test "a contest can be cooked before it's buried" {
 test "drawing level isn't a lead change" {
   oven = oven_of("A, B, C", 20, ["A", "B", "A", "B", "B", "C 9"])
   expect oven.lead_changes() == [
-    LeadChange { from: none, to: 0, results: 1 },
-    LeadChange { from: 0, to: 1, results: 5 },
-    LeadChange { from: 1, to: 2, results: 6 },
+    LeadChange { from: none, to: 0, step: 1 },
+    LeadChange { from: 0, to: 1, step: 5 },
+    LeadChange { from: 1, to: 2, step: 6 },
   ]
 }
 

@@ -1,6 +1,6 @@
 // The rounds of a quiz, and the sheets that have been marked in them. In each round, everyone
 // scores from 0 to its limit, whatever the others score.
-import ./tally { Award, Points }
+import ./tally { Award, Points, score_of, won }
 
 pub type Positive = Int where it >= 1
 
@@ -99,6 +99,29 @@ pub fn Quiz.missing(self) -> List<Size> {
 }
 
 pub fn Quiz.is_part_marked(self) -> Bool { @sheets.any(own => own.size > @closed) }
+
+pub fn Quiz.rounds_begun(self) -> Size {
+  if @is_part_marked() { @closed + 1 } else { @closed }
+}
+
+// What `who` scored in the first so many rounds.
+pub spec fn Quiz.scored_by(self, rounds: Int, who: Int) -> Int {
+  own = @sheets.get(who) else return 0
+  own[..rounds.clamp(0, own.size)].sum()
+}
+
+// Returns the sheets of the round that comes after `played` others. They're in the order that the
+// contestants were entered, whatever order they were marked in.
+pub fn Quiz.round_after(self, played: Size) -> List<Award> {
+  claim every who, own in @sheets { won(result, who) == score_of(own, played) }
+
+  var awards = List<Award>()
+  for who, own in @sheets {
+    if own.get(played) is some(points) { awards.push(Award { to: who, points }) }
+  }
+
+  awards
+}
 
 // Why a line of sheets can't be marked.
 pub type Refusal =

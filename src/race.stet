@@ -1,9 +1,9 @@
-// How the contest went: a ribbon for each contestant that weaves through the order from result to
-// result, with the lead changes marked above and the thumbprints below.
+// How the contest went: a ribbon for each contestant that weaves through the order from step to
+// step, with the lead changes marked above and the thumbprints below.
 import unicode
 import extra/tui { Style }
 import ./aunties { Auntie }
-import ./oven { LeadChange, Oven }
+import ./oven { Date, LeadChange, Oven }
 import ./paint { Canvas, Dye, Line, Width }
 import ./words
 
@@ -17,32 +17,40 @@ const margin = 3
 const min_leg_columns = 7
 const min_label_columns = 3
 
-// The ribbons show the order at `legs + 1` stops. That's after every result if there's room, and
+// The ribbons show the order at `legs + 1` stops. That's after every step if there's room, and
 // otherwise after evenly spaced ones.
-data Track { columns: Int, results: Size, legs: Size }
+data Track { columns: Int, steps: Size, legs: Size }
 
-fn Track.new(columns: Int, results: Size) -> Track {
-  Track { columns, results, legs: min(results, (columns - 2 * margin - 1) / min_leg_columns) }
+fn Track.new(columns: Int, steps: Size) -> Track {
+  Track { columns, steps, legs: min(steps, (columns - 2 * margin - 1) / min_leg_columns) }
 }
 
-fn Track.results_at(self, stop: Size) -> Size {
-  if stop == 0 { 0 } else { stop * @results / @legs }
+fn Track.steps_at(self, stop: Size) -> Size {
+  if stop == 0 { 0 } else { stop * @steps / @legs }
 }
 
-fn Track.column_of(self, results: Size) -> Int {
-  if results == 0 { margin } else { margin + results * (@columns - 2 * margin - 1) / @results }
+fn Track.column_of(self, steps: Size) -> Int {
+  if steps == 0 { margin } else { margin + steps * (@columns - 2 * margin - 1) / @steps }
+}
+
+fn Track.column_on(self, date: Date) -> Int {
+  match date {
+    :start => @column_of(0)
+    :after_result(steps) | :after_round(steps) => @column_of(steps)
+    :during_round(round) => (@column_of(round - 1) + @column_of(round)) / 2
+  }
 }
 
 pub fn draw(oven: Oven, width: Width) -> List<Line> {
   name_columns = paint.name_columns(oven.names, width)
-  track = Track(width - name_columns - 1, oven.results.size)
+  track = Track(width - name_columns - 1, oven.steps())
   stops = lanes_at_stops(oven, track)
   changes = oven.lead_changes()
   bottom = 2 * oven.names.size
 
   var canvas = Canvas()
   for change in changes {
-    canvas.put(track.column_of(change.results), 0, "▼", paint.dye_of(change.to).ink())
+    canvas.put(track.column_of(change.step), 0, "▼", paint.dye_of(change.to).ink())
   }
 
   draw_thumbprints(edit canvas, bottom, oven, track)
@@ -53,20 +61,29 @@ pub fn draw(oven: Oven, width: Width) -> List<Line> {
   }
 
   draw_axis(edit canvas, bottom + 1, track)
-  key = "The order after each numbered result. Those who are level keep their lanes."
   canvas.lines()
-    + paint.paragraph(key, paint.faint, width)
+    + paint.paragraph(key(oven), paint.faint, width)
     + [Line {}]
     + story(oven, changes, width)
+}
+
+fn key(oven: Oven) -> Text {
+  stops = match oven.tally.remaining {
+    :pot(_) => "result"
+    :quiz(quiz) if quiz.is_part_marked() => "round, with round {quiz.rounds_begun()} as it stands"
+    :quiz(_) => "round"
+  }
+
+  "The order after each numbered {stops}. Those who are level keep their lanes."
 }
 
 // Returns each contestant's lane at each stop. Those who are level stay in the order that they
 // were in, so that ribbons only cross when someone is passed.
 fn lanes_at_stops(oven: Oven, track: Track) -> List<List<Int>> {
   var stops = List<List<Int>>(), order = oven.opening.ranking()
-  oven.replay((results, tally) => {
+  oven.replay((steps, tally) => {
     order.sort_by(who => -tally.scores[who])
-    if stops.size <= track.legs and results == track.results_at(stops.size) {
+    if stops.size <= track.legs and steps == track.steps_at(stops.size) {
       var lanes = List.filled(order.size, 0)
       for lane, who in order { lanes[who] = lane }
       stops.push(lanes)
@@ -82,7 +99,7 @@ fn path(stops: [List<Int>], who: Size, track: Track) -> List<Int> {
   for leg in 0..track.legs {
     from = stops[leg][who] * lane_pixels
     drop = stops[leg + 1][who] * lane_pixels - from
-    length = track.column_of(track.results_at(leg + 1)) - tops.size
+    length = track.column_of(track.steps_at(leg + 1)) - tops.size
     for step in 0..length {
       eased = drop * step * step * (3 * length - 2 * step)
       whole = length * length * length
@@ -153,7 +170,7 @@ fn draw_label(edit canvas: Canvas, left: Int, row: Int, columns: Int, name: Str,
 
 // A thumbprint sits under the ribbons, and its smear runs up between them.
 fn draw_thumbprints(edit canvas: Canvas, bottom: Int, oven: Oven, track: Track) {
-  columns = Set.of(oven.peeks.map(peek => track.column_of(peek.results)))
+  columns = Set.of(oven.peeks.map(peek => track.column_on(peek.date)))
   for column in columns {
     for row in 1..bottom { canvas.put(column, row, "┊", paint.earth.ink()) }
     canvas.put(column - 2, bottom, "(( ))", paint.earth.bold_ink())
@@ -165,9 +182,9 @@ fn draw_thumbprints(edit canvas: Canvas, bottom: Int, oven: Oven, track: Track) 
 
 // Returns what the axis says under a stop, and the column in which that starts.
 fn Track.label_at(self, stop: Size) -> (Text, Int) {
-  results = @results_at(stop)
-  label = if results == 0 { "start" } else { "{results}" }
-  (label, @column_of(results) - label.size / 2)
+  steps = @steps_at(stop)
+  label = if steps == 0 { "start" } else { "{steps}" }
+  (label, @column_of(steps) - label.size / 2)
 }
 
 // Labels the first and the last stop, and those between whose labels wouldn't touch another.
@@ -189,7 +206,7 @@ fn story(oven: Oven, changes: [LeadChange], width: Width) -> List<Line> {
   for change in changes {
     name = oven.names[change.to]
     deed = if change.from is some(who) { "took the lead from {oven.names[who]}" } else { "led" }
-    sentence = "▼ {name} {deed} {words.moment(change.results)}."
+    sentence = "▼ {name} {deed} {words.moment(oven.date_of_step(change.step))}."
     lines += paint.paragraph(sentence, paint.dye_of(change.to).ink(), width)
   }
 
@@ -201,7 +218,7 @@ fn story(oven: Oven, changes: [LeadChange], width: Width) -> List<Line> {
   for nod in oven.nods {
     auntie = Auntie.all.first_where(each => each.watches == nod.question) else panic("unwatched")
     out = if nod.remaining is :pot(points) { ", with {words.points(points)} out" } else { "" }
-    sentence = "{auntie.title} knew {auntie.subject()} {words.moment(nod.results)}{out}."
+    sentence = "{auntie.title} knew {auntie.subject()} {words.moment(nod.date())}{out}."
     lines += paint.paragraph(sentence, auntie.dye.ink(), width)
   }
 

@@ -1,4 +1,4 @@
-import ./samples { Move, oven_of }
+import ./samples { Move, oven_of, quiz_of }
 import ./tally { Award }
 
 fn rows(oven: Oven) -> List<Text> { draw(oven, 40).map(line => line.text()) }
@@ -66,9 +66,9 @@ test "each number on the axis is whole, stands apart, and is under its own stop"
   draw_axis(edit canvas, 0, track)
   axis = canvas.lines()[0].text()
   labels = axis.words().list()
-  expect labels[0] == "start" and (track.results == 0 or labels.last() == "{track.results}")
+  expect labels[0] == "start" and (track.steps == 0 or labels.last() == "{track.steps}")
 
-  stops = List.filled_by(track.legs, leg => track.results_at(Size(leg + 1)))
+  stops = List.filled_by(track.legs, leg => track.steps_at(Size(leg + 1)))
   for label in labels[1..] {
     results = stops.first_where(each => "{each}" == label) else panic("{label} isn't a stop")
     left = "{axis} ".find_bytes(" {label} ") else panic("it's on the axis")
@@ -111,9 +111,9 @@ test "at each stop, the ribbons are in the order of the scores then" (
   oven = oven_of("A: 1, B: 3, C, D: 3, E: 2", 3 * lines.size, lines.map(line => line[..]))
   track = Track(columns, lines.size)
   stops = lanes_at_stops(oven, track)
-  expect stops.size == track.legs + 1 and track.results_at(track.legs) == lines.size
+  expect stops.size == track.legs + 1 and track.steps_at(track.legs) == lines.size
   for stop, lanes in stops {
-    scores = history[track.results_at(stop)]
+    scores = history[track.steps_at(stop)]
     expect lanes.sorted() == [0, 1, 2, 3, 4]
     for who in 0..5 {
       for other in 0..5 {
@@ -121,4 +121,24 @@ test "at each stop, the ribbons are in the order of the scores then" (
       }
     }
   }
+}
+
+test "a quiz's ribbons stop at each round, with a peek in mid-round between two stops" {
+  lines: List<Str> = ["Ben 1", "peek", "Ana 2", "peek", "Ben 5"]
+  drawn = rows(quiz_of("Ana, Ben", "2 rounds of 5", lines))
+  expect drawn[..6] == [
+    "                 ▼              ▼",
+    "█████████Ana█████████▄▄▄  ▄▄▄██Ben██ Ben",
+    "          ┊      ┊   ▀▀▀██▀▀▀",
+    "█████████Ben█████████▀▀▀  ▀▀▀██Ana██ Ana",
+    "        ((@))  ((@))",
+    " start           1              2",
+  ]
+  expect drawn.join(" ").contains("each numbered round, with round 2 as it stands.")
+}
+
+test "a lead that's only in the order of marking isn't told, and moves no ribbon" {
+  oven = quiz_of("A, B, C", "1 round of 5", ["C 3", "B 3", "A 3"])
+  expect rows(oven).has("Nobody was ever in front alone.")
+  expect lanes_at_stops(oven, Track(60, 1)) == [[0, 1, 2], [0, 1, 2]]
 }

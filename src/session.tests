@@ -378,6 +378,7 @@ test "a quiz is cooked round by round" {
   expect quiz.peek_at("Ana")[0] == "16 to 26" and quiz.peek_at("Ben")[0] == "2 to 22"
   said = quiz.reply_to("Ben 3")
   expect nodding(said) == [:mele, :losa] and said.contains("The winner is Ana.")
+  expect said.contains("the winner after round 2.") and said.contains("whole order after round 2.")
 }
 
 test "nobody nods while a rival could draw level, and then they nod in mid-round" {
@@ -385,6 +386,7 @@ test "nobody nods while a rival could draw level, and then they nod in mid-round
   for line in ["Ana 10, Ben 2", "Ana 6", "Ben 4"] { expect nodding(quiz.reply_to(line)) == [] }
   said = quiz.reply_to("Ana 1")
   expect nodding(said) == [:mele, :losa] and said.contains("Sheets missing from round 3: Ben.")
+  expect said.contains("winner during round 3.") and said.contains("whole order during round 3.")
 }
 
 test "a score can be set while its place isn't" {
@@ -460,4 +462,28 @@ test "help shows a quiz's forms, and nothing in a quiz speaks of a pot" {
       expect not said.contains(phrase)
     }
   }
+}
+
+test "a quiz's feast is told by rounds" {
+  var quiz = quiz_session("Ana, Ben, Cy", "2 rounds of 10")
+  for line in ["Ben 4", "Cy 5", "Ana 6", "peek Joe", "Cy 8", "peek Sue", "Ana 2"] {
+    expect not quiz.reply_to(line).contains("F E A S T")
+  }
+
+  said = quiz.reply_to("Ben 10")
+  expect said.contains(
+    "lanes. ▼ Ana led after round 1. ▼ Ben took the lead from Ana after round 2. Auntie"
+  )
+  expect said.contains("Joe Sue after round 1 during round 2")
+}
+
+test "a part-marked round counts as it stands, and the nods keep their dates when it closes" {
+  var quiz = quiz_session("Ana: 12, Ben: 10, Cy", "1 round of 5")
+  expect nodding(quiz.reply_to("Ben 5")) == []
+  early = quiz.reply_to("Ana 1")
+  expect early.contains("▼ Ana led at the start. ▼ Ben took the lead from Ana during round 1.")
+  expect quiz.reply_to("Cy 5").contains("Seconds!")
+  late = quiz.reply_to("peek")
+  expect late.contains("▼ Ana led at the start. ▼ Ben took the lead from Ana after round 1.")
+  expect late.contains("winner during round 1.") and late.contains("whole order during round 1.")
 }

@@ -1,4 +1,5 @@
 // Small pieces of English.
+import ./oven { Date }
 import ./quiz { Quiz }
 import ./tally { Remaining }
 
@@ -33,8 +34,13 @@ pub fn outstanding(remaining: Remaining) -> Text {
   }
 }
 
-pub fn moment(results: Int) -> Text {
-  if results == 0 { "at the start" } else { "after result {results}" }
+pub fn moment(date: Date) -> Text {
+  match date {
+    :start => "at the start"
+    :after_result(number) => "after result {number}"
+    :after_round(number) => "after round {number}"
+    :during_round(number) => "during round {number}"
+  }
 }
 
 pub fn list(items: [Text]) -> Text {
