@@ -1,6 +1,7 @@
 // The chart that's served once the whole order is set.
 import unicode
 import extra/tui { Style }
+import ./marks
 import ./oven { Oven }
 import ./paint { Canvas, Dye, Line, Width }
 import ./race
@@ -12,6 +13,7 @@ pub fn draw(oven: Oven, width: Width) -> List<Line> {
 
   peeling_leaves(oven.title, width)
     + bars(oven, width)
+    + score_table(oven, width)
     + course("LEAD CHANGES", race.draw(oven, width), width)
     + course("RIBBONS", cards(rosettes(oven), width), width)
     + course("THUMBPRINTS", thumbprints(oven, width), width)
@@ -20,6 +22,11 @@ pub fn draw(oven: Oven, width: Width) -> List<Line> {
 
 fn course(name: Str, lines: [Line], width: Width) -> List<Line> {
   [Line {}, Line.of(unicode.pad_end("── {name} ", width, '─'), paint.bold), Line {}] + lines
+}
+
+fn score_table(oven: Oven, width: Width) -> List<Line> {
+  :quiz(quiz) = oven.tally.remaining else return []
+  course("SCORE TABLE", marks.draw(oven, quiz, width), width)
 }
 
 fn leaf_row(width: Width) -> Line {

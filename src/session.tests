@@ -475,6 +475,7 @@ test "a quiz's feast is told by rounds" {
     "lanes. ▼ Ana led after round 1. ▼ Ben took the lead from Ana after round 2. Auntie"
   )
   expect said.contains("Joe Sue after round 1 during round 2")
+  expect said.contains("─ R1 R2 Total Ben 4 10 14 Cy 5 8 13 Ana 6 2 8 ─")
 }
 
 test "a part-marked round counts as it stands, and the nods keep their dates when it closes" {
@@ -482,8 +483,10 @@ test "a part-marked round counts as it stands, and the nods keep their dates whe
   expect nodding(quiz.reply_to("Ben 5")) == []
   early = quiz.reply_to("Ana 1")
   expect early.contains("▼ Ana led at the start. ▼ Ben took the lead from Ana during round 1.")
+  expect early.contains("─ Start R1 Total Ben 10 5 15 Ana 12 1 13 Cy 0 - 0 ─")
   expect quiz.reply_to("Cy 5").contains("Seconds!")
   late = quiz.reply_to("peek")
   expect late.contains("▼ Ana led at the start. ▼ Ben took the lead from Ana after round 1.")
+  expect late.contains("Ana 12 1 13 Cy 0 5 5 ─")
   expect late.contains("winner during round 1.") and late.contains("whole order during round 1.")
 }
