@@ -62,8 +62,8 @@ pub fn ask_for_names() -> Remark {
 
 pub fn ask_for_points() -> Remark {
   Auntie.losa.says(
-    "How many points remain, all told? Or, if every team can score, list the rounds to come, like "
-      + "this: 3 rounds of 10, 1 round of 20"
+    "How many points remain, all told? Or for a quiz where every team can score, list the rounds "
+      + "that are still to be played, like this: 3 rounds of 10, 1 round of 20"
   )
 }
 
