@@ -1,3 +1,4 @@
+import random
 import unicode
 import ./model { FewPoints }
 import ./samples { Move }
@@ -489,4 +490,146 @@ test "a part-marked round counts as it stands, and the nods keep their dates whe
   expect late.contains("▼ Ana led at the start. ▼ Ben took the lead from Ana after round 1.")
   expect late.contains("Ana 12 1 13 Cy 0 5 5 ─")
   expect late.contains("winner during round 1.") and late.contains("whole order during round 1.")
+}
+
+test "in a quiz too, every line fits the width" (cast: Cast, width: AnyWidth, moves: List<Move>) {
+  var page = Page(width)
+  var session = Session.open(false, edit page)
+  var lines: List<Text> = ["Quiz", cast.entrants, "0 rounds", "1 round of 2, 8 rounds of 1", "peek"]
+  lines += moves.first_items(12).map(move => move.line()) + ["ask", "help"]
+  for _ in 0..9 {
+    lines += typed.entrants(cast.entrants).map(entrant => "{entrant.name}: 1")
+  }
+
+  for line in lines + ["peek"] { session.hear(line, edit page) }
+
+  expect page.lines.any(line => line.text().contains(" R9"))
+  for line in page.lines { expect paint.width_of(line.text()) <= width }
+}
+
+// A quiz as someone would keep it on paper. Each round that's been begun has a box for everyone.
+data Markbook { opening: List<Int>, limits: List<Int>, rounds: List<List<Int?>> = [] }
+
+fn Markbook.scores(self, rounds: Int) -> List<Int> {
+  List.filled_by(@opening.size, who => {
+    @opening[who] + @rounds[..rounds].sum(boxes => boxes[who] else 0)
+  })
+}
+
+fn Markbook.date(self, round: Int) -> Text {
+  if round == 0 { return "at the start" }
+  if @rounds[round - 1].has(none) { "during round {round}" } else { "after round {round}" }
+}
+
+fn Markbook.settled(self) -> List<Bool> {
+  unmarked = List.filled_by(@opening.size, who => {
+    @limits[@rounds.count(boxes => boxes[who] is not none)..].map(limit => limit)
+  })
+
+  model.agree(model.quiz_finishes(@scores(@rounds.size), unmarked))
+}
+
+fn Markbook.story(self) -> Text {
+  var story = "", holder: Int? = none
+  for round in 0..=@rounds.size {
+    places = model.places(@scores(round))
+    leader = places.find(1) else panic("someone is first")
+    if places.count(place => place == 1) > 1 or holder == leader { continue }
+    deed = if holder is some(who) { "took the lead from {cousins[who]}" } else { "led" }
+    story.add("▼ {cousins[leader]} {deed} {@date(round)}. ")
+    holder = leader
+  }
+
+  if story.is_empty() { "Nobody was ever in front alone. " } else { story }
+}
+
+fn Markbook.score_table(self) -> Text {
+  totals = @scores(@rounds.size)
+  var rows = List<Text>()
+  for who in List.filled_by(totals.size, at => at).sorted_by(at => model.place(totals, at)) {
+    start = if @opening.sum() > 0 { " {@opening[who]}" } else { "" }
+    sheets = @rounds.map(boxes => if boxes[who] is some(points) { " {points}" } else { " -" })
+    rows.push("{cousins[who]}{start}{sheets.join("")} {totals[who]}")
+  }
+
+  rows.join(" ")
+}
+
+type QuizOpening = List<FewPoints> where 2 <= it.size <= 4
+
+test "all that's said of a quiz agrees with one kept on paper" (opening: QuizOpening, seed: u64) {
+  var rng = random.new(seed)
+  var book = Markbook { opening: opening.map(score => Int(score)), limits: [2, 1, 1] }
+  var quiz = Session { stage: :needs_title }
+  _ = quiz.reply_to("Quiz")
+  _ = quiz.reply_to(
+    List.filled_by(opening.size, who => "{cousins[who]}: {opening[who]}").join(", ")
+  )
+  var said = quiz.reply_to("1 round of 2, 2 rounds of 1"), nods = "", waiting = List<Int>()
+  var known = List<Auntie>()
+  loop {
+    // Each auntie speaks up just once, as soon as she can.
+    settled = book.settled()
+    news = Auntie.all.filter(auntie => settled[Int(auntie)] and not known.has(auntie))
+    expect nodding(said) == news and said.contains("F E A S T") == news.has(:losa)
+    known += news
+    for auntie in news {
+      nods.add("{auntie.title} knew {auntie.subject()} {book.date(book.rounds.size)}. ")
+    }
+
+    missing = words.list(waiting.sorted().map(who => cousins[who]))
+    expect said.contains("Sheets missing") == not waiting.is_empty()
+    expect waiting.is_empty() or said.contains("from round {book.rounds.size}: {missing}.")
+    if known.has(:losa) {
+      served = quiz.reply_to("peek")
+      expect served.contains("Total {book.score_table()} ── LEAD")
+      expect served.contains("keep their lanes. {book.story()}{nods}── RIBBONS")
+    }
+
+    if waiting.is_empty() {
+      if book.rounds.size == book.limits.size { break }
+      book.rounds.push(List.filled(opening.size, none))
+      waiting = List.filled_by(opening.size, who => who)
+      rng.shuffle(edit waiting)
+    }
+
+    round = book.rounds.size - 1
+    var sheets = List<Text>()
+    for who in waiting.split_off(rng.below(waiting.size)) {
+      points = rng.below(book.limits[round] + 1)
+      book.rounds[round][who] = points
+      sheets.push("{cousins[who]} {points}")
+      quiz.expect_refused("{cousins[who]} {book.limits[round] + 1}", "limit is")
+      quiz.expect_refused("{sheets.join(", ")}, {cousins[who]} 0", "second sheet")
+    }
+
+    said = quiz.reply_to(sheets.join(", "))
+  }
+
+  expect known.size == 3
+}
+
+// Types the rounds in some order and grouping, and returns the feast without its nods.
+fn feast_of(rounds: [[FewPoints; 4]], seed: u64) -> List<Text> {
+  var rng = random.new(seed)
+  var lines: List<Text> = ["Quiz", "Ana, Ben: 1, Cy, Dee: 1", "{rounds.size} rounds of 5"]
+  for round in rounds {
+    var sheets = List.filled_by(round.size, who => "{cousins[who]} {round[who]}")
+    rng.shuffle(edit sheets)
+    while not sheets.is_empty() {
+      lines.push(sheets.split_off(rng.below(sheets.size)).join(", "))
+    }
+  }
+
+  reply_lines(lines.map(line => line[..]) + ["peek"], 80).filter(row => not row.contains(" knew "))
+}
+
+type Rounds = List<[FewPoints; 4]> where 1 <= it.size <= 12
+
+test "the order of marking makes no difference to the feast, apart from the nods" (
+  rounds: Rounds,
+  seed: u64,
+) {
+  served = feast_of(rounds, seed)
+  expect served.any(row => row.contains("SCORE TABLE")) and served == feast_of(rounds, seed +% 1)
 }

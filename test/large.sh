@@ -25,3 +25,32 @@ awk 'BEGIN {
 }' | "$PROGRAM" --width 120 > out
 grep -qF 'Old Auntie Losa knew the whole order after result 500, with 1 point out.' out
 grep -q '^500th Table 1  .* 2$' out
+
+# 10,000 rounds with limits that alternate, in which Ana is one point ahead after the first.
+awk 'BEGIN {
+  print "Long quiz"; print "Ana, Ben"
+  for (round = 1; round < 10000; round++) printf "1 round of %d, ", 5 + round % 2
+  print "1 round of 5"
+  for (round = 1; round <= 10000; round++) {
+    print "Ben 3"
+    if (round % 5000 == 0) print "peek"
+    print "Ana " (round == 1 ? 4 : 3)
+  }
+}' | "$PROGRAM" > out
+grep -qF 'Auntie Mele knew the winner after round 10000.' out
+test "$(grep -o ' R[0-9][0-9]*' out | wc -l)" -eq 10000
+
+# 500 teams in two rounds, with the sheets marked from the best team down.
+awk 'BEGIN {
+  print "Crowded quiz"
+  for (who = 1; who <= 500; who++) printf "Table %d, ", who
+  print ""; print "1 round of 1000, 1 round of 2"
+  for (round = 1; round <= 2; round++) {
+    for (who = 500; who >= 1; who--) {
+      if (who % 250 == 0) print "peek"
+      print "Table " who ": " (round == 1 ? 2 * who : 1)
+    }
+  }
+}' | "$PROGRAM" --width 120 > out
+grep -qF 'Old Auntie Losa knew the whole order during round 2.' out
+grep -q '^Table 1  *2  *-  *2$' out
