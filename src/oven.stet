@@ -1,5 +1,5 @@
 // A contest from the moment that it's buried: its numbers, and all that has happened to it.
-import ./quiz { sheets_in }
+import ./quiz { sheets_add_up, sheets_in }
 import ./tally { Award, Points, Question, Remaining, Tally, certainty_lasts, score_of, spent, won }
 
 pub type Date = start | after_result(Size) | after_round(Size) | during_round(Size)
@@ -39,6 +39,11 @@ pub type Oven {
     every award in awards { award.to is not some(who) or who < @names.size }
   }
 
+  // In a quiz, the sheets add up to the scores.
+  claim if @tally.remaining is :quiz(quiz) {
+    every who, score in @tally.scores { score == @opening.scores[who] + quiz.sheets[who].sum() }
+  }
+
   // An auntie has nodded exactly when her question can no longer change its answer.
   claim every question: Question {
     @nods.any(nod => nod.question == question) == @tally.is_certain(question)
@@ -72,19 +77,24 @@ pub spec fn Oven.score_after(self, results: Int, who: Int) -> Int {
   score_of(@opening.scores, who) + @first_results(results).sum(awards => won(awards, who))
 }
 
-pub spec fn Oven.sheets_after(self, results: Int, who: Int) -> List<Points> {
-  @first_results(results).flat_map(awards => sheets_in(awards, who))
+pub spec fn Oven.had_left(self, results: Int, remaining: Remaining) -> Bool {
+  is_left(remaining, @opening.remaining, @first_results(results))
 }
 
-pub spec fn Oven.had_left(self, results: Int, remaining: Remaining) -> Bool {
-  match @opening.remaining {
-    :pot(points) => remaining is :pot(left)
-      and left == points - @first_results(results).sum(awards => spent(awards))
+pub spec fn is_left(remaining: Remaining, opening: Remaining, results: [List<Award>]) -> Bool {
+  opaque
+
+  match opening {
+    :pot(points) => remaining is :pot(left) and left == points - results.sum(each => spent(each))
     :quiz(start) => remaining is :quiz(quiz)
       and quiz.schedule == start.schedule
       and quiz.sheets.size == start.sheets.size
-      and every who, own in quiz.sheets { own == @sheets_after(results, who) }
+      and every who, own in quiz.sheets { own == sheets_for(results, who) }
   }
+}
+
+pub spec fn sheets_for(results: [List<Award>], who: Int) -> List<Points> {
+  results.flat_map(awards => sheets_in(awards, who))
 }
 
 pub spec fn Oven.stood_at(self, results: Int, tally: Tally) -> Bool {
@@ -133,12 +143,25 @@ pub fn Oven.add(edit self, awards: [Award]) {
 
   @tally.add(awards)
   @results.push(copy awards)
+  prove if @tally.remaining is :quiz(quiz) and old @tally.remaining is :quiz(was) {
+    every who, own in quiz.sheets { own.sum() == was.sheets[who].sum() + won(awards, who) }
+  } by {
+    prove every who in 0..@names.size { sheets_in(awards, who).sum() == won(awards, who) } by {
+      sheets_add_up(awards, who)
+    }
+  }
+
   prove every question: Question {
     if (old @tally).is_certain(question) { @tally.is_certain(question) }
   } by {
     certainty_lasts(old @tally, @tally, question)
   }
 
+  prove every count in 0..@results.size { @first_results(count) == (old self).first_results(count) }
+  prove @stood_at(@results.size - 1, old @tally)
+  prove every nod in @nods { @became_certain(nod.question, nod.results) }
+  prove @results[..@results.size] == old @results + [awards]
+  prove is_left(@tally.remaining, @opening.remaining, @results)
   @nods += new_nods(@nods, @tally, @results.size)
 }
 
@@ -296,6 +319,42 @@ pub fn Oven.lead_changes(self) -> List<LeadChange> {
   })
 
   changes
+}
+
+// Two quizzes in which each contestant was given the same sheets have the same lead changes,
+// however the sheets were ordered or put on lines.
+pub proof fn marking_order_is_forgotten(one: Oven, other: Oven) {
+  require one.is_quiz(), one.opening == other.opening
+  require every who in 0..one.names.size {
+    sheets_for(one.results, who) == sheets_for(other.results, who)
+  }
+
+  claim one.tally == other.tally
+  claim if one.lead_changes() returns these and other.lead_changes() returns those {
+    these == those
+  }
+
+  prove one.tally == other.tally
+  prove every step in -1..one.steps() + 1 {
+    one.holder_after(step) == other.holder_after(step)
+  } by {
+    same_holder(one, other, step)
+  }
+
+  filter_same(
+    range_list(0, one.steps() + 1),
+    step => one.holder_after(step) != one.holder_after(step - 1),
+    step => other.holder_after(step) != other.holder_after(step - 1),
+  )
+  prove one.turning_points(one.steps() + 1) == other.turning_points(other.steps() + 1)
+}
+
+proof fn same_holder(one: Oven, other: Oven, step: Int) {
+  require one.is_quiz(), one.opening == other.opening, one.tally == other.tally
+  claim one.holder_after(step) == other.holder_after(step)
+  decreases step + 1
+
+  if step >= 0 { same_holder(one, other, step - 1) }
 }
 
 proof fn lead_step(oven: Oven, step: Int, tally: Tally) {

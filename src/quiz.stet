@@ -28,6 +28,19 @@ pub spec fn worth_after(schedule: [Stretch], played: Int) -> Int {
     + worth_after(schedule[1..], max(played - first.rounds, 0))
 }
 
+// So the worth of the rounds is the sum of their limits.
+proof fn worth_step(schedule: [Stretch], played: Int) {
+  require played >= 0
+  claim worth_after(schedule, played)
+    == limit_after(schedule, played) + worth_after(schedule, played + 1)
+  claim if limit_after(schedule, played) == 0 { worth_after(schedule, played) == 0 }
+  decreases schedule.size
+
+  if schedule.first() is some(first) and played >= first.rounds {
+    worth_step(schedule[1..], played - first.rounds)
+  }
+}
+
 pub type Quiz {
   pub readonly schedule: List<Stretch>,
   pub readonly sheets: List<List<Points>>,  // Each contestant's, starting with round 1.
@@ -95,12 +108,19 @@ fn Quiz.has_sheet(self, who: Size) -> Bool { @sheets[who].size > @closed }
 
 // Returns those who have no sheet in the open round.
 pub fn Quiz.missing(self) -> List<Size> {
+  claim every who in result { who < @sheets.size }
+  claim every who, own in @sheets { result.has(who) == (own.size == @closed) }
+
   List.filled_by(@sheets.size, who => Size(who)).filter(who => not @has_sheet(who))
 }
 
 pub fn Quiz.is_part_marked(self) -> Bool { @sheets.any(own => own.size > @closed) }
 
 pub fn Quiz.rounds_begun(self) -> Size {
+  // No sheet is left out, and no round is empty.
+  claim every own in @sheets { own.size <= result }
+  claim any own in @sheets { own.size == result }
+
   if @is_part_marked() { @closed + 1 } else { @closed }
 }
 
@@ -117,6 +137,10 @@ pub fn Quiz.round_after(self, played: Size) -> List<Award> {
 
   var awards = List<Award>()
   for who, own in @sheets {
+    invariant every other, theirs in @sheets {
+      won(awards, other) == if other < who { score_of(theirs, played) } else { 0 }
+    }
+
     if own.get(played) is some(points) { awards.push(Award { to: who, points }) }
   }
 
@@ -145,10 +169,18 @@ pub spec fn sheets_in(awards: [Award], who: Int) -> List<Points> {
   awards.filter(award => award.to == who).map(award => award.points)
 }
 
+pub proof fn sheets_add_up(awards: [Award], who: Int) {
+  claim sheets_in(awards, who).sum() == won(awards, who)
+}
+
 pub spec fn Quiz.follows(self, before: Quiz, awards: [Award]) -> Bool {
   @schedule == before.schedule
     and @sheets.size == before.sheets.size
     and every who, own in @sheets { own == before.sheets[who] + sheets_in(awards, who) }
+}
+
+spec fn as_list(sheet: Points?) -> List<Points> {
+  if sheet is some(points) { [points] } else { [] }
 }
 
 // Marks all of the sheets, or fails and marks none of them.
@@ -159,16 +191,40 @@ pub fn Quiz.mark(edit self, awards: [Award]) {
   claim if fails { self == old self }
   claim if succeeds { @follows(old self, awards) }
 
+  // Nobody's best possible score ever goes up.
+  claim if succeeds {
+    every who, room in @rooms { room + won(awards, who) <= (old @rooms)[who] }
+  }
+
   limit = @limit() else fail Refusal.after_last_round
   var line = List<Points?>.filled(@sheets.size, none)
-  for award in awards {
+  for at, award in awards {
+    invariant line.size == @sheets.size and @accepts(awards[..at])
+    invariant every who, sheet in line {
+      sheets_in(awards[..at], who) == as_list(sheet) and won(awards[..at], who) == (sheet else 0)
+    }
+
+    invariant every who, sheet in line {
+      (sheet is not none) == awards[..at].any(earlier => earlier.to == who)
+    }
+
     who = award.to else fail Refusal.unclaimed
     if @has_sheet(who) or line[who] is not none { fail Refusal.second_sheet(who) }
     if award.points > limit { fail Refusal.over_limit(who, limit) }
     line[who] = award.points
   }
 
+  proof worth_step(@schedule, @closed)
   for who, sheet in line {
+    invariant @sheets.size == line.size and @rooms.size == line.size
+    invariant every other, own in @sheets {
+      own == (old @sheets)[other] + if other < who { as_list(line[other]) } else { [] }
+    }
+
+    invariant every other, room in @rooms {
+      room == (old @rooms)[other] - if other < who and line[other] is not none { limit } else { 0 }
+    }
+
     points = sheet else continue
     @sheets[who].push(points)
     @rooms[who] -= limit

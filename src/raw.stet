@@ -37,6 +37,8 @@ fn Layout.new(oven: Oven, width: Width) -> Layout {
   prove every who in 0..oven.names.size {
     oven.tally.scores[who] + oven.tally.remaining.room(who)
       <= oven.opening.scores[who] + oven.opening.remaining.room(who)
+  } by {
+    reach_only_narrows(oven.opening, oven.tally, who)
   }
 
   ceiling = oven.opening.bests().max() else 0

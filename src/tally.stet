@@ -208,11 +208,17 @@ fn Tally.wash_in_quiz(self, who: Size) -> List<Points?> {
   bests = @bests()
   rivals = @ranking().filter(other => other != who)
   threats = rank(bests).filter(other => other != who)
+  proof ranking_gives_rivals(@scores, who, @ranking())
+  proof ranking_gives_rivals(bests, who, rank(bests))
 
   // To finish behind exactly `ahead` rivals, `who` has to draw level with the next one, at the
   // score `level`, and that many have to be able to pass it. A higher score would only leave fewer.
   var wash = List<Points?>()
   for ahead in 0..rivals.size + 1 {
+    invariant wash.size == ahead
+    invariant every index, price in wash { (price is not none) == @can_finish(who, index + 1) }
+
+    proof level_decides(self, bests, who, rivals, threats, ahead)
     level = if ahead < rivals.size { max(own, @scores[rivals[ahead]]) } else { own }
     is_open = level <= bests[who] and (ahead == 0 or bests[threats[ahead - 1]] > level)
     wash.push(if is_open { Points(level - own) } else { none })
@@ -270,8 +276,13 @@ pub fn Tally.add(edit self, awards: [Award]) {
     :quiz(quiz) => quiz.mark(awards)
   }
 
+  prove every who in 0..@scores.size {
+    @remaining.room(who) + won(awards, who) <= (old @remaining).room(who)
+  }
+
   for at, award in awards {
     invariant every who, score in @scores { score == (old @scores)[who] + won(awards[..at], who) }
+    invariant @scores.sum() <= (old @scores).sum() + spent(awards[..at])
 
     if award.to is some(who) { @scores[who] += award.points }
   }

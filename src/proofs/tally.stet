@@ -1,5 +1,5 @@
 // Why the price that `Tally.wash` works out for a place is the least that any finish pays for it,
-// and why `Tally.within` cuts the ranking in the right place.
+// which places a quiz leaves open, and why `Tally.within` cuts the ranking in the right place.
 part of tally
 
 spec fn is_ranked(scores: [Int], order: [Int]) -> Bool {
@@ -191,6 +191,115 @@ proof fn price_decides(tally: Tally, pot: Points, who: Int, rivals: [Int], ahead
       if tally.allows(finish) and finish.place(who) == ahead + 1 { false }
     } by {
       no_finish_is_cheaper(tally.scores, finish.scores, who, rivals, ahead)
+    }
+  }
+}
+
+// Scores from `lows` to `highs`, of which just `ahead` are above `level`.
+spec fn between(lows: [Int], highs: [Int], level: Int, ahead: Int) -> List<Int> {
+  low = lows.last() else return []
+  high = highs.last() else return []
+  rest = highs[..highs.size - 1]
+  last = if rest.count(score => score > level) < ahead { high } else { low }
+  between(lows[..lows.size - 1], rest, level, if last > level { ahead - 1 } else { ahead }) + [last]
+}
+
+// Rivals in a quiz don't take points from each other, so any number of them can end above a level,
+// from those who are there already to all who can get there.
+proof fn any_number_can_pass(lows: [Int], highs: [Int], level: Int, ahead: Int) {
+  require lows.size == highs.size, every at in 0..lows.size { lows[at] <= highs[at] }
+  require lows.count(score => score > level) <= ahead <= highs.count(score => score > level)
+
+  spec final = between(lows, highs, level, ahead)
+  claim final.size == lows.size and final.count(score => score > level) == ahead
+  claim every at in 0..lows.size { lows[at] <= final[at] <= highs[at] }
+
+  decreases lows.size
+
+  if lows.size > 0 {
+    end = lows.size - 1
+    last = if highs[..end].count(score => score > level) < ahead { highs[end] } else { lows[end] }
+    higher_counts_more(lows[..end], highs[..end], level, level)
+    any_number_can_pass(
+      lows[..end],
+      highs[..end],
+      level,
+      if last > level { ahead - 1 } else { ahead },
+    )
+  }
+}
+
+proof fn higher_counts_more(lows: [Int], highs: [Int], low_level: Int, high_level: Int) {
+  require lows.size == highs.size
+  require every at in 0..lows.size {
+    if lows[at] > low_level { highs[at] > high_level }
+  }
+
+  claim lows.count(score => score > low_level) <= highs.count(score => score > high_level)
+  decreases lows.size
+
+  if lows.size > 0 {
+    higher_counts_more(lows[..lows.size - 1], highs[..lows.size - 1], low_level, high_level)
+  }
+}
+
+// One look at ranked rivals says whether more than `ahead` of them are above a level.
+proof fn rank_counts(scores: [Int], who: Int, rivals: [Int], ahead: Int, level: Int) {
+  require are_rivals(scores, who, rivals), 0 <= ahead
+  claim (scores.with_item_at(who, level).count(score => score > level) > ahead)
+    == (ahead < rivals.size and score_of(scores, rivals[ahead]) > level)
+
+  moved = scores.with_item_at(who, level)
+  by_rivals(moved, who, rivals)
+  prove count_above(moved, rivals, level) == count_above(scores, rivals, level)
+  if ahead < rivals.size {
+    if score_of(scores, rivals[ahead]) > level {
+      prove count_above(scores, rivals[..ahead + 1], level) == ahead + 1
+      prove rivals == rivals[..ahead + 1] + rivals[ahead + 1..]
+    } else {
+      prove count_above(scores, rivals[ahead..], level) == 0
+      prove rivals == rivals[..ahead] + rivals[ahead..]
+    }
+  }
+}
+
+// `rivals` are ranked by their scores, and `threats` by their best possible ones.
+proof fn level_decides(
+  tally: Tally,
+  bests: [Int],
+  who: Int,
+  rivals: [Int],
+  threats: [Int],
+  ahead: Int,
+) {
+  require tally.remaining is :quiz(quiz)
+    and bests.size == tally.scores.size
+    and every each, best in bests { best == tally.scores[each] + score_of(quiz.rooms, each) }
+  require are_rivals(tally.scores, who, rivals), are_rivals(bests, who, threats)
+  require 0 <= ahead <= rivals.size
+
+  spec level = level_for(tally.scores, who, rivals, ahead)
+  spec is_open = level <= bests[who] and (ahead == 0 or score_of(bests, threats[ahead - 1]) > level)
+  claim tally.can_finish(who, ahead + 1) == is_open
+
+  scores = tally.scores.map(score => Int(score))
+  if is_open {
+    lows = scores.with_item_at(who, level)
+    highs = bests.with_item_at(who, level)
+    rank_counts(scores, who, rivals, ahead, level)
+    if ahead > 0 { rank_counts(bests, who, threats, ahead - 1, level) }
+    any_number_can_pass(lows, highs, level, ahead)
+    finish = Finish { scores: between(lows, highs, level, ahead) }
+    prove tally.allows(finish) and finish.place(who) == ahead + 1
+  } else {
+    prove every finish: Finish {
+      if tally.allows(finish) and finish.place(who) == ahead + 1 { false }
+    } by {
+      own = finish.scores[who]
+      higher_counts_more(scores.with_item_at(who, own), finish.scores, own, own)
+      higher_counts_more(finish.scores, bests.with_item_at(who, own), own, own)
+      rank_counts(scores, who, rivals, ahead, own)
+      if ahead > 0 { rank_counts(bests, who, threats, ahead - 1, own) }
     }
   }
 }
