@@ -166,8 +166,6 @@ fn names_within(oven: Oven, places: Int) -> List<Text> {
   claim every index, who in holders { result[index] == oven.names[who] }
 
   named = oven.tally.within(places).sorted()
-  proof permutation_distinct(named, oven.tally.within(places), who => who)
-  prove named.strictly_sorted((a, b) => a < b)
   prove holders.strictly_sorted((a, b) => a < b)
   prove every who in named { holders.has(who) }
   prove every who in holders { named.has(who) }

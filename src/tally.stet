@@ -215,6 +215,7 @@ fn Tally.wash_in_quiz(self, who: Size) -> List<Points?> {
   // score `level`, and that many have to be able to pass it. A higher score would only leave fewer.
   var wash = List<Points?>()
   for ahead in 0..rivals.size + 1 {
+    // Each turn settles one place, and needs nothing from the turns before.
     invariant wash.size == ahead
     invariant every index, price in wash { (price is not none) == @can_finish(who, index + 1) }
 
@@ -368,7 +369,6 @@ pub proof fn set_when_one_place_is_left(tally: Tally, who: Size) {
     == tally.is_certain_of(who, :whole_order)
 
   places_decide(tally, who, :whole_order)
-  counts_one(tally.wash(who), tally.place(who) - 1)
 }
 
 // The scores that someone could finish on run from what they have to that plus all they can gain.

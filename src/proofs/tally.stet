@@ -219,7 +219,6 @@ proof fn any_number_can_pass(lows: [Int], highs: [Int], level: Int, ahead: Int) 
   if lows.size > 0 {
     end = lows.size - 1
     last = if highs[..end].count(score => score > level) < ahead { highs[end] } else { lows[end] }
-    higher_counts_more(lows[..end], highs[..end], level, level)
     any_number_can_pass(
       lows[..end],
       highs[..end],
@@ -346,10 +345,4 @@ proof fn cut_decides(scores: [Int], ranking: [Int], places: Int, who: Int) {
 proof fn gain_is_limited(tally: Tally, finish: Finish, who: Size) {
   require tally.allows(finish), 0 <= who < tally.scores.size
   claim finish.scores[who] <= tally.scores[who] + tally.remaining.room(who)
-}
-
-proof fn counts_one(wash: [Points?], at: Int) {
-  require 0 <= at < wash.size, wash[at] is not none
-  claim (wash.count(price => price is not none) == 1)
-    == every index, price in wash { index == at or price is none }
 }
