@@ -1,9 +1,9 @@
 # The Aunties Say When
 
 A terminal chart tool that cooks a vote or a contest in an earth oven. Name the contestants, say
-how many points remain, and type each result as it comes in. Auntie Mele says when the winner is
-certain, Auntie Sina the top three, and Old Auntie Losa the whole order. When she nods, the leaves
-peel back on a feast of bars, lead changes and ribbons, with a thumbprint for every peek.
+how many points or rounds remain, and type each result as it comes in. Auntie Mele says when the
+winner is certain, Auntie Sina the top three, and Old Auntie Losa the whole order. When she nods,
+the leaves peel back on a feast of bars, lead changes and ribbons, with a thumbprint for every peek.
 
 Uncover it early and it's runny:
 
@@ -48,9 +48,27 @@ The lines can be piped in too. `--width N` and `--color auto|always|off` overrid
 The remaining points are one pot, and each can go to anyone or to nobody. Those who are level share
 a place. A result can't be taken back. NOTES.md has the smaller rules.
 
+### A quiz by rounds
+
+If every team can score, answer the third question with the rounds that are still to be played, as
+in `8 rounds of 10` or `3 rounds of 10, 1 round of 20`. In each round, everyone scores from 0 to its
+limit, whatever the others score.
+
+    printf 'Quiz\nAna, Ben\n3 rounds of 10\nAna 10, Ben 2\nAna 6\npeek\nBen 3\n' | tmp/main
+
+`Ana 7` is then Ana's sheet for the open round, and so is `Ana 0`. Sheets come in any order, one or
+several to a line, and the round closes once everyone has one. Until then, each result and `ask`
+name those whose sheets are missing. A line is refused whole if it has a sheet over the limit, a
+second sheet for someone, a name without points, `nobody`, or a sheet after the last round.
+
+The aunties can nod in mid-round. The feast tells the story by rounds, counting a part-marked one as
+it stands, and has a score table for the teams to check their marks.
+
 ## What's proved
 
-These hold for any number of contestants and any scores, of the values behind what's printed.
+These hold for any number of contestants and any scores, of the values behind what's printed. They
+hold for a pot and for a quiz alike. A finish of a quiz is any in which each contestant gains from 0
+up to the sum of the limits of the rounds that they have no sheet for.
 
 **The aunties**
 - An auntie has nodded exactly when no finish could change her answer. She nods once, at the very
@@ -66,17 +84,22 @@ These hold for any number of contestants and any scores, of the values behind wh
   wash give its best and its worst place.
 - However few columns a chart has, every place has one, and a column is washed just when one of its
   places can be reached.
-- The bar of any finish lies inside the wash over points, and fills all that's shown as set.
+- The bar of any finish lies inside the wash over points, and fills every column of solid `█`.
 - At any one width, the scales stay the same all through a contest. A column that's bare stays
   bare, and a column of points that has set stays set.
 
 **The results**
 - Each part of a line that's read as a result gives just the points that it says, to the contestant
   whom it names: in full, or by a start that no other name shares. A whole name alone is one point,
-  even if it ends in a number. No two contestants' names are the same apart from case.
+  even if it ends in a number, and in a quiz it's refused. No two contestants' names are the same
+  apart from case.
 - During a contest, a line with a comma or a colon in it is never taken for a command.
-- A result that was read is refused just when it has more points than remain. Otherwise each
-  contestant gets exactly their points.
+- A result that was read is refused just when it has more points than the pot does. In a quiz it's
+  refused just when it has a second sheet for someone, a sheet over the limit, one for nobody, or
+  one after the last round. Otherwise each contestant gets exactly their points.
+- Nobody has two sheets in a round, or more than its limit, and a round closes just when everyone
+  has one. Each contestant's sheets are the ones typed for them, and with their starting score add
+  up to their total. The list of missing sheets has just those without one in the open round.
 - A refused line, `ask`, `help` and `quit` leave the oven as it was. So does a blank line, except
   in the made-up contest.
 - Peeking leaves the scores, the points remaining, the results and the nods as they were.
@@ -84,7 +107,8 @@ These hold for any number of contestants and any scores, of the values behind wh
 
 **The feast**
 - The lead changes are just the moments when someone new was in front alone, each with who took the
-  lead and from whom.
+  lead and from whom. In a quiz they look only at the start and at each round begun, and the same
+  sheets give the same lead changes in whatever order they were typed.
 - Each of the top three has one rosette, with their name and their place.
 
 ## What's only tested
@@ -92,17 +116,19 @@ These hold for any number of contestants and any scores, of the values behind wh
 The proofs stop where those values are put on the page, and where a line is sorted into its kind.
 
 - **Reading.** Tidying a line, telling a command from a lone result, splitting a line into its
-  parts, which lines can't be read, where a number may have commas, the starting scores, and handing
-  the three opening answers to the oven. Generated rounds with look-alike names have to be read as
-  they were meant. Comparing names without case is left to the `unicode` library.
+  parts, which lines can't be read, where a number may have commas, the starting scores, the list of
+  rounds, and handing the three opening answers to the oven. Generated rounds with look-alike names
+  have to be read as they were meant. Comparing names without case is left to the `unicode` library.
 - **Speaking.** That an auntie speaks up when she nods, and which list of names goes in her
   sentence. Whole sessions are compared with a contest kept on paper, as are the feast's places,
-  scores, lead changes and nods.
+  scores, lead changes and nods. So are a quiz's dates, such as "during round 3", and the naming of
+  missing sheets. The reason given for a refusal and the mound's round are tested by examples.
 - **Drawing.** That each wash lands on its contestant's row, the range of points beside a bar, the
-  shading, the spelling of "2nd", the mound, the bars, the ribbons and the thumbprints. Printed
-  charts are compared with a list of every finish, for casts of 2 to 6 at many widths and for
-  crowds with more places than columns. With huge scores, they're compared with a sample of
-  finishes. With names too long to fit, each bar has to be traced to its owner.
+  shading, the spelling of "2nd", the mound, the bars, the ribbons, the thumbprints and the score
+  table. Printed charts are compared with a list of every finish, for casts of 2 to 6 at many widths
+  and for crowds with more places than columns, and after each sheet in quizzes of 2 to 4. With huge
+  scores, they're compared with a sample of finishes. With names too long to fit, each bar has to be
+  traced to its owner. A quiz marked in two different orders has to give the same ribbons and table.
 
 Counting a result into the scores is proved never to overflow. Otherwise freedom from crashes isn't
 proved: indexes and arithmetic are checked at run time.
