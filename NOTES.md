@@ -1,7 +1,10 @@
 # Notes
 
 ## Open questions
-None.
+- Should `undo` be able to take back a nod, or widen a wash that someone has seen? The ticket for
+  `undo` names neither, and rules 1 to 4 forbid both, so for now such an undo is refused. The cost
+  is that a slip can't be cured once it has made an auntie nod, or once someone has peeked at it.
+  Allowing it would mean rewording those rules to hold only between undos.
 
 ## Rules that must always hold
 1. An auntie never says so while her answer could still change.
@@ -15,8 +18,12 @@ None.
 9. In a quiz, nobody gets two sheets in a round, or more than its limit.
 10. Once a round has closed, the order in which its sheets were typed makes no difference to the
     lead changes, the ribbons or the table.
+11. After an undo, the scores and all that remains to be won are exactly as they were before that
+    result was typed.
+12. A refused undo changes nothing.
 
-Rules 1 to 8 hold for a pot and for a quiz alike.
+All but rules 9 and 10 hold for a pot and for a quiz alike. Rules 3 and 4 are about the washes that
+a peek has shown: an undo may reopen only those finishes that no peek has ruled out.
 
 ## Other rules
 - Contestants who are level share a place, and the next place is skipped: 1st, 1st, 3rd. So the top
@@ -44,13 +51,27 @@ Rules 1 to 8 hold for a pot and for a quiz alike.
 - A wash leaves out a place that no finish reaches, even between two that it covers.
 - The feast is served as soon as the order is set, even with points still out. Later results still
   count. A peek then serves the feast again, and leaves no thumbprint.
-- Typing a result of your own into the made-up contest stops its script.
+- Typing a result of your own into the made-up contest stops its script, and so does an undo. One
+  that's refused doesn't.
 - Output is at least 40 columns wide, and 80 if it isn't going to a terminal. A name that's too long
   to stand beside its bar is cut and numbered, and given in full under the bars. One that's cut on a
   ribbon ends in "…". A number is never cut, even if its line runs over.
 - When there are more results than the ribbons have room for, they show evenly spaced ones, and
   number those that there's room to. Every lead change is still listed. A quiz's rounds are shown
   in the same way.
+
+## Other rules of undo
+- An undo is refused if the latest result made an auntie nod, or if the raw chart has been shown
+  since it went in. That result then stays for good, and so do all before it. A nod from the start
+  stops nothing, and nor does a look at the feast.
+- A pot's result of 0 points alters no wash, so it can be undone even after a peek. That peek's
+  thumbprint stays, and is dated by the result before.
+- An undo after the feast shows the bars and not the mound, as a result then does.
+- An undo that leaves a round with no sheets at all names nobody as missing, as at any round's start.
+- A line is refused if it starts with "undo" and then a space, a comma or a colon, even if someone
+  is called Undone. Later in a line, "undo" is still short for that name.
+- A name can't be "undo" or have it as its first word.
+- Before the contest is buried, `undo` is an answer like any other, and takes back no answer.
 
 ## Other rules of a quiz
 - An answer with "round" in it is read as a list of rounds, and any other as the points in a pot.
