@@ -87,13 +87,14 @@ pub fn Quiz.is_unmarked(self) -> Bool { @sheets.all(own => own.is_empty()) }
 
 pub fn Quiz.rounds(self) -> Int { @schedule.sum(stretch => stretch.rounds) }
 
-// Returns the open round's limit, or none once the last round has closed.
-fn Quiz.limit(self) -> Positive? {
-  claim (result else 0) == limit_after(@schedule, @closed)
+// Returns the limit of the round that comes after `earlier` others, or none if there's no such
+// round.
+fn Quiz.limit(self, earlier: Size) -> Positive? {
+  claim (result else 0) == limit_after(@schedule, earlier)
 
-  var played: Points = @closed
+  var played: Points = earlier
   for at, stretch in @schedule {
-    invariant limit_after(@schedule[at..], played) == limit_after(@schedule, @closed)
+    invariant limit_after(@schedule[at..], played) == limit_after(@schedule, earlier)
 
     if played < stretch.rounds { return stretch.limit }
     played -= stretch.rounds
@@ -102,7 +103,7 @@ fn Quiz.limit(self) -> Positive? {
   none
 }
 
-pub fn Quiz.is_over(self) -> Bool { @limit() is none }
+pub fn Quiz.is_over(self) -> Bool { @limit(@closed) is none }
 
 fn Quiz.has_sheet(self, who: Size) -> Bool { @sheets[who].size > @closed }
 
@@ -196,7 +197,7 @@ pub fn Quiz.mark(edit self, awards: [Award]) {
     every who, room in @rooms { room + won(awards, who) <= (old @rooms)[who] }
   }
 
-  limit = @limit() else fail Refusal.after_last_round
+  limit = @limit(@closed) else fail Refusal.after_last_round
   var line = List<Points?>.filled(@sheets.size, none)
   for at, award in awards {
     invariant line.size == @sheets.size and @accepts(awards[..at])
@@ -231,4 +232,19 @@ pub fn Quiz.mark(edit self, awards: [Award]) {
   }
 
   if @sheets.all(own => own.size > @closed) { @closed += 1 }
+}
+
+// Takes back the line of sheets that was marked last. If it closed a round, that's open again.
+pub fn Quiz.unmark(edit self, awards: [Award]) {
+  if awards.is_empty() { return }
+
+  played = Size(@rounds_begun() - 1)
+  limit = @limit(played) else panic("a round that was begun has a limit")
+  for award in awards {
+    who = award.to else panic("a sheet is somebody's")
+    @sheets[who].truncate(played)
+    @rooms[who] += limit
+  }
+
+  @closed = played
 }

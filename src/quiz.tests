@@ -47,3 +47,25 @@ test "the rounds may be worth as much as a score can hold, and no more" {
   expect quiz_of([(2, most)], 2) is none
   expect quiz_of([(1, most), (1, 1)], 2) is none
 }
+
+test "unmarking each line in turn reopens its round, at that round's own limit" {
+  lines: List<List<Award>> = [
+    [sheet(0, 5), sheet(1, 0), sheet(2, 3)],
+    [],
+    [sheet(2, 1)],
+    [sheet(1, 4), sheet(0, 0)],
+    [sheet(1, 20)],
+    [sheet(0, 7)],
+    [sheet(2, 0)],
+  ]
+  var quiz = short_quiz(), history = List<Quiz>()
+  for line in lines {
+    history.push(quiz)
+    quiz.mark(line)
+  }
+
+  for at, line in reverse lines {
+    quiz.unmark(line)
+    expect quiz == history[at]
+  }
+}

@@ -289,6 +289,18 @@ pub fn Tally.add(edit self, awards: [Award]) {
   }
 }
 
+// Takes back the awards that were counted last.
+pub fn Tally.take_back(edit self, awards: [Award]) {
+  for award in awards {
+    if award.to is some(who) { @scores[who] -= award.points }
+  }
+
+  match edit @remaining {
+    :pot(points) => points += awards.sum(award => award.points)
+    :quiz(quiz) => quiz.unmark(awards)
+  }
+}
+
 pub type Question = winner | top_three | whole_order
 
 // All that the question asks about one contestant's place. Sharing first place is winning.

@@ -85,6 +85,19 @@ test "a result counts in full or not at all" {
   expect tally == tally_of([4, 2], 0)
 }
 
+test "taking a result back returns its points to the pot, even the unclaimed ones" {
+  most = Int.max_value()
+  awards: List<Award> = [
+    Award { to: 0, points: 3 },
+    Award { to: none, points: Points(most - 6) },
+    Award { to: 0, points: 1 },
+  ]
+  var tally = tally_of([1, 2], Points(most - 2))
+  tally.add(awards)
+  tally.take_back(awards)
+  expect tally == tally_of([1, 2], Points(most - 2))
+}
+
 // A vote has no unclaimed points, and allowing for them mustn't make a wash wider than it has to
 // be.
 test "every place in a wash can be reached with no point unclaimed" (
