@@ -13,10 +13,10 @@ fn date_of(results: Size, remaining: Remaining) -> Date {
   }
 }
 
-pub data Peek { by: Text?, date: Date }
 pub data LeadChange { from: Size?, to: Size, step: Size }
 
-// `results` is how many results were in at the time.
+// In both of these, `results` is how many results were in at the time.
+pub data Peek { by: Text?, results: Size, date: Date }
 pub data Nod { question: Question, results: Size, remaining: Remaining }
 
 pub fn Nod.date(self) -> Date { date_of(@results, @remaining) }
@@ -56,17 +56,26 @@ pub type Oven {
   }
   claim every nod in @nods { @became_certain(nod.question, nod.results) }
 
-  // Nothing that's done to an oven opens up a finish that had been ruled out.
-  claim every method { @tally.narrows(old @tally) }
-  claim @tally.narrows(@opening)
+  // Each peek showed the numbers as they stood after results that are still in.
+  claim every peek in @peeks { peek.results <= @results.size }
 
-  // Nobody joins or leaves, and no result, peek or nod is ever taken back.
-  claim every method { @names == old @names and @opening == old @opening }
-  claim every method {
-    (old @results).is_prefix_of(@results)
-      and (old @peeks).is_prefix_of(@peeks)
-      and (old @nods).is_prefix_of(@nods)
-  }
+  claim @tally.narrows(@opening)
+  claim every method { @keeps_faith_with(old self) }
+
+// Nobody has joined or left, and nothing that was said or shown has been taken back.
+pub spec fn Oven.keeps_faith_with(self, was: Oven) -> Bool {
+  @names == was.names
+    and @opening == was.opening
+    and was.nods.is_prefix_of(@nods)
+    and was.peeks.size <= @peeks.size
+    and every at, peek in was.peeks {
+      @peeks[at].by == peek.by and every shown: Tally {
+        if was.stood_at(peek.results, shown) {
+          @stood_at(@peeks[at].results, shown) and @tally.narrows(shown)
+        }
+      }
+    }
+}
 
 spec fn Oven.first_results(self, count: Int) -> [List<Award>] {
   if 0 <= count <= @results.size { @results[..count] } else { [] }
@@ -132,6 +141,7 @@ pub fn Oven.add(edit self, awards: [Award]) {
   }
 
   claim if succeeds { @results == old @results + [awards] and @peeks == old @peeks }
+  claim @tally.narrows(old @tally)
 
   // An auntie nods at the very result that makes her answer certain, and at no other.
   claim if succeeds {
@@ -163,6 +173,34 @@ pub fn Oven.add(edit self, awards: [Award]) {
   prove @results[..@results.size] == old @results + [awards]
   prove is_left(@tally.remaining, @opening.remaining, @results)
   @nods += new_nods(@nods, @tally, @results.size)
+}
+
+// Why the latest result can't be taken back.
+pub type CantUndo = no_result | nodded(Question) | peeked
+
+// Takes back the latest result and returns it, or fails and changes nothing. A nod is never taken
+// back, and a wash that has been seen never widens, so a result that either rests on has to stay.
+pub fn Oven.undo(edit self) -> List<Award> {
+  awards = copy (@results.last() else fail CantUndo.no_result)
+  if @nods.last_where(nod => nod.results == @results.size) is some(nod) {
+    fail CantUndo.nodded(nod.question)
+  }
+
+  // Even a sheet of 0 narrows a wash, but 0 points from a pot don't.
+  was_seen = @peeks.any(peek => peek.results == @results.size)
+  if was_seen and awards.any(award => @is_quiz() or award.points > 0) { fail CantUndo.peeked }
+
+  @tally.take_back(awards)
+  results = Size(@results.size - 1)
+  @results.truncate(results)
+  for edit peek in @peeks {
+    if peek.results > results {
+      peek.results = results
+      peek.date = date_of(results, @tally.remaining)
+    }
+  }
+
+  awards
 }
 
 // Returns a nod for each question that's settled and doesn't have one yet.
@@ -206,9 +244,11 @@ pub fn Oven.is_cooked(self) -> Bool {
 // Leaves a thumbprint.
 pub fn Oven.peek(edit self, by: Text?) {
   claim self == Oven { ..old self, peeks: @peeks }
-  claim @peeks == old @peeks + [Peek { by, date: date_of(@results.size, @tally.remaining) }]
+  claim @peeks
+    == old @peeks
+      + [Peek { by, results: @results.size, date: date_of(@results.size, @tally.remaining) }]
 
-  @peeks.push(Peek { by, date: date_of(@results.size, @tally.remaining) })
+  @peeks.push(Peek { by, results: @results.size, date: date_of(@results.size, @tally.remaining) })
 }
 
 // Returns how much of the pot or the sheets has been counted, from 0 to `out_of`.
