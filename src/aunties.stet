@@ -1,7 +1,7 @@
 // Who the aunties are, and all that they say.
 import unicode
 import extra/tui { Run }
-import ./oven { Oven }
+import ./oven { CantUndo, Oven }
 import ./paint { Dye, Line }
 import ./quiz { Refusal }
 import ./tally { Finish, Points, Question }
@@ -18,6 +18,10 @@ pub table Auntie.subject(self) -> Str {
   :mele => "the winner"
   :sina => "the top three"
   :losa => "the whole order"
+}
+
+pub fn Auntie.watching(question: Question) -> Auntie {
+  Auntie.all.first_where(auntie => auntie.watches == question) else panic("unwatched")
 }
 
 pub data Remark { by: Auntie, text: Text }
@@ -70,9 +74,7 @@ pub fn ask_for_points() -> Remark {
 pub fn correction(mistake: Mistake) -> Remark {
   match mistake {
     :not_text => Auntie.sina.says("There's grit in that line. Plain text only, love.")
-    :not_points(text) => Auntie.losa.says(
-      "\"{text}\" is not points. Whole numbers, from 0 up. Nothing comes back out of this oven."
-    )
+    :not_points(text) => Auntie.losa.says("\"{text}\" is not points. Whole numbers, from 0 up.")
     :too_large => Auntie.losa.says("Nobody has dug a pit that big. A smaller number.")
     :not_rounds => Auntie.losa.says(
       "Those are not rounds. Each lot needs how many and out of what, both from 1 up, with a "
@@ -94,6 +96,8 @@ pub fn correction(mistake: Mistake) -> Remark {
     :crowded_peek => Auntie.mele.says(
       "Peek or score, darling, not both at once. A peek gets its own line, with no comma or colon."
     )
+    :crowded_undo =>
+      Auntie.mele.says("Just undo, darling, on a line of its own. They come out one at a time.")
     :repeated_name(name) =>
       Auntie.sina.says("Two called {name}? Make one of them Little {name}, like we always do.")
     :reserved_name(name) =>
@@ -123,6 +127,26 @@ pub fn refusal(reason: Refusal, names: [Text]) -> Remark {
       "This round's limit is {words.points(limit)}, even for {names[who]}. I always count."
     )
   }
+}
+
+pub fn no_undo(reason: CantUndo) -> Remark {
+  match reason {
+    :no_result => Auntie.sina.says("There's no result to take back, love. That's just the stones.")
+    :nodded(question) => {
+      auntie = Auntie.watching(question)
+      auntie.says(
+        "That result stays. I called {auntie.subject()} on it, and a nod is never taken back."
+      )
+    }
+    :peeked => Auntie.losa.says(
+      "That result stays. Somebody peeked after it went in, and colors that have been seen to draw "
+        + "in do not run out again."
+    )
+  }
+}
+
+pub fn fished_out() -> Remark {
+  Auntie.sina.says("Out it comes, and not even warm. We'll say that the dog typed it.")
 }
 
 // What she says when she's asked, and when she nods.

@@ -216,7 +216,7 @@ fn story(oven: Oven, changes: [LeadChange], width: Width) -> List<Line> {
 
   lines.push(Line {})
   for nod in oven.nods {
-    auntie = Auntie.all.first_where(each => each.watches == nod.question) else panic("unwatched")
+    auntie = Auntie.watching(nod.question)
     out = if nod.remaining is :pot(points) { ", with {words.points(points)} out" } else { "" }
     sentence = "{auntie.title} knew {auntie.subject()} {words.moment(nod.date())}{out}."
     lines += paint.paragraph(sentence, auntie.dye.ink(), width)

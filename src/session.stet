@@ -4,7 +4,7 @@ import ./aunties { Auntie, Remark }
 import ./demo
 import ./feast
 import ./mound
-import ./oven { Oven }
+import ./oven { CantUndo, Oven }
 import ./paint { Line, Width }
 import ./quiz { Quiz, Refusal }
 import ./raw
@@ -24,14 +24,9 @@ pub type Session {
   pub readonly is_over: Bool = false,
 }
 
-// A contest that was buried at `before` is still there, and has at most moved on.
+// A contest that was buried at `before` is still there, with all that was said and shown of it.
 spec fn Stage.follows(self, before: Stage) -> Bool {
-  before is not :cooking(was)
-    or self is :cooking(now)
-      and now.names == was.names
-      and now.opening == was.opening
-      and was.results.is_prefix_of(now.results)
-      and now.tally.narrows(was.tally)
+  before is not :cooking(was) or self is :cooking(now) and now.keeps_faith_with(was)
 }
 
 // All that a command may do to the oven. A blank line is the only one that plays the made-up
@@ -39,11 +34,14 @@ spec fn Stage.follows(self, before: Stage) -> Bool {
 spec fn Stage.obeys(self, command: Command, was: Oven, is_playing: Bool) -> Bool {
   :cooking(now) = self else return false
   match command {
-    :result(awards) if was.tally.remaining.accepts(awards) =>
-      now.results == was.results + [awards] and now.peeks == was.peeks
+    :result(awards) if was.tally.remaining.accepts(awards) => now.results == was.results + [awards]
+      and now.peeks == was.peeks
+      and now.tally.narrows(was.tally)
+    :undo => now == was
+      or (now.results.size + 1 == was.results.size and now.results.is_prefix_of(was.results))
     :peek(_) => now.tally == was.tally and now.results == was.results and now.nods == was.nods
-    :blank => is_playing or now == was
-    :result(_) | :ask | :help | :quit => now == was
+    :blank if is_playing => was.results.is_prefix_of(now.results) and now.tally.narrows(was.tally)
+    :result(_) | :blank | :ask | :help | :quit => now == was
   }
 }
 
@@ -87,6 +85,7 @@ pub fn Session.hear(edit self, line: [u8], edit page: Page) {
     page.say(match e {
       Mistake(mistake) => aunties.correction(mistake)
       TooManyPoints(limit) => aunties.overflow(limit.remaining)
+      CantUndo(reason) => aunties.no_undo(reason)
       Refusal(reason) => {
         :cooking(oven) = @stage else panic("only a buried quiz takes sheets")
         aunties.refusal(reason, oven.names)
@@ -123,7 +122,11 @@ fn Session.answer(edit self, line: Str, edit page: Page) {
       :blank => @play_move(edit page)
       :result(awards) => {
         count(edit oven, awards, edit page)
-        if @next_move.take() is not none { page.say(aunties.hand_over()) }
+        @stop_demo(edit page)
+      }
+      :undo => {
+        take_back(edit oven, edit page)
+        @stop_demo(edit page)
       }
       :peek(by) => uncover(edit oven, by, edit page)
       :ask => {
@@ -189,6 +192,10 @@ fn Session.start_demo(edit self, edit page: Page) {
   @next_move = 0
 }
 
+fn Session.stop_demo(edit self, edit page: Page) {
+  if @next_move.take() is not none { page.say(aunties.hand_over()) }
+}
+
 // Plays the next line of the made-up contest as if it had been typed. The last one ends the
 // session.
 fn Session.play_move(edit self, edit page: Page) {
@@ -226,6 +233,7 @@ const quiz_forms: List<(Text, Text)> = [
 ]
 
 const command_forms: List<(Text, Text)> = [
+  ("undo", "take a result back"),
   ("peek, peek WHO", "uncover it early"),
   ("ask", "is it ready yet?"),
   ("help, quit", ""),
@@ -254,14 +262,34 @@ fn explain(oven: Oven, edit page: Page) {
 fn count(edit oven: Oven, awards: [Award], edit page: Page) {
   was_cooked = oven.is_cooked()
   oven.add(awards)
+  page.tell("Result {oven.results.size} goes in: {spell_out(awards, oven.names)}.")
+  name_missing(oven, edit page)
+  if was_cooked { serve_seconds(oven, edit page) } else { show_progress(oven, edit page) }
+}
+
+// An undo settles nothing, so nobody nods and no feast is served.
+fn take_back(edit oven: Oven, edit page: Page) {
+  awards = oven.undo()
+  page.tell("Result {oven.results.size + 1} has come out: {spell_out(awards, oven.names)}.")
+  name_missing(oven, edit page)
+  page.lines += if oven.is_cooked() {
+    feast.bars(oven, page.width)
+  } else {
+    mound.draw(oven, page.width)
+  }
+
+  page.gap()
+  page.say(aunties.fished_out())
+  page.gap()
+}
+
+fn spell_out(awards: [Award], names: [Text]) -> Text {
   parts = awards.map(award => {
-    name = if award.to is some(who) { oven.names[who] } else { "nobody" }
+    name = if award.to is some(who) { names[who] } else { "nobody" }
     "{name} +{award.points.with_commas()}"
   })
 
-  page.tell("Result {oven.results.size} goes in: {parts.join(", ")}.")
-  name_missing(oven, edit page)
-  if was_cooked { serve_seconds(oven, edit page) } else { show_progress(oven, edit page) }
+  parts.join(", ")
 }
 
 fn name_missing(oven: Oven, edit page: Page) {

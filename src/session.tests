@@ -348,10 +348,10 @@ fn reply_in_quiz(entrants: Str, rounds: Str, typed: [Str]) -> Text {
   reply(["Quiz", entrants, rounds] + typed)
 }
 
-// Buries a quiz, to be given its lines one at a time.
-fn quiz_session(entrants: Str, rounds: Str) -> Session {
+// Buries a quiz or a pot, to be given its lines one at a time.
+fn session_of(entrants: Str, remaining: Str) -> Session {
   var session = Session { stage: :needs_title }
-  for line in ["Quiz"[..], entrants, rounds] { _ = session.reply_to(line) }
+  for line in ["Quiz"[..], entrants, remaining] { _ = session.reply_to(line) }
   session
 }
 
@@ -370,7 +370,7 @@ fn Session.peek_at(edit self, name: Str) -> List<Text> {
 }
 
 test "a quiz is cooked round by round" {
-  var quiz = quiz_session("Ana, Ben", "3 rounds of 10")
+  var quiz = session_of("Ana, Ben", "3 rounds of 10")
   closing = quiz.reply_to("Ana 10, Ben 2")
   expect closing.contains("Round 2 of 3") and not closing.contains("missing")
   expect not quiz.reply_to("ask").contains("missing")
@@ -383,7 +383,7 @@ test "a quiz is cooked round by round" {
 }
 
 test "nobody nods while a rival could draw level, and then they nod in mid-round" {
-  var quiz = quiz_session("Ana, Ben", "3 rounds of 10")
+  var quiz = session_of("Ana, Ben", "3 rounds of 10")
   for line in ["Ana 10, Ben 2", "Ana 6", "Ben 4"] { expect nodding(quiz.reply_to(line)) == [] }
   said = quiz.reply_to("Ana 1")
   expect nodding(said) == [:mele, :losa] and said.contains("Sheets missing from round 3: Ben.")
@@ -391,7 +391,7 @@ test "nobody nods while a rival could draw level, and then they nod in mid-round
 }
 
 test "a score can be set while its place isn't" {
-  var quiz = quiz_session("Ana: 5, Ben: 8, Cy: 8", "1 round of 5")
+  var quiz = session_of("Ana: 5, Ben: 8, Cy: 8", "1 round of 5")
   _ = quiz.reply_to("Ben 0, Cy 0")
   expect quiz.peek_at("Ana") == ["5 to 10", "1st to 3rd"]
   expect quiz.peek_at(each("Ben", "Cy")) == ["set on 8", "1st to 2nd"]
@@ -414,7 +414,7 @@ fn Session.expect_refused(edit self, line: Str, why: Str) {
 }
 
 test "a line with a bad sheet is refused whole, and the reply says why" {
-  var quiz = quiz_session("Ana, Ben, Table 7", "1 round of 5, 1 round of 20")
+  var quiz = session_of("Ana, Ben, Table 7", "1 round of 5, 1 round of 20")
   quiz.expect_refused("Ana 6", "limit is 5 points")
   expect quiz.reply_to("Ana 5").contains("missing from round 1: Ben and Table 7.")
   quiz.expect_refused("Ben 2, Ana 1", "A second sheet for Ana?")
@@ -433,7 +433,7 @@ test "a line with a bad sheet is refused whole, and the reply says why" {
 
 test "a bad list of rounds is asked for again, and a huge one is cooked at once" {
   expect reply(["Quiz", "Ana, Ben"]).contains("3 rounds of 10, 1 round of 20")
-  var quiz = quiz_session("Ana, Ben", "")
+  var quiz = session_of("Ana, Ben", "")
   for line in [
     "0 rounds of 10",
     "3 rounds of 0",
@@ -451,7 +451,7 @@ test "a bad list of rounds is asked for again, and a huge one is cooked at once"
 }
 
 test "help shows a quiz's forms, and nothing in a quiz speaks of a pot" {
-  var quiz = quiz_session("Ana, Ben, Cy", "1 round of 5, 2 rounds of 1")
+  var quiz = session_of("Ana, Ben, Cy", "1 round of 5, 2 rounds of 1")
   expect quiz.reply_to("help").contains("It's 1 round of 5, then 2 rounds of 1.")
   expect quiz.reply_to("help").contains("NAME 0 zero is a sheet too")
   for line in [
@@ -466,7 +466,7 @@ test "help shows a quiz's forms, and nothing in a quiz speaks of a pot" {
 }
 
 test "a quiz's feast is told by rounds" {
-  var quiz = quiz_session("Ana, Ben, Cy", "2 rounds of 10")
+  var quiz = session_of("Ana, Ben, Cy", "2 rounds of 10")
   for line in ["Ben 4", "Cy 5", "Ana 6", "peek Joe", "Cy 8", "peek Sue", "Ana 2"] {
     expect not quiz.reply_to(line).contains("F E A S T")
   }
@@ -480,7 +480,7 @@ test "a quiz's feast is told by rounds" {
 }
 
 test "a part-marked round counts as it stands, and the nods keep their dates when it closes" {
-  var quiz = quiz_session("Ana: 12, Ben: 10, Cy", "1 round of 5")
+  var quiz = session_of("Ana: 12, Ben: 10, Cy", "1 round of 5")
   expect nodding(quiz.reply_to("Ben 5")) == []
   early = quiz.reply_to("Ana 1")
   expect early.contains("▼ Ana led at the start. ▼ Ben took the lead from Ana during round 1.")
@@ -632,4 +632,101 @@ test "the order of marking makes no difference to the feast, apart from the nods
 ) {
   served = feast_of(rounds, seed)
   expect served.any(row => row.contains("SCORE TABLE")) and served == feast_of(rounds, seed +% 1)
+}
+
+test "an undo takes back the latest result, and frees its number" {
+  var vote = session_of("Ana, Ben, Cy, Dee", "20")
+  for line in ["Ana 3", "Ben 5"] { _ = vote.reply_to(line) }
+  said = vote.reply_to("undo")
+  expect said.contains("Result 2 has come out: Ben +5.") and said.contains("▄ 17 points still out")
+  expect vote.reply_to("Cy 5").contains("Result 2 goes in: Cy +5.")
+  expect vote.ranges() == ["3 to 15", "0 to 12", "5 to 17", "0 to 12"]
+}
+
+// Returns the points that a peek shows for each of the first four cousins.
+fn Session.ranges(edit self) -> List<Text> { cousins[..4].map(name => @peek_at(name)[0]) }
+
+test "an undo passes over all that isn't a result, and stops at the starting scores" {
+  var vote = session_of("Ana: 4, Ben, Cy, Dee", "10")
+  for line in ["Ben", "Cy 2, nobody 1", "Zed 3", "", "ask"] { _ = vote.reply_to(line) }
+  expect vote.reply_to("help").contains("undo take a result back")
+  second = vote.reply_to("UNDO")
+  expect second.contains("Result 2 has come out: Cy +2, nobody +1.")
+  expect second.contains(" 9 points still out")
+  first = vote.reply_to("undo")
+  expect first.contains("Result 1 has come out: Ben +1.") and first.contains(" 10 points still out")
+  vote.expect_refused("undo", "Auntie Sina: There's no result to take back")
+  expect vote.ranges() == ["4 to 14", "0 to 10", "0 to 10", "0 to 10"]
+}
+
+test "an undo opens the round that its sheets closed" {
+  var quiz = session_of("Ana, Ben, Cy, Dee", "2 rounds of 10")
+  _ = quiz.reply_to("Ana 7, Ben 5")
+  expect quiz.reply_to("Cy 6, Dee 1").contains("Round 2 of 2")
+  said = quiz.reply_to("undo")
+  expect said.contains("Round 1 of 2") and said.contains("Sheets missing from round 1: Cy and Dee.")
+  quiz.expect_refused("Ana 3", "A second sheet for Ana?")
+  expect quiz.reply_to("Cy 6, Dee 10").contains("Round 2 of 2")
+  expect quiz.peek_at("Dee")[0] == "10 to 20"
+}
+
+test "undone sheets leave no trace in a quiz's feast" {
+  var quiz = session_of("Ana, Ben", "2 rounds of 10")
+  for line in ["Ana 2, Ben 8", "undo", "Ana 8, Ben 2"] {
+    said = quiz.reply_to(line)
+    expect nodding(said) == [] and not said.contains("F E A S T") and not said.contains("missing")
+  }
+
+  served = quiz.reply_to("Ben 5")
+  expect served.contains("lanes. ▼ Ana led after round 1. Auntie")
+  expect served.contains("─ R1 R2 Total Ana 8 - 8 Ben 2 5 7 ─")
+}
+
+test "an undone result leaves no trace in a pot's feast" {
+  typed: List<Str> = ["Vote", "Ana, Ben", "9", "Ben 2", "undo", "Ana 2", "Ana 4"]
+  expect reply_lines(typed, 80) == reply_lines(["Vote", "Ana, Ben", "9", "Ana 2", "Ana 4"], 80)
+  expect reply(typed).contains("lanes. ▼ Ana led after result 1. Auntie")
+}
+
+test "undo is no name, and takes nothing after it" {
+  expect reply(["Vote", each("Ana, Undo", "Ana, Undo Button")]).contains("already means something")
+  var vote = session_of("Ana, Undone", "9")
+  _ = vote.reply_to("Ana 2")
+  vote.expect_refused(each("undo 2", "undo, Ana 1"), "Just undo")
+  said = vote.reply_to("Undone 1")
+  expect said.contains("Result 2 goes in: Undone +1.") and said.contains(" 6 points still out")
+}
+
+test "before the contest is buried, undo is only an answer" {
+  expect reply(["undo", "Ana, Ben", "9"]).contains("undo goes onto the hot stones.")
+  expect reply(["Vote", "Ana, Ben", "undo", "9"]).contains("In the oven: Ana and Ben.")
+}
+
+test "an undo stops the made-up contest, unless it's refused" {
+  said = reply(["demo", "", "undo"])
+  expect said.contains("Result 1 has come out: Uncles +5,")
+    and said.contains(" 70 points still out")
+  expect said.contains("you're cooking now?") and reply(["demo", "", "undo", ""]) == ""
+  expect reply(["demo", each("undo", "undo 2"), ""]).contains("Round 1")
+  expect reply(["demo", "", "", "undo", ""]).contains("Result 2 goes in")
+}
+
+test "an undo takes back no nod and widens no wash, and an auntie says why" {
+  var vote = session_of("Ana, Ben, Cy, Dee", "20")
+  expect nodding(vote.reply_to("Ana 11")) == [:mele]
+  _ = vote.reply_to("Ben 2")
+  expect nodding(vote.reply_to("undo")) == []
+  vote.expect_refused("undo", "Auntie Mele: That result stays. I called the winner on it")
+  for line in ["Ben 2", "peek"] { _ = vote.reply_to(line) }
+  vote.expect_refused("undo", "Somebody peeked after it went in")
+}
+
+test "a result from after the feast can be undone, even after another look" {
+  var vote = session_of("Ana, Ben", "10")
+  for line in ["Ana 7", "Ben 2", "peek"] { _ = vote.reply_to(line) }
+  said = vote.reply_to("undo")
+  expect said.contains("Result 2 has come out: Ben +2. ── BARS")
+  expect said.contains("2nd Ben 0 The 3 points still out")
+  expect nodding(said) == [] and not said.contains("F E A S T")
+  vote.expect_refused("undo", "Old Auntie Losa: That result stays. I called the whole order on it")
 }

@@ -7,6 +7,7 @@ pub type Command =
   | blank
   | result(List<Award>)
   | peek(Text?)  // This holds the name of whoever is peeking, if they gave it.
+  | undo
   | ask
   | help
   | quit
@@ -25,12 +26,15 @@ pub type Mistake =
   | ambiguous_name(Text)
   | unclear_comma(Text)
   | crowded_peek
+  | crowded_undo
   | repeated_name(Text)
   | reserved_name(Text)
   | too_few_names
 
 // The name that takes unclaimed points.
 const nobody = "nobody"
+
+const word_ends = ascii_set(" ,:")
 
 // Returns the line with single spaces between its words. Control characters are refused, since
 // names are printed back to the terminal.
@@ -195,6 +199,11 @@ pub fn command(line: Str, names: [Text], is_quiz: Bool = false) -> Command {
     result is :result(_) or items(line, points_need_colon: false).is_empty()
   }
 
+  // Otherwise "undo: 2" could be two points for someone called Undone.
+  if line.find_in(word_ends) is some(end) and unicode.name_key(line[..end]) == "undo" {
+    fail Mistake.crowded_undo
+  }
+
   if keyword(line) is some(found) {
     if line.has(',') or line.has(':') { fail Mistake.crowded_peek }
     return found
@@ -209,6 +218,7 @@ pub fn keyword(line: Str) -> Command? {
   (first, rest) = line.cut(' ')
   match (unicode.name_key(first)[..], rest) {
     ("peek" | "uncover", _) => :peek(rest.map(name => Text(name)))
+    ("undo", _) => :undo
     ("ask", none) => :ask
     ("help" | "?", none) => :help
     ("quit" | "exit", none) => :quit
@@ -237,9 +247,8 @@ pub spec fn is_number(text: [u8], number: Int) -> Bool {
     and every at, byte in text { byte.is_digit() or byte == ',' or (at == 0 and byte == '+') }
 }
 
-// Reads "Ana 3" or "Ana: 3", or outside a quiz just "Ana" for one point. A result can't be taken
-// back, so a name may be cut short only if points follow it. Otherwise a mistyped command could be
-// a vote.
+// Reads "Ana 3" or "Ana: 3", or outside a quiz just "Ana" for one point. A name may be cut short
+// only if points follow it. Otherwise a mistyped command could be a vote.
 fn award(item: Str, keys: [Text], is_quiz: Bool) -> Award {
   claim if succeeds { says(item, keys, result) }
   claim if is_quiz and keys.has(unicode.name_key(item)) { fails }

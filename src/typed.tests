@@ -53,6 +53,7 @@ test "names have to be told apart from each other and from commands" {
   expect entrants("Ana, ANA") fails Mistake.repeated_name("ANA")
   expect entrants("Ana, Nobody") fails Mistake.reserved_name("Nobody")
   expect entrants("Ana, Peek Frean") fails Mistake.reserved_name("Peek Frean")
+  expect entrants("Ana, UNDO: 3") fails Mistake.reserved_name("UNDO")
   expect entrants("Ana, : 3") fails Mistake.missing_name
   expect entrants(each("", "Ana")) fails Mistake.too_few_names
 }
@@ -90,6 +91,15 @@ test "commands" {
   expect command("Peek", names) == :peek(none)
   expect command("uncover Uncle Joe", names) == :peek("Uncle Joe")
   expect ["ask", "?", "quit"].map(line => command(line, names)) == [:ask, :help, :quit]
+}
+
+test "undo has its line to itself, and isn't short for a name that starts it" {
+  teams: List<Text> = ["Ana", "Undone"]
+  expect command(each("undo", "UNDO", "Undo"), teams) == :undo
+  crowded = each("undo 2", "Undo: 2", "undo:2", "undo : 2", "undo, Ana 1", "undo,", "undo Ana")
+  expect command(crowded, teams, is_quiz: each(false, true)) fails Mistake.crowded_undo
+  expect command("Undone 2", teams) == one(1, 2)
+  expect command("Ana 1, undo 2", teams) == :result([to(0, 1), to(1, 2)])
 }
 
 test "any line is read or refused" (line: Text) {
