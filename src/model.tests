@@ -42,6 +42,12 @@ pub fn is_in_top(count: Int, scores: [Int]) -> List<Bool> {
 // Returns whether all the finishes agree on the winner, on the top three and on the whole order.
 pub fn settled(scores: [Int], remaining: Int) -> List<Bool> { agree(finishes(scores, remaining)) }
 
+// Returns whether a contest may go back from having the finishes `now` to having those of `before`.
+// No settled question may open again, and no finish may come back that a peek has ruled out.
+pub fn may_go_back(before: [List<Int>], now: [List<Int>], shown: List<List<Int>>?) -> Bool {
+  agree(before) == agree(now) and (shown is not some(seen) or Set.of(seen).has_all(Set.of(before)))
+}
+
 pub fn agree(all: [List<Int>]) -> List<Bool> {
   [
     all.all(finish => is_in_top(1, finish) == is_in_top(1, all[0])),

@@ -176,6 +176,8 @@ fn Paper.note_nods(edit self) {
   }
 }
 
+fn Paper.finishes(self) -> List<List<Int>> { model.finishes(@scores, @remaining) }
+
 fn Paper.moment(self) -> Text {
   if @results == 0 { "at the start" } else { "after result {@results}" }
 }
@@ -231,7 +233,7 @@ fn Session.reply_to(edit self, line: Str) -> Text {
   unicode.words(page.lines.map(each => each.text()).join(" ")).join(" ")
 }
 
-type Turn = gives(Seat, FewPoints) | slips(Seat) | peeks | asks | helps | waits
+type Turn = gives(Seat, FewPoints) | slips(Seat) | undoes | peeks | asks | helps | waits
 type Seat = Int where 0 <= it <= 6
 type Opening = List<FewPoints> where 2 <= it.size <= cousins.size
 type Turns = List<Turn> where it.size <= 8
@@ -250,6 +252,7 @@ test "all that's said of who won, who led and when agrees with a contest kept on
     List.filled_by(opening.size, who => "{cousins[who]}: {opening[who]}").join(", ")
   )
   var said = session.reply_to("{remaining}"), known: List<Text?> = [none, none, none]
+  var drafts = List<Paper>(), shown: List<List<Int>>? = none
 
   // The last points go one by one, so that every contest reaches its feast.
   for turn in turns + List.filled_by(6, at => Turn.gives(Seat(at), 1)) + [:waits] {
@@ -268,6 +271,7 @@ test "all that's said of who won, who led and when agrees with a contest kept on
       :gives(seat, points) => {
         who = seat % (opening.size + 1)
         if points <= paper.remaining {
+          drafts.push(paper)
           if who < opening.size { paper.scores[who] += points }
           paper.remaining -= points
           paper.results += 1
@@ -278,7 +282,18 @@ test "all that's said of who won, who led and when agrees with a contest kept on
         session.reply_to("{if who < opening.size { cousins[who][..] } else { "nobody" }} {points}")
       }
       :slips(seat) => session.reply_to("{cousins[seat % opening.size]} 1, Zed 1")
-      :peeks => session.reply_to("peek Ana 1")
+      :undoes => {
+        undone = session.reply_to("undo")
+        is_allowed = drafts.last() is some(draft)
+          and model.may_go_back(draft.finishes(), paper.finishes(), shown)
+        expect undone.contains("Result {paper.results} has come out") == is_allowed
+        if is_allowed { paper = drafts.pop() else panic("it was just there") }
+        undone
+      }
+      :peeks => {
+        if known[2] is none { shown = paper.finishes() }
+        session.reply_to("peek Ana 1")
+      }
       :helps => session.reply_to("help")
       :waits => session.reply_to("")
       :asks => {
@@ -521,12 +536,12 @@ fn Markbook.date(self, round: Int) -> Text {
   if @rounds[round - 1].has(none) { "during round {round}" } else { "after round {round}" }
 }
 
-fn Markbook.settled(self) -> List<Bool> {
+fn Markbook.finishes(self) -> List<List<Int>> {
   unmarked = List.filled_by(@opening.size, who => {
     @limits[@rounds.count(boxes => boxes[who] is not none)..].map(limit => limit)
   })
 
-  model.agree(model.quiz_finishes(@scores(@rounds.size), unmarked))
+  model.quiz_finishes(@scores(@rounds.size), unmarked)
 }
 
 fn Markbook.story(self) -> Text {
@@ -569,7 +584,7 @@ test "all that's said of a quiz agrees with one kept on paper" (opening: QuizOpe
   var known = List<Auntie>()
   loop {
     // Each auntie speaks up just once, as soon as she can.
-    settled = book.settled()
+    settled = model.agree(book.finishes())
     news = Auntie.all.filter(auntie => settled[Int(auntie)] and not known.has(auntie))
     expect nodding(said) == news and said.contains("F E A S T") == news.has(:losa)
     known += news
@@ -594,6 +609,7 @@ test "all that's said of a quiz agrees with one kept on paper" (opening: QuizOpe
     }
 
     round = book.rounds.size - 1
+    before = copy book
     var sheets = List<Text>()
     for who in waiting.split_off(rng.below(waiting.size)) {
       points = rng.below(book.limits[round] + 1)
@@ -604,6 +620,12 @@ test "all that's said of a quiz agrees with one kept on paper" (opening: QuizOpe
     }
 
     said = quiz.reply_to(sheets.join(", "))
+
+    // A copy is undone, so that the quiz goes on.
+    var other = copy quiz, shown: List<List<Int>>? = none
+    if rng.below(3) == 0 and other.reply_to("peek").contains("RAW") { shown = book.finishes() }
+    expect other.reply_to("undo").contains("has come out")
+      == model.may_go_back(before.finishes(), book.finishes(), shown)
   }
 
   expect known.size == 3
@@ -729,4 +751,55 @@ test "a result from after the feast can be undone, even after another look" {
   expect said.contains("2nd Ben 0 The 3 points still out")
   expect nodding(said) == [] and not said.contains("F E A S T")
   vote.expect_refused("undo", "Old Auntie Losa: That result stays. I called the whole order on it")
+}
+
+// These favor undo, so that it often goes back several results.
+type Keystroke = enters(List<(Seat, FewPoints)>) | undoes(times: FewPoints) | peeks
+type Keystrokes = List<Keystroke> where it.size <= 14
+
+fn Keystroke.lines(self) -> List<Text> {
+  match self {
+    :enters(parts) => {
+      seats = ["Ana", "Ben", "Cy", "Dee", "Ana", "Ben", "nobody"]
+      [parts.first_items(2).map(((seat, points)) => "{seats[seat]} {points}").join(", ")]
+    }
+    :undoes(times) => List.filled(times, Text("undo"))
+    :peeks => ["peek"]
+  }
+}
+
+fn Session.oven(self) -> Oven {
+  :cooking(oven) = @stage else panic("it's buried")
+  oven
+}
+
+test "whatever is undone, no nod or seen wash goes back, and it's as if it was never typed" (
+  keystrokes: Keystrokes,
+) {
+  start = session_of("Ana: 9, Ben: 3, Cy, Dee", each("12", "30", "1 round of 5, 1 round of 3"))
+  var session = copy start, kept = List<Text>(), seen = session.oven().tally
+  for line in keystrokes.flat_map(keystroke => keystroke.lines()) {
+    before = copy session
+    said = session.reply_to(line)
+    if said.contains("goes in") or said.contains("RAW") {
+      kept.push(line)
+    } else if said.contains("has come out") {
+      _ = kept.remove(kept.find_last_where(each => each != "peek") else panic("it was typed"))
+    } else {
+      expect session == before
+    }
+
+    now = session.oven().tally
+    expect before.oven().nods
+      .all(nod => session.oven().has_nod(nod.question) and now.is_settled(nod.question))
+    for who, score in now.scores {
+      expect score >= seen.scores[who] and now.bests()[who] <= seen.bests()[who]
+    }
+
+    if said.contains("RAW") { seen = now }
+  }
+
+  var clean = copy start
+  for line in kept { _ = clean.reply_to(line) }
+  expect session == clean
 }
