@@ -1,6 +1,11 @@
 // A contest from the moment that it's buried: its numbers, and all that has happened to it.
 import ./quiz { sheets_add_up, sheets_in }
-import ./tally { Award, Points, Question, Remaining, Tally, certainty_lasts, score_of, spent, won }
+import ./tally {
+  Award, Points, Question, Remaining, Tally, certainty_lasts, going_back_widens, score_of, spent,
+  won,
+}
+
+part proofs/oven
 
 pub type Date = start | after_result(Size) | after_round(Size) | during_round(Size)
 
@@ -30,7 +35,7 @@ pub type Oven {
   pub readonly peeks: List<Peek> = [],
   pub readonly nods: List<Nod> = [],
 }
-  claim @names.size == @tally.scores.size == @opening.scores.size
+  claim @names.size > 0 and @names.size == @tally.scores.size == @opening.scores.size
   claim @opening.remaining is not :quiz(quiz) or quiz.is_unmarked()
 
   // The tally is the opening one plus the results, and those only name contestants.
@@ -38,6 +43,8 @@ pub type Oven {
   claim every awards in @results {
     every award in awards { award.to is not some(who) or who < @names.size }
   }
+
+  claim every count in 0..@results.size { @was_counted(count) }
 
   // In a quiz, the sheets add up to the scores.
   claim if @tally.remaining is :quiz(quiz) {
@@ -56,8 +63,9 @@ pub type Oven {
   }
   claim every nod in @nods { @became_certain(nod.question, nod.results) }
 
-  // Each peek showed the numbers as they stood after results that are still in.
+  // No finish is open that a peek has ruled out.
   claim every peek in @peeks { peek.results <= @results.size }
+  claim @is_within_peeks(@tally)
 
   claim @tally.narrows(@opening)
   claim every method { @keeps_faith_with(old self) }
@@ -70,11 +78,18 @@ pub spec fn Oven.keeps_faith_with(self, was: Oven) -> Bool {
     and was.peeks.size <= @peeks.size
     and every at, peek in was.peeks {
       @peeks[at].by == peek.by and every shown: Tally {
-        if was.stood_at(peek.results, shown) {
-          @stood_at(@peeks[at].results, shown) and @tally.narrows(shown)
-        }
+        if was.stood_at(peek.results, shown) { @stood_at(@peeks[at].results, shown) }
       }
     }
+}
+
+// Every finish of this tally is one that each peek left open.
+pub spec fn Oven.is_within_peeks(self, tally: Tally) -> Bool {
+  every peek in @peeks {
+    every shown: Tally {
+      if @stood_at(peek.results, shown) { tally.narrows(shown) }
+    }
+  }
 }
 
 spec fn Oven.first_results(self, count: Int) -> [List<Award>] {
@@ -112,6 +127,17 @@ pub spec fn Oven.stood_at(self, results: Int, tally: Tally) -> Bool {
     and every who, score in tally.scores { score == @score_after(results, who) }
 }
 
+// The result that came after `count` others was a fair one, and opened up no finish.
+spec fn Oven.was_counted(self, count: Int) -> Bool {
+  0 <= count < @results.size and any before: Tally {
+    @stood_at(count, before) and any after: Tally {
+      @stood_at(count + 1, after)
+        and after.follows(before, @results[count])
+        and after.narrows(before)
+    }
+  }
+}
+
 // The question was certain when so many results were in, and not before the last of them.
 pub spec fn Oven.became_certain(self, question: Question, results: Int) -> Bool {
   (any then: Tally { @stood_at(results, then) and then.is_certain(question) })
@@ -121,7 +147,7 @@ pub spec fn Oven.became_certain(self, question: Question, results: Int) -> Bool 
 }
 
 pub fn Oven.new(title: Str, names: [Text], tally: Tally) -> Oven {
-  require names.size == tally.scores.size
+  require 0 < names.size == tally.scores.size
   require tally.remaining is not :quiz(quiz) or quiz.is_unmarked()
   claim result.names == names and result.opening == tally and result.tally == tally
   claim result.results.is_empty() and result.peeks.is_empty()
@@ -172,15 +198,52 @@ pub fn Oven.add(edit self, awards: [Award]) {
   prove every nod in @nods { @became_certain(nod.question, nod.results) }
   prove @results[..@results.size] == old @results + [awards]
   prove is_left(@tally.remaining, @opening.remaining, @results)
+  prove every count in 0..@results.size {
+    every then: Tally { @stood_at(count, then) == (old self).stood_at(count, then) }
+  }
+
+  prove @tally.follows(old @tally, awards)
+  prove @was_counted(@results.size - 1)
+  prove every count in 0..@results.size - 1 { @was_counted(count) } by {
+    prove (old self).was_counted(count)
+  }
+
   @nods += new_nods(@nods, @tally, @results.size)
 }
 
 // Why the latest result can't be taken back.
 pub type CantUndo = no_result | nodded(Question) | peeked
 
+// There's a result, and going back to before it would leave every auntie as sure as she is, and
+// open no finish that a peek has ruled out.
+pub spec fn Oven.can_undo(self) -> Bool {
+  opaque
+
+  @results.size > 0 and every before: Tally {
+    if @stood_at(@results.size - 1, before) {
+      @is_within_peeks(before) and every question: Question {
+        if @tally.is_certain(question) { before.is_certain(question) }
+      }
+    }
+  }
+}
+
 // Takes back the latest result and returns it, or fails and changes nothing. A nod is never taken
 // back, and a wash that has been seen never widens, so a result that either rests on has to stay.
 pub fn Oven.undo(edit self) -> List<Award> {
+  claim succeeds == (old self).can_undo()
+  claim if fails { self == old self }
+  claim if succeeds { @results + [result] == old @results }
+  claim @nods == old @nods and @peeks.size == (old @peeks).size
+
+  // The scores and all that remains are just as they were before that result.
+  claim if succeeds {
+    every before: Tally {
+      (old self).stood_at(@results.size, before) == (before == @tally)
+    }
+  }
+
+  proof when_undo_is_allowed(self)
   awards = copy (@results.last() else fail CantUndo.no_result)
   if @nods.last_where(nod => nod.results == @results.size) is some(nod) {
     fail CantUndo.nodded(nod.question)
@@ -190,17 +253,54 @@ pub fn Oven.undo(edit self) -> List<Award> {
   was_seen = @peeks.any(peek => peek.results == @results.size)
   if was_seen and awards.any(award => @is_quiz() or award.points > 0) { fail CantUndo.peeked }
 
-  @tally.take_back(awards)
   results = Size(@results.size - 1)
+  prove @was_counted(results)
+  prove every before: Tally {
+    if @stood_at(results, before) { @tally.follows(before, awards) }
+  } by {
+    last_step(self, before)
+  }
+
+  @tally.take_back(awards)
+  prove (old self).stood_at(results, @tally)
+  proof last_step(old self, @tally)
+  proof all_still_holds(old self, @tally)
   @results.truncate(results)
-  for edit peek in @peeks {
+  for at, edit peek in @peeks {
+    invariant @peeks.size == (old @peeks).size
+    invariant every index, each in @peeks {
+      was = (old @peeks)[index]
+      each.by == was.by
+        and each.results == if index < at { min(was.results, results) } else { was.results }
+    }
+
     if peek.results > results {
       peek.results = results
       peek.date = date_of(results, @tally.remaining)
     }
   }
 
+  prove every count in 0..=results { @first_results(count) == (old self).first_results(count) }
+  prove every count in 0..=results {
+    every then: Tally { @stood_at(count, then) == (old self).stood_at(count, then) }
+  }
+
+  prove @stood_at(results, @tally)
+  prove every count in 0..results { @was_counted(count) } by { prove (old self).was_counted(count) }
+  prove every nod in @nods {
+    nod.results <= results and @had_left(nod.results, nod.remaining)
+  }
+
+  prove every nod in @nods { @became_certain(nod.question, nod.results) }
   awards
+}
+
+// The numbers depend only on the results that are in, and not on any that were undone.
+pub proof fn undone_results_are_forgotten(one: Oven, other: Oven) {
+  require one.opening == other.opening, one.results == other.results
+  claim one.tally == other.tally
+
+  one_tally(one, one.results.size, one.tally, other.tally)
 }
 
 // Returns a nod for each question that's settled and doesn't have one yet.
@@ -247,6 +347,12 @@ pub fn Oven.peek(edit self, by: Text?) {
   claim @peeks
     == old @peeks
       + [Peek { by, results: @results.size, date: date_of(@results.size, @tally.remaining) }]
+
+  prove every shown: Tally {
+    if @stood_at(@results.size, shown) { shown == @tally }
+  } by {
+    one_tally(self, @results.size, shown, @tally)
+  }
 
   @peeks.push(Peek { by, results: @results.size, date: date_of(@results.size, @tally.remaining) })
 }

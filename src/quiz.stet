@@ -236,15 +236,65 @@ pub fn Quiz.mark(edit self, awards: [Award]) {
 
 // Takes back the line of sheets that was marked last. If it closed a round, that's open again.
 pub fn Quiz.unmark(edit self, awards: [Award]) {
+  proved require any before: Quiz { before.accepts(awards) and @follows(before, awards) }
+  claim every before: Quiz {
+    if before.accepts(awards) and (old self).follows(before, awards) { self == before }
+  }
+
+  prove every before: Quiz {
+    if before.accepts(awards) and @follows(before, awards) { @has_on_top(before, awards) }
+  } by {
+    line_is_on_top(before, self, awards)
+  }
+
   if awards.is_empty() { return }
 
   played = Size(@rounds_begun() - 1)
   limit = @limit(played) else panic("a round that was begun has a limit")
-  for award in awards {
+  for at, award in awards {
+    invariant @sheets.size == (old @sheets).size and @rooms.size == @sheets.size
+    invariant every other, own in old @sheets {
+      if awards[..at].any(done => done.to == other) {
+        @sheets[other] == own[..played] and @rooms[other] == (old @rooms)[other] + limit
+      } else {
+        @sheets[other] == own and @rooms[other] == (old @rooms)[other]
+      }
+    }
+
     who = award.to else panic("a sheet is somebody's")
     @sheets[who].truncate(played)
     @rooms[who] += limit
   }
 
   @closed = played
+}
+
+// Those who have an award have one more sheet than they had `before`, and the rest are the same.
+pub spec fn Quiz.has_on_top(self, before: Quiz, awards: [Award]) -> Bool {
+  @sheets.size == before.sheets.size and every who, own in @sheets {
+    if awards.any(award => award.to == who) {
+      own.size == before.closed + 1
+        and own[..before.closed] == before.sheets[who]
+        and @rooms[who] + limit_after(@schedule, before.closed) == before.rooms[who]
+    } else {
+      own == before.sheets[who] and @rooms[who] == before.rooms[who]
+    }
+  }
+}
+
+pub proof fn line_is_on_top(before: Quiz, after: Quiz, awards: [Award]) {
+  require before.accepts(awards), after.follows(before, awards)
+  claim after.has_on_top(before, awards)
+
+  worth_step(before.schedule, before.closed)
+  prove every who in 0..before.sheets.size {
+    sheets_in(awards, who).size == if awards.any(award => award.to == who) { 1 } else { 0 }
+  } by {
+    one_sheet_each(awards, who)
+  }
+}
+
+proof fn one_sheet_each(awards: [Award], who: Int) {
+  require awards.all_distinct(award => award.to)
+  claim sheets_in(awards, who).size == if awards.any(award => award.to == who) { 1 } else { 0 }
 }

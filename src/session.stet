@@ -29,19 +29,27 @@ spec fn Stage.follows(self, before: Stage) -> Bool {
   before is not :cooking(was) or self is :cooking(now) and now.keeps_faith_with(was)
 }
 
+// It has lost no result, and no finish has opened up.
+spec fn Stage.goes_on_from(self, before: Stage) -> Bool {
+  before is not :cooking(was)
+    or self is :cooking(now)
+      and was.results.is_prefix_of(now.results)
+      and now.tally.narrows(was.tally)
+}
+
 // All that a command may do to the oven. A blank line is the only one that plays the made-up
 // contest.
 spec fn Stage.obeys(self, command: Command, was: Oven, is_playing: Bool) -> Bool {
   :cooking(now) = self else return false
   match command {
-    :result(awards) if was.tally.remaining.accepts(awards) => now.results == was.results + [awards]
-      and now.peeks == was.peeks
-      and now.tally.narrows(was.tally)
-    :undo => now == was
-      or (now.results.size + 1 == was.results.size and now.results.is_prefix_of(was.results))
+    :result(awards) if was.tally.remaining.accepts(awards) =>
+      now.results == was.results + [awards] and now.peeks == was.peeks
+    :undo if was.can_undo() => now.results.size + 1 == was.results.size
+      and now.results.is_prefix_of(was.results)
+      and now.nods == was.nods
     :peek(_) => now.tally == was.tally and now.results == was.results and now.nods == was.nods
-    :blank if is_playing => was.results.is_prefix_of(now.results) and now.tally.narrows(was.tally)
-    :result(_) | :blank | :ask | :help | :quit => now == was
+    :blank => is_playing or now == was
+    :result(_) | :undo | :ask | :help | :quit => now == was
   }
 }
 
@@ -68,6 +76,7 @@ pub fn Session.open(is_demo: Bool, edit page: Page) -> Session {
 
 pub fn Session.hear(edit self, line: [u8], edit page: Page) {
   claim @stage.follows(old @stage)
+  claim says_undo(line) or @stage.goes_on_from(old @stage)
 
   // The made-up contest's results never turn up in one of your own.
   claim if old @stage is :cooking(_) and old @next_move is none { @next_move is none }
@@ -79,6 +88,11 @@ pub fn Session.hear(edit self, line: [u8], edit page: Page) {
       and if typed.command(text, was.names, was.is_quiz()) returns command {
         @stage.obeys(command, was, old @next_move is not none)
       }
+  }
+
+  // A refused undo changes nothing, and so doesn't stop the made-up contest.
+  claim if old @stage is :cooking(was) and not was.can_undo() and typed.tidy(line) returns text {
+    if typed.command(text, was.names, was.is_quiz()) returns :undo { self == old self }
   }
 
   @answer(typed.tidy(line), edit page) catch e {
@@ -106,6 +120,7 @@ pub fn Session.close(edit self, edit page: Page) {
 
 fn Session.answer(edit self, line: Str, edit page: Page) {
   claim @stage.follows(old @stage)
+  claim unicode.name_key(line) == "undo" or @stage.goes_on_from(old @stage)
   claim if old @stage is :cooking(_) and old @next_move is none { @next_move is none }
 
   // So it's true that nothing on a refused line was counted.
@@ -115,6 +130,10 @@ fn Session.answer(edit self, line: Str, edit page: Page) {
       and if typed.command(line, was.names, was.is_quiz()) returns command {
         @stage.obeys(command, was, old @next_move is not none)
       }
+  }
+
+  claim if old @stage is :cooking(was) and not was.can_undo() {
+    if typed.command(line, was.names, was.is_quiz()) returns :undo { fails }
   }
 
   if edit @stage is :cooking(oven) {
@@ -201,15 +220,24 @@ fn Session.stop_demo(edit self, edit page: Page) {
 fn Session.play_move(edit self, edit page: Page) {
   claim @stage.follows(old @stage)
   claim if old @next_move is none { self == old self }
+  claim @stage.goes_on_from(old @stage)
 
   index = @next_move.take() else return
   (scene, line) = demo.moves[index]
+  if says_undo(line) { panic("the script only goes forward") }
   page.tell(scene)
   @hear(line, edit page)
   if index + 1 == demo.moves.size { return @close(edit page) }
 
   @next_move = index + 1
   page.lines.push(Line.of("Press Enter for more.", paint.faint))
+}
+
+fn says_undo(line: [u8]) -> Bool {
+  claim result == (typed.tidy(line) returns text and unicode.name_key(text) == "undo")
+
+  text = typed.tidy(line) catch _ { return false }
+  unicode.name_key(text) == "undo"
 }
 
 fn bury(oven: Oven, edit page: Page) {

@@ -1,7 +1,7 @@
 // The arithmetic of a contest that's still coming in. Contestants are known by their positions in
 // the list of scores.
 
-import ./quiz { Quiz }
+import ./quiz { Quiz, line_is_on_top }
 
 part proofs/tally
 
@@ -289,9 +289,25 @@ pub fn Tally.add(edit self, awards: [Award]) {
   }
 }
 
+// This is what counting the awards makes of `before`.
+pub spec fn Tally.follows(self, before: Tally, awards: [Award]) -> Bool {
+  before.remaining.accepts(awards)
+    and @remaining.follows(before.remaining, awards)
+    and @scores.size == before.scores.size
+    and every who, score in @scores { score == before.scores[who] + won(awards, who) }
+}
+
 // Takes back the awards that were counted last.
 pub fn Tally.take_back(edit self, awards: [Award]) {
-  for award in awards {
+  proved require any before: Tally { @follows(before, awards) }
+  claim every before: Tally {
+    if (old self).follows(before, awards) { self == before }
+  }
+
+  for at, award in awards {
+    invariant @scores.size == (old @scores).size
+    invariant every who, score in @scores { score == (old @scores)[who] - won(awards[..at], who) }
+
     if award.to is some(who) { @scores[who] -= award.points }
   }
 
@@ -420,5 +436,24 @@ pub proof fn washes_only_narrow(earlier: Tally, later: Tally, who: Size) {
   require later.narrows(earlier), who < later.scores.size
   claim every index in 0..later.scores.size {
     if later.wash(who)[index] is not none { earlier.wash(who)[index] is not none }
+  }
+}
+
+// Going back over a result widens a wash, unless it's no points from a pot.
+pub proof fn going_back_widens(before: Tally, after: Tally, awards: [Award]) {
+  require after.follows(before, awards), before.scores.size > 0
+  claim if awards.any(award => before.remaining is :quiz(_) or award.points > 0) {
+    not before.narrows(after)
+  } else {
+    before == after
+  }
+
+  if before.remaining is :quiz(was) and after.remaining is :quiz(now) {
+    line_is_on_top(was, now, awards)
+    if awards.first()?.to is some(who) and before.narrows(after) {
+      reach_only_narrows(after, before, who)
+    }
+  } else if before.narrows(after) {
+    reach_only_narrows(after, before, 0)
   }
 }

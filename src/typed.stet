@@ -199,6 +199,16 @@ pub fn command(line: Str, names: [Text], is_quiz: Bool = false) -> Command {
     result is :result(_) or items(line, points_need_colon: false).is_empty()
   }
 
+  // The word alone takes a result back, and no other line does.
+  claim if not line.has(' ')
+      and not line.has(',')
+      and not line.has(':')
+      and unicode.name_key(line) == "undo" {
+    succeeds and result is :undo
+  }
+
+  claim if succeeds and result is :undo { unicode.name_key(line) == "undo" }
+
   // Otherwise "undo: 2" could be two points for someone called Undone.
   if line.find_in(word_ends) is some(end) and unicode.name_key(line[..end]) == "undo" {
     fail Mistake.crowded_undo
