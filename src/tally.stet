@@ -305,7 +305,6 @@ pub fn Tally.take_back(edit self, awards: [Award]) {
   }
 
   for at, award in awards {
-    invariant @scores.size == (old @scores).size
     invariant every who, score in @scores { score == (old @scores)[who] - won(awards[..at], who) }
 
     if award.to is some(who) { @scores[who] -= award.points }

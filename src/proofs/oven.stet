@@ -7,7 +7,6 @@ proof fn one_tally(oven: Oven, count: Int, one: Tally, other: Tally) {
 
   prove one.scores == other.scores
   prove one.remaining == other.remaining by {
-    unfold is_left(one.remaining, oven.opening.remaining, oven.first_results(count))
     unfold is_left(other.remaining, oven.opening.remaining, oven.first_results(count))
   }
 }
@@ -17,7 +16,6 @@ proof fn one_step(oven: Oven, count: Int, before: Tally, after: Tally) {
   require oven.stood_at(count, before), oven.stood_at(count + 1, after)
   claim after.follows(before, oven.results[count]) and after.narrows(before)
 
-  prove oven.was_counted(count)
   prove every then: Tally {
     if oven.stood_at(count, then) { then == before }
   } by {
@@ -40,7 +38,6 @@ proof fn later_is_narrower(oven: Oven, from: Int, to: Int, earlier: Tally, later
   if from == to {
     one_tally(oven, to, earlier, later)
   } else {
-    prove oven.was_counted(to - 1)
     prove every between: Tally {
       if oven.stood_at(to - 1, between) { later.narrows(earlier) }
     } by {
@@ -79,7 +76,6 @@ proof fn nod_decides(oven: Oven, before: Tally, nod: Nod) {
   claim before.is_certain(nod.question) == (nod.results < oven.results.size)
 
   last_step(oven, before)
-  prove oven.became_certain(nod.question, nod.results)
   if nod.results < oven.results.size {
     prove every then: Tally {
       if oven.stood_at(nod.results, then) and then.is_certain(nod.question) {
@@ -114,7 +110,6 @@ proof fn peeks_decide(oven: Oven, before: Tally) {
     before == oven.tally
   }
 
-  last_step(oven, before)
   going_back_widens(before, oven.tally, oven.results[oven.results.size - 1])
   prove every peek in oven.peeks {
     every shown: Tally {
@@ -131,9 +126,7 @@ proof fn when_undo_is_allowed(oven: Oven) {
   claim oven.can_undo()
     == (oven.results.size > 0 and not oven.is_held_by_nod() and not oven.is_held_by_peek())
 
-  unfold oven.can_undo()
   if oven.results.size > 0 {
-    prove oven.was_counted(oven.results.size - 1)
     prove every before: Tally {
       if oven.stood_at(oven.results.size - 1, before) {
         oven.is_held_by_peek() != oven.is_within_peeks(before)
@@ -178,7 +171,6 @@ proof fn all_still_holds(oven: Oven, before: Tally) {
     certainty_lasts(before, oven.tally, question)
   }
 
-  prove oven.stood_at(0, oven.opening)
   later_is_narrower(oven, 0, oven.results.size - 1, oven.opening, before)
   prove every shown: Tally {
     if oven.stood_at(oven.results.size, shown) { shown == oven.tally }
