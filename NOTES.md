@@ -67,7 +67,7 @@ a peek has shown: an undo may reopen only those finishes that no peek has ruled 
 - A pot's result of 0 points alters no wash, so it can be undone even after a peek. That peek's
   thumbprint stays, and is dated by the result before.
 - An undo after the feast shows the bars and not the mound, as a result then does.
-- An undo that leaves a round with no sheets at all names nobody as missing, as at any round's start.
+- An undo that leaves a round with no sheets at all names nobody as missing, as when one opens.
 - A line is refused if it starts with "undo" and then a space, a comma or a colon, even if someone
   is called Undone. Later in a line, "undo" is still short for that name.
 - A name can't be "undo" or have it as its first word.

@@ -37,6 +37,7 @@ and the points that remain. After that, each line is one of these:
 | `Ana 3` | three points |
 | `Ana 3, Ben 1` | a whole round as one result |
 | `nobody 2` | points that went unclaimed |
+| `undo` | the latest result, taken back |
 | `peek`, or `peek Uncle Joe` | the raw chart, over the aunties' objections |
 | `ask` | each auntie's verdict |
 | `help`, `quit` | |
@@ -46,7 +47,16 @@ The lines can be piped in too. `--width N` and `--color auto|always|off` overrid
     printf 'Pudding\nPie, Jelly, Cake\n9\nPie 4\npeek Joe\nJelly 2, Pie 2\n' | tmp/main
 
 The remaining points are one pot, and each can go to anyone or to nobody. Those who are level share
-a place. A result can't be taken back. NOTES.md has the smaller rules.
+a place. NOTES.md has the smaller rules.
+
+### Undoing a slip
+
+`undo` takes back the whole line of the latest result, and another takes back the one before. Its
+points go back in the pot, or its sheets are missing again, and it leaves no trace in the feast.
+
+An auntie never takes back a nod, and a wash that you've seen never widens. So a result has to stay
+if an auntie nodded at it, or if someone has peeked at the raw chart since, unless it's 0 points
+from a pot. Undo a slip before you peek.
 
 ### A quiz by rounds
 
@@ -80,13 +90,13 @@ up to the sum of the limits of the rounds that they have no sheet for.
 
 **The washes**
 - A contestant's wash holds every place that some finish leaves them in, and no other. No result
-  ever adds a place to it. A place is set just when it's the only one left, and the words for a
-  wash give its best and its worst place.
+  ever adds a place to it, and no undo adds one that a peek had left out. A place is set just when
+  it's the only one left, and the words for a wash give its best and its worst place.
 - However few columns a chart has, every place has one, and a column is washed just when one of its
   places can be reached.
 - The bar of any finish lies inside the wash over points, and fills every column of solid `█`.
-- At any one width, the scales stay the same all through a contest. A column that's bare stays
-  bare, and a column of points that has set stays set.
+- At any one width, the scales stay the same all through a contest. From one peek to the next, a
+  column that's bare stays bare, and a column of points that has set stays set.
 
 **The results**
 - Each part of a line that's read as a result gives just the points that it says, to the contestant
@@ -98,12 +108,23 @@ up to the sum of the limits of the rounds that they have no sheet for.
   refused just when it has a second sheet for someone, a sheet over the limit, one for nobody, or
   one after the last round. Otherwise each contestant gets exactly their points.
 - Nobody has two sheets in a round, or more than its limit, and a round closes just when everyone
-  has one. Each contestant's sheets are the ones typed for them, and with their starting score add
-  up to their total. The list of missing sheets has just those without one in the open round.
+  has one. Each contestant's sheets are the ones typed for them and not undone, and with their
+  starting score add up to their total. The list of missing sheets has just those without one in the
+  open round.
 - A refused line, `ask`, `help` and `quit` leave the oven as it was. So does a blank line, except
   in the made-up contest.
 - Peeking leaves the scores, the points remaining, the results and the nods as they were.
-- The scores are always the starting ones plus the results. No result, peek or nod is taken back.
+- The scores are always the starting ones plus the results that are in. No peek or nod is taken
+  back.
+
+**Undo**
+- An undo takes back the latest result and no other. The scores, and the pot or the sheets and the
+  open round, are then exactly as they were before it.
+- It's refused just when there's no result, or going back would make a certain answer uncertain, or
+  would reopen a finish that a peek had ruled out. A refused undo changes nothing, and doesn't stop
+  the made-up contest.
+- `undo` alone is read as an undo, and no other line takes a result back or widens a wash. That the
+  made-up contest's script doesn't say `undo` is checked as each of its lines is played.
 
 **The feast**
 - The lead changes are just the moments when someone new was in front alone, each with who took the
@@ -123,6 +144,10 @@ The proofs stop where those values are put on the page, and where a line is sort
   sentence. Whole sessions are compared with a contest kept on paper, as are the feast's places,
   scores, lead changes and nods. So are a quiz's dates, such as "during round 3", and the naming of
   missing sheets. The reason given for a refusal and the mound's round are tested by examples.
+- **Undoing.** What the reply says, that an undo stops the made-up contest, that `undo 2` is
+  refused, that a name can't start with "undo", and the dates of thumbprints. Generated sessions
+  with undos have to end just as if the undone lines had never been typed, and the contests kept on
+  paper say which undos are refused.
 - **Drawing.** That each wash lands on its contestant's row, the range of points beside a bar, the
   shading, the spelling of "2nd", the mound, the bars, the ribbons, the thumbprints and the score
   table. Printed charts are compared with a list of every finish, for casts of 2 to 6 at many widths
