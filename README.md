@@ -76,9 +76,15 @@ it stands, and has a score table for the teams to check their marks.
 
 ## What's proved
 
-These hold for any number of contestants and any scores, of the values behind what's printed. They
-hold for a pot and for a quiz alike. A finish of a quiz is any in which each contestant gains from 0
-up to the sum of the limits of the rounds that they have no sheet for.
+These hold for a pot and for a quiz alike, with any number of contestants and any scores. They're
+about the values behind what's printed.
+
+A *finish* is any way that the contest could still end. A pot's points may go to anyone or to
+nobody, and each sheet still to come in a quiz may be anything from 0 to its round's limit. A *wash*
+is the spread of points or places that a peek shows for a contestant.
+
+The rules on undoing after a peek are proved of the peeks that the oven has recorded. That it
+records every showing of the raw chart is only tested.
 
 **The aunties**
 - An auntie has nodded exactly when no finish could change her answer. She nods once, at the very
@@ -120,9 +126,9 @@ up to the sum of the limits of the rounds that they have no sheet for.
 **Undo**
 - An undo takes back the latest result and no other. The scores, and the pot or the sheets and the
   open round, are then exactly as they were before it.
-- It's refused just when there's no result, or going back would make a certain answer uncertain, or
-  would reopen a finish that a peek had ruled out. A refused undo changes nothing, and doesn't stop
-  the made-up contest.
+- It's refused just when there's no result, the latest one made an auntie nod, or someone has peeked
+  at the raw chart since it went in. A peek doesn't stop you undoing 0 points from a pot.
+- A refused undo changes nothing, and doesn't stop the made-up contest.
 - `undo` alone is read as an undo, and no other line takes a result back or widens a wash. That the
   made-up contest's script doesn't say `undo` is checked as each of its lines is played.
 
@@ -140,10 +146,11 @@ The proofs stop where those values are put on the page, and where a line is sort
   parts, which lines can't be read, where a number may have commas, the starting scores, the list of
   rounds, and handing the three opening answers to the oven. Generated rounds with look-alike names
   have to be read as they were meant. Comparing names without case is left to the `unicode` library.
-- **Speaking.** That an auntie speaks up when she nods, and which list of names goes in her
-  sentence. Whole sessions are compared with a contest kept on paper, as are the feast's places,
-  scores, lead changes and nods. So are a quiz's dates, such as "during round 3", and the naming of
-  missing sheets. The reason given for a refusal and the mound's round are tested by examples.
+- **Speaking.** That an auntie speaks up when she nods, which list of names goes in her sentence,
+  and that the feast follows the eldest's nod. Whole sessions are compared with a contest kept on
+  paper, as are the feast's places, scores, lead changes and nods. So are a quiz's dates, such as
+  "during round 3", and the naming of missing sheets. The reason given for a refusal and the mound's
+  round are tested by examples.
 - **Undoing.** What the reply says, that an undo stops the made-up contest, that `undo 2` is
   refused, that a name can't start with "undo", and the dates of thumbprints. Generated sessions
   with undos have to end just as if the undone lines had never been typed, and the contests kept on
