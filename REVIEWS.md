@@ -56,3 +56,54 @@ quiz ticket settled as built.
   `Peek 7` is a peek by "7". It counts nothing, and now also locks in every result before it. With a
   team called Nobody Knows, `Nobody 4` leaves four points of a pot unclaimed. With one called
   Undone, `Ana 1, undo 2` gives them two points. Should such lines be refused as unclear?
+
+## 2027-01-06, at e3c1f57 (a second look, at the same code)
+
+I looked at what the review above didn't: the shading, the rest of the feast, color, and long
+contests. I found no new kind of bug, but its slow quiz is more common than it says.
+
+### What I tried
+- 2,000 random pots and quizzes against a separate model that lists every finish, at five widths.
+  The shade of each place, the bars' places and scores, the score table, and the dates of nods and
+  thumbprints all agreed. No line ran over, and the text was the same with color as without.
+- 300 feasts of up to 10 contestants and 200 results. At each numbered stop, the ribbons' colors
+  were in the order of the scores.
+- 3,000 sessions with titles, names and peekers made of combining marks, ligatures, flags and
+  joiners, of which 2,460 reached the feast. None crashed.
+- 200,000 votes (11 s, 18 MB), 10,000 peeks, a league of 60 over 38 rounds, a trillion rounds, and
+  `--width 10000`.
+- Terminals with 16, 256 and no colors, and with 0 or 20 columns. Bad options, a byte order mark,
+  a folder or nothing as input, and a full disk as output.
+
+### Bugs
+1. **The last round of a large quiz takes minutes, even if it isn't the only round.** This widens
+   bug 1 above, so try its cure on this input too.
+
+       awk 'BEGIN { n = 1500; print "Quiz"
+         for (i = 1; i <= n; i++) printf "Pupil %d, ", i
+         print ""; print "2 rounds of 10"
+         for (r = 1; r <= 2; r++) for (i = 1; i <= n; i++) print "Pupil " i ": " i % 11
+       }' | tmp/main > /dev/null
+
+   It should take seconds, as the first round alone takes 1 s. It took 128 s, and 7 s with 500
+   pupils. It depends on the marks: `(i * r) % 11` took 6 s for 1,500, and random marks took 38 s
+   for 1,000 (one run each).
+
+### For the owner to decide
+These are as NOTES.md or README.md describes them, but could hurt a user.
+
+- **In a piped or pasted quiz, one refused sheet can crown the wrong team.** Input: `Ana, Ben`;
+  `1 round of 20, 1 round of 5`; `Ana 10`; `Bne 20`; `Ana 0`; `Ben 1`. The typo is refused aloud,
+  and so is `Ana 0`, as a second sheet. Ben's sheet for round 2 then goes in as round 1's. Mele says
+  "The winner is Ana", 10 to 1, though Ben won, 21 to 10. `undo` is refused, and the exit code is 0.
+  That a refusal doesn't stop piped input was settled before there were quizzes, when it couldn't
+  move a later result. Should it stop a piped quiz?
+- **A name with a comma becomes two contestants, and the roster can hide it.** Input:
+  `Earth, Wind & Fire, Abba`; `5`; `Earth, Wind & Fire` twice; `Abba` three times. The roster reads
+  "In the oven: Earth, Wind & Fire and Abba.", just as it would for two bands. Each vote for the
+  first takes two points, which its reply does show. Mele calls a tie between "Earth and Wind &
+  Fire", and two of Abba's votes are refused, though Abba won, 3 to 2. `10,000 Maniacs` splits too.
+  Should the roster count or number the contestants?
+- **Turkish names don't match across case.** With `İlker, Işık, IŞIK, Ana`, the repeat is accepted,
+  and `ilker 3` and `ışık 2` are refused as unknown. README.md leaves case to the `unicode` library,
+  which documents this. Should NOTES.md's "compared without case" give the exception?
