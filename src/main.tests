@@ -43,3 +43,41 @@ test "the made-up contest plays through to the feast, and ends" with scenarios {
     expect process.stdout().count("F E A S T") == 1
   })
 }
+
+const quiz_with_typo = "Quiz\nAna, Ben\n1 round of 20, 1 round of 5\nAna 10\nBne 20\nAna 0\nBen 1\n"
+
+test "a piped quiz with a typo carries on, and ends with a warning" with scenarios {
+  with_tool(() => {
+    run = run_command("", input: quiz_with_typo + each("", "quit\n"))
+    expect run.exit_code == 1 and run.stdout.contains("The winner is Ana.")
+    expect run.stderr
+      == "aunties: 2 lines were refused, and the first was line 5. "
+        + "Sheets may be missing or in the wrong round.\n"
+  })
+}
+
+test "without the typo, it ends well" with scenarios {
+  with_tool(() => {
+    run = run_command("", input: quiz_with_typo.replace("Bne", "Ben"))
+    expect run.exit_code == 0 and run.stderr == "" and run.stdout.contains("The winner is Ben.")
+  })
+}
+
+test "a typo in a piped pot gets no warning" with scenarios {
+  with_tool(() => {
+    run = run_command("", input: "Pudding\nPie, Jelly\n9\nPei 2\nPie 5\n")
+    expect run.exit_code == 0 and run.stderr == "" and run.stdout.contains("The winner is Pie.")
+  })
+}
+
+test "the warning goes by where the lines come from, and not where the replies go" with scenarios {
+  with_tool(() => {
+    typing = start_command("", has_piped_output: each(false, true), has_terminal: true)
+    typing.type_text(quiz_with_typo + "quit\n")
+    expect typing.wait_for_exit(1s) == 0 and typing.stderr() == ""
+    expect not typing.terminal_output().contains("were refused")
+
+    piping = start_command("", piped_input: quiz_with_typo.bytes, has_terminal: true)
+    expect piping.wait_for_exit(1s) == 1
+  })
+}
