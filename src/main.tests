@@ -81,3 +81,57 @@ test "the warning goes by where the lines come from, and not where the replies g
     expect piping.wait_for_exit(1s) == 1
   })
 }
+
+// A line of each kind, for a long quiz between Ana and Ben, or a large pot.
+table Typing   | line: Str                 | is_refused_in_quiz: Bool {
+  round        | "Ana 1, Ben 1"            | false
+  blank        | ""                        | false
+  ask          | "ask"                     | false
+  help         | "help"                    | false
+  peek         | "peek Joe"                | false
+  undo         | "undo"                    | false
+  unknown_name | "Bne 1"                   | true
+  bare_name    | "Ana"                     | true
+  not_points   | "Ana -1"                  | true
+  too_large    | "Ana 9999999999999999999" | true
+  over_limit   | "Ana 1000"                | true
+  second_sheet | "Ana 1, Ana 1"            | true
+  unclaimed    | "nobody 1"                | true
+  crowded_peek | "peek Joe, Ana 1"         | true
+  crowded_undo | "undo 2"                  | true
+  grit         | "Ana\u{1b} 1"             | true
+}
+
+type Typings = List<Typing> where it.size <= 8
+
+test "a piped contest ends with a warning just when a buried quiz refused a line" (
+  typings: Typings,
+  is_quiz: Bool,
+  quits: Bool,
+) with scenarios {
+  // Two of the opening answers are refused, and one is blank.
+  var lines: List<Text> = ["Quiz", "Ana", "", "Ana, Ben", "0 rounds"]
+  lines.push(if is_quiz { "99 rounds of 5" } else { "500" })
+  var refused = List<Int>(), undoable = 0
+  for typing in typings {
+    lines.push(typing.line)
+    if typing.is_refused_in_quiz or (typing == :undo and undoable == 0) { refused.push(lines.size) }
+    undoable = match typing {
+      :round => undoable + 1
+      :undo => max(undoable - 1, 0)
+      :peek => 0
+      else => undoable
+    }
+  }
+
+  if quits { lines += ["quit", "Bne 1"] }
+  with_tool(() => {
+    run = run_command("", input: lines.join("\n"))
+    if is_quiz and refused.first() is some(first) {
+      expect run.exit_code == 1 and run.stderr.lines().size == 1
+      expect run.stderr.contains(" {refused.size} line") and run.stderr.contains(" line {first}.")
+    } else {
+      expect run.exit_code == 0 and run.stderr == ""
+    }
+  })
+}
