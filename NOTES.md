@@ -21,8 +21,9 @@
 11. After an undo, the scores and all that remains to be won are exactly as they were before that
     result was typed.
 12. A refused undo changes nothing.
+13. A piped quiz never ends with exit code 0 if a line was refused after its burial.
 
-All but rules 9 and 10 hold for a pot and for a quiz alike. Rules 3 and 4 are about the washes that
+All but rules 9, 10 and 13 hold for a pot and for a quiz alike. Rules 3 and 4 are about the washes that
 a peek has shown: an undo may reopen only those finishes that no peek has ruled out.
 
 ## Other rules
@@ -44,8 +45,9 @@ a peek has shown: an undo may reopen only those finishes that no peek has ruled 
 - A peek has its line to itself. One with a comma or a colon is refused, as it may hold a result.
   `peek Ana 3` is a peek by "Ana 3", and counts nothing.
 - The lead changes when someone new is in front alone. Drawing level doesn't take it.
-- A line that's refused is answered on standard output, and doesn't change the exit code or stop
-  piped input.
+- A line that's refused is answered on standard output, and doesn't stop piped input. Only rule 13
+  changes the exit code. It counts any refused line, even an undo or a peek, and holds for input
+  from a file too. Blank lines and the opening answers count toward a line's number.
 - A session lasts until `quit` or the end of input, so a result beyond the last point is refused
   aloud and not dropped. Nothing is saved.
 - A wash leaves out a place that no finish reaches, even between two that it covers.

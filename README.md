@@ -71,6 +71,11 @@ several to a line, and the round closes once everyone has one. Until then, each 
 name those whose sheets are missing. A line is refused whole if it has a sheet over the limit, a
 second sheet for someone, a name without points, `nobody`, or a sheet after the last round.
 
+A refused sheet can move that team's later ones into the wrong round. So if the input isn't a
+terminal, and any line was refused after the quiz was buried, the program carries on, and then ends
+with exit code 1 and a warning on standard error. That says how many lines were refused, and which
+was the first. **Lines that are pasted into a terminal get no such warning,** so read the replies.
+
 The aunties can nod in mid-round. The feast tells the story by rounds, counting a part-marked one as
 it stands, and has a score table for the teams to check their marks.
 

@@ -37,22 +37,35 @@ fn print(page: Page, colors: ColorSupport) {
   for line in page.lines { Console.print(tui.format_runs(line.runs, colors)) }
 }
 
-fn converse(options: Options) {
+// Returns the numbers of the lines that were refused after a quiz was buried.
+fn converse(options: Options) -> List<Int> {
   colors = palette(options.color)
   var input = io.stdin(), page = new_page(options)
   var session = Session.open(options.demo, edit page)
   print(page, colors)
 
+  var line_number = 0, refused = List<Int>()
   while not session.is_over {
     typed = input.read_line()
+    line_number += 1
     page = new_page(options)
     if typed is some(line) { session.hear(line, edit page) } else { session.close(edit page) }
+    if page.is_refusal and session.has_buried_quiz() { refused.push(line_number) }
     print(page, colors)
   }
+
+  refused
 }
 
 fn main() -> u8 {
   options = cli.read<Options>("aunties") catch e { return cli.report(e) }
-  converse(options) catch e { return io.report(2, "aunties: {e}") }
-  0
+  refused = converse(options) catch e { return io.report(2, "aunties: {e}") }
+  if refused.is_empty() or Terminal.is_terminal(:input) { return 0 }
+
+  // Nobody was there to type those sheets again, so later ones may have taken their places.
+  io.print_error(
+    "aunties: {refused.size.with_noun("line was", "lines were")} refused, and the first was line "
+      + "{refused[0]}. Sheets may be missing or in the wrong round."
+  )
+  1
 }

@@ -53,8 +53,20 @@ spec fn Stage.obeys(self, command: Command, was: Oven, is_playing: Bool) -> Bool
   }
 }
 
+spec fn must_refuse(oven: Oven, command: Command) -> Bool {
+  match command {
+    :result(awards) => not oven.tally.remaining.accepts(awards)
+    :undo => not oven.can_undo()
+    :blank | :peek(_) | :ask | :help | :quit => false
+  }
+}
+
 // The lines to print in reply to one that was typed.
-pub type Page { width: Width, pub readonly lines: List<Line> = [] }
+pub type Page {
+  width: Width,
+  pub readonly lines: List<Line> = [],
+  pub readonly is_refusal: Bool = false,
+}
 
 pub fn Page.new(width: Width) -> Page { Page { width } }
 
@@ -95,7 +107,17 @@ pub fn Session.hear(edit self, line: [u8], edit page: Page) {
     if typed.command(text, was.names, was.is_quiz()) returns :undo { self == old self }
   }
 
+  // A line that can't be read, counted or undone is marked as refused.
+  claim if typed.tidy(line) fails _ { page.is_refusal }
+  claim if old @stage is :cooking(was) and typed.tidy(line) returns text {
+    (if typed.command(text, was.names, was.is_quiz()) fails _ { page.is_refusal })
+      and if typed.command(text, was.names, was.is_quiz()) returns command {
+        if must_refuse(was, command) { page.is_refusal }
+      }
+  }
+
   @answer(typed.tidy(line), edit page) catch e {
+    page.is_refusal = true
     page.say(match e {
       Mistake(mistake) => aunties.correction(mistake)
       TooManyPoints(limit) => aunties.overflow(limit.remaining)
@@ -112,6 +134,8 @@ pub fn Session.hear(edit self, line: [u8], edit page: Page) {
     }
   }
 }
+
+pub fn Session.has_buried_quiz(self) -> Bool { @stage is :cooking(oven) and oven.is_quiz() }
 
 pub fn Session.close(edit self, edit page: Page) {
   page.say(aunties.farewell(if @stage is :cooking(oven) { oven } else { none }))
@@ -132,8 +156,10 @@ fn Session.answer(edit self, line: Str, edit page: Page) {
       }
   }
 
-  claim if old @stage is :cooking(was) and not was.can_undo() {
-    if typed.command(line, was.names, was.is_quiz()) returns :undo { fails }
+  claim if old @stage is :cooking(was) {
+    if typed.command(line, was.names, was.is_quiz()) returns command {
+      if must_refuse(was, command) { fails }
+    }
   }
 
   if edit @stage is :cooking(oven) {
