@@ -803,3 +803,12 @@ test "whatever is undone, no nod or seen wash goes back, and it's as if it was n
   for line in kept { _ = clean.reply_to(line) }
   expect session == clean
 }
+
+test "the roster shows that a comma has split a name in two" {
+  (entrants, roster) = each(
+    ("Earth, Wind & Fire, Abba", `In the oven, 3 in all: "Earth", "Wind & Fire" and "Abba".`),
+    ("Earth Wind & Fire, Abba", `In the oven, 2 in all: "Earth Wind & Fire" and "Abba".`),
+  )
+  expect reply(["Bands", entrants, "5"]).contains(roster)
+  expect reply(["Bands", entrants, "5", "help"]).contains(roster)
+}
