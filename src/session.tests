@@ -812,3 +812,32 @@ test "the roster shows that a comma has split a name in two" {
   expect reply(["Bands", entrants, "5"]).contains(roster)
   expect reply(["Bands", entrants, "5", "help"]).contains(roster)
 }
+
+// These words look like the roster's own.
+table Filler  | text: Str {
+  plain       | "Earth"
+  conjunction | "and"
+  ampersand   | "&"
+  score       | "(from 2)"
+  stop        | "Co."
+}
+
+type Lineup = List<(List<Filler>, FewPoints)> where 2 <= it.size <= 6
+
+test "whatever the names, the roster says how many there are and where each ends" (lineup: Lineup) {
+  names = List.filled_by(lineup.size, who => {
+    (lineup[who].0.first_items(3).map(filler => Text(filler.text)) + [cousins[who]]).join(" ")
+  })
+
+  entrants = List.filled_by(names.size, who => "{names[who]}: {lineup[who].1}").join(", ")
+  buried = ["Vote", entrants, each("20", "2 rounds of 10")]
+  for said in [reply(buried), reply(buried + ["help"])] {
+    (_, roster) = said.cut_text("In the oven, {names.size} in all: ")
+    parts = (roster else "").split('"').list()
+    expect parts.size == 2 * names.size + 1
+    for who, name in names {
+      expect parts[2 * who + 1] == name
+      expect parts[2 * who + 2].starts_with(" (from {lineup[who].1})") == (lineup[who].1 > 0)
+    }
+  }
+}
