@@ -29,7 +29,8 @@ In-Laws                                      ░░░░░░░░░░░�
     tmp/main                  # your own contest
 
 It asks for a title, the contestants (`Ana, Ben: 3, Table 7`, where a colon gives a starting score)
-and the points that remain. After that, each line is one of these:
+and the points that remain. A name can't hold a comma, so `Earth, Wind & Fire` is two contestants.
+Check the roster, which counts them and quotes each. After that, each line is one of these:
 
 | Type | For |
 |-|-|

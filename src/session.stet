@@ -294,12 +294,12 @@ const command_forms: List<(Text, Text)> = [
 ]
 
 fn explain(oven: Oven, edit page: Page) {
-  var roster = copy oven.names
+  var roster = oven.names.map(name => "\"{name}\"")
   for who, score in oven.opening.scores {
     if score > 0 { roster[who].add(" (from {score.with_commas()})") }
   }
 
-  page.tell("In the oven: {words.list(roster)}.")
+  page.tell("In the oven, {roster.size.with_commas()} in all: {words.list(roster)}.")
   if oven.tally.remaining is :quiz(quiz) {
     page.tell("It's {words.schedule(quiz)}. A round closes once everyone has a sheet.")
   }

@@ -25,7 +25,8 @@ test "three questions set up a contest" {
   expect reply([]).contains("what are we cooking?")
   expect reply(["Vote"]).contains("Who's in it?")
   expect reply(["Vote", "Ana, Ben"]).contains("How many points remain")
-  expect reply(["Vote", "Ana: 2, Ben", "9"]).contains("In the oven: Ana (from 2) and Ben.")
+  expect reply(["Vote", "Ana: 2, Ben", "9"])
+    .contains(`In the oven, 2 in all: "Ana" (from 2) and "Ben".`)
 }
 
 test "a question waits for an answer that makes sense" {
@@ -721,7 +722,8 @@ test "undo is no name, and takes nothing after it" {
 
 test "before the contest is buried, undo is only an answer" {
   expect reply(["undo", "Ana, Ben", "9"]).contains("undo goes onto the hot stones.")
-  expect reply(["Vote", "Ana, Ben", "undo", "9"]).contains("In the oven: Ana and Ben.")
+  expect reply(["Vote", "Ana, Ben", "undo", "9"])
+    .contains(`In the oven, 2 in all: "Ana" and "Ben".`)
 }
 
 test "an undo stops the made-up contest, unless it's refused" {
