@@ -843,3 +843,24 @@ test "whatever the names, the roster says how many there are and where each ends
     }
   }
 }
+
+test "a name can't start with nobody, and another is suggested" {
+  expect reply(["Vote", "Nobody Knows, Ana"]).contains("Try Team Nobody Knows.")
+  expect reply(["Vote", "Ana, NOBODY'S FOOLS"]).contains("Try Team NOBODY'S FOOLS.")
+  var vote = session_of("Team Nobody Knows, Ana", "20")
+  expect vote.reply_to("Team 4").contains("Result 1 goes in: Team Nobody Knows +4.")
+  expect vote.reply_to("nobody 2").contains(" 14 points still out")
+}
+
+test "a peek by a number is refused, as it may be someone's points" {
+  var vote = session_of("Peeky Blinders, Ana, Ben, Cy", "20")
+  _ = vote.reply_to("Ana 3")
+  expect not reply_in_vote(["Peek 7"]).contains("RAW")
+  vote.expect_refused("Peek 7", "a peek, or somebody's points?")
+  undone = vote.reply_to("undo")
+  expect undone.contains("Result 1 has come out") and undone.contains(" 20 points still out")
+  expect vote.reply_to("Peeky 7").contains("Result 1 goes in: Peeky Blinders +7.")
+  expect vote.reply_to("peek Table 7").contains("Table 7! Put that leaf down.")
+  expect ["Peeky Blinders", "Ana", "Ben", "Cy"].map(name => vote.peek_at(name)[0])
+    == ["7 to 20", "0 to 13", "0 to 13", "0 to 13"]
+}
