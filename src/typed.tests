@@ -224,3 +224,21 @@ test "a sheet needs its points, even if the name ends in a number" {
   bare = each("ana", "Table 7")
   expect command("Mālia 2, {bare}", names, is_quiz: true) fails Mistake.bare_name(bare)
 }
+
+test "a name that's cut short, and points, are counted for its owner or refused" {
+  word = each("Nobody", "Peek", "Uncover", "Undo", "Ask", "Help", "?", "Quit", "Exit", "Demo")
+  name = word + each("", "y Blinders", "'s Fools", " Knows")
+  is_quiz = each(false, true)
+  _ = entrants("{name}, Zed") catch Mistake.reserved_name(_) { return }
+  for end in 1..=name.size {
+    for gap in [" ", ": "] {
+      for amount in [
+        "7", "+7", "007", "1,200", "-7", "7.5", ".5", "７", "٧", "9223372036854775808",
+      ] {
+        line = tidy(name[..end].upper_ascii() + gap + amount)
+        reading = command(line, [name, "Zed"], is_quiz) catch _ { continue }
+        expect reading == one(0, points(amount))
+      }
+    }
+  }
+}
