@@ -32,8 +32,8 @@ a peek has shown: an undo may reopen only those finishes that no peek has ruled 
 - "The top three" is who they are, and not their order. So Sina can nod before the winner is known.
 - Points are whole numbers from 0 up, and a score has to fit in 63 bits.
 - A contest has at least two contestants, and nobody joins or leaves once it's buried.
-- Names are compared without case. A name can't hold a comma or a colon, be `nobody`, or read as a
-  command.
+- Names are compared without case. A name can't hold a comma or a colon, start with the letters
+  "nobody", or read as a command.
 - A name may be cut short only when points follow it, no other name starts that way, and no numeral
   of any script is cut off. So `Year 7` isn't seven points for Year 7 Blue, but `Round 2` is two
   for the Rounders.
@@ -44,6 +44,8 @@ a peek has shown: an undo may reopen only those finishes that no peek has ruled 
 - A starting score may have commas too, so `101: 5,102,103: 2` is two contestants.
 - A peek has its line to itself. One with a comma or a colon is refused, as it may hold a result.
   `peek Ana 3` is a peek by "Ana 3", and counts nothing.
+- `peek` or `uncover` with only a number after it is refused in any contest, even after the feast.
+  The number may have a sign or a decimal point, and be in another script's digits.
 - The lead changes when someone new is in front alone. Drawing level doesn't take it.
 - A line that's refused is answered on standard output, and doesn't stop piped input. Only rule 13
   changes the exit code. It counts any refused line, even an undo or a peek, and holds for input

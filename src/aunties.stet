@@ -96,6 +96,10 @@ pub fn correction(mistake: Mistake) -> Remark {
     :crowded_peek => Auntie.mele.says(
       "Peek or score, darling, not both at once. A peek gets its own line, with no comma or colon."
     )
+    :unclear_peek(line) => Auntie.mele.says(
+      "Is \"{line}\" a peek, or somebody's points? For points, more of the name, darling. For a "
+        + "peek, leave off the number."
+    )
     :crowded_undo =>
       Auntie.mele.says("Just undo, darling, on a line of its own. They come out one at a time.")
     :repeated_name(name) =>

@@ -98,6 +98,7 @@ table Typing   | line: Str                 | is_refused_in_quiz: Bool {
   second_sheet | "Ana 1, Ana 1"            | true
   unclaimed    | "nobody 1"                | true
   crowded_peek | "peek Joe, Ana 1"         | true
+  unclear_peek | "peek 7"                  | true
   crowded_undo | "undo 2"                  | true
   grit         | "Ana\u{1b} 1"             | true
 }

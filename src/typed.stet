@@ -26,6 +26,7 @@ pub type Mistake =
   | ambiguous_name(Text)
   | unclear_comma(Text)
   | crowded_peek
+  | unclear_peek(Text)
   | crowded_undo
   | repeated_name(Text)
   | reserved_name(Text)
@@ -133,8 +134,16 @@ fn is_digits(text: Str) -> Bool {
   not text.is_empty() and text.bytes.all(byte => byte.is_digit())
 }
 
-fn has_numeral(text: Str) -> Bool {
-  text.chars.any(char => unicode.category(char) is :decimal_number | :letter_number | :other_number)
+fn is_numeral(char: Char) -> Bool {
+  unicode.category(char) is :decimal_number | :letter_number | :other_number
+}
+
+fn has_numeral(text: Str) -> Bool { text.chars.any(char => is_numeral(char)) }
+
+// This includes numbers that aren't points, such as -3, 2.5 and those of other scripts.
+fn looks_like_number(text: Str) -> Bool {
+  unsigned = text.trim_prefix("+").trim_prefix("-")
+  has_numeral(unsigned) and unsigned.chars.all(char => is_numeral(char) or char == '.')
 }
 
 fn ends_in_digit(text: Str) -> Bool { text.bytes.last() is some(byte) and byte.is_digit() }
@@ -142,14 +151,15 @@ fn ends_in_digit(text: Str) -> Bool { text.bytes.last() is some(byte) and byte.i
 pub spec fn can_be_told_apart(entrants: [Entrant]) -> Bool {
   every later, entrant in entrants {
     key = unicode.name_key(entrant.name)
-    key != nobody and every earlier in 0..later { unicode.name_key(entrants[earlier].name) != key }
+    not key.starts_with(nobody)
+      and every earlier in 0..later { unicode.name_key(entrants[earlier].name) != key }
   }
 }
 
 // Reads a list such as "Ana: 3, Ben, Table 7". A starting score needs its colon, since a name may
 // end in a number.
 pub fn entrants(line: Str) -> List<Entrant> {
-  // No name could be taken for another, or for nobody.
+  // No name could be taken for another, or be cut short to nobody.
   claim if succeeds { result.size >= 2 and can_be_told_apart(result) }
 
   var found = List<Entrant>(), keys = Set<Text>()
@@ -160,7 +170,7 @@ pub fn entrants(line: Str) -> List<Entrant> {
     name = before.trim()
     key = unicode.name_key(name)
     if unicode.display_width(name) == 0 { fail Mistake.missing_name }
-    if key == nobody or keyword(name) is not none { fail Mistake.reserved_name(name) }
+    if key.starts_with(nobody) or keyword(name) is not none { fail Mistake.reserved_name(name) }
     if not keys.add(key) { fail Mistake.repeated_name(name) }
     found.push(Entrant { name, score: points((score else "0").trim()) })
   }
@@ -216,6 +226,9 @@ pub fn command(line: Str, names: [Text], is_quiz: Bool = false) -> Command {
 
   if keyword(line) is some(found) {
     if line.has(',') or line.has(':') { fail Mistake.crowded_peek }
+
+    // "Peek 7" could be seven points for the Peeky Blinders.
+    if found is :peek(some(by)) and looks_like_number(by) { fail Mistake.unclear_peek(line) }
     return found
   }
 

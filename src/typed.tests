@@ -242,3 +242,8 @@ test "a name that's cut short, and points, are counted for its owner or refused"
     }
   }
 }
+
+test "a peeker's name may have a number in it" {
+  by = each("Table 7", "7 Up", "7th", "7-11", "R2", "...")
+  expect command("peek {by}", names) == :peek(by)
+}
