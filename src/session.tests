@@ -864,3 +864,12 @@ test "a peek by a number is refused, as it may be someone's points" {
   expect ["Peeky Blinders", "Ana", "Ben", "Cy"].map(name => vote.peek_at(name)[0])
     == ["7 to 20", "0 to 13", "0 to 13", "0 to 13"]
 }
+
+test "a pasted name is the name that it shows" {
+  repeat = each("Ana, Ana\u{200b}, Ben", "Ana, A\u{ad}na, Ben")
+  expect reply(["Vote", repeat]).contains("Two called")
+  var vote = session_of("Ana\u{200b}, Ben", "20")
+  expect vote.reply_to("Ana").contains("Result 1 goes in: Ana\u{200b} +1.")
+  said = vote.reply_to("B\u{200b}en 2")
+  expect said.contains("Result 2 goes in: Ben +2.") and said.contains(" 17 points still out")
+}
