@@ -247,3 +247,82 @@ test "a peeker's name may have a number in it" {
   by = each("Table 7", "7 Up", "7th", "7-11", "R2", "...")
   expect command("peek {by}", names) == :peek(by)
 }
+
+// Those that change the direction of text are left out, since `tidy` refuses them.
+const invisibles: List<Char> = all_invisibles()
+
+fn all_invisibles() -> List<Char> {
+  var found: List<Char> = ['\u{2800}', '\u{fff9}', '\u{fffa}', '\u{fffb}']
+  for (from, to) in [(0, 0x1_0000), (0x1_bca0, 0x1_d180), (0xe_0000, 0xe_0022)] {
+    for code in from..to {
+      char = Char.of(u32(code)) else continue
+      if unicode.is_default_ignorable(char) and not char.is_unsafe_to_print() { found.push(char) }
+    }
+  }
+
+  found
+}
+
+// Returns the text with that character in each of its places, alone or as a word of its own.
+fn hidings(text: Str, hidden: Char) -> List<Text> {
+  var found: List<Text> = ["{text}{hidden}", "{text} {hidden}", "{hidden} {text}"]
+  for at in 0..text.size {
+    before = text.slice(0, at) else continue
+    found.push("{before}{hidden}{text[at..]}")
+    if text[at] == ' ' { found.push("{before} {hidden}{text[at..]}") }
+  }
+
+  found
+}
+
+// Returns none if the line is refused.
+fn reading_of(line: Str, teams: [Text], is_quiz: Bool) -> Command? {
+  command(tidy(line), teams, is_quiz) catch _ { none }
+}
+
+test "a character that shows nothing never changes what a line means" {
+  hidden = invisibles[each(0..invisibles.size)]
+  teams: List<Text> = ["Ana", "Anaru", "Table 7", "Mālia", "Peeky", "Undone", "102"]
+  for is_quiz in [false, true] {
+    for line in [
+      "Ana",
+      "an 2",
+      "Anar 1,200",
+      "Table 7",
+      "Table 8",
+      "Table 7 3, Ana: 2,",
+      "Ma\u{304}lia 1",
+      "Ana 5,102",
+      "nobody 2",
+      "peek",
+      "Peek 7",
+      "undo",
+      "undo 2",
+      "quit",
+      ": 2",
+      "",
+    ] {
+      meant = reading_of(line, teams, is_quiz)
+      for pasted in hidings(line, hidden) { expect reading_of(pasted, teams, is_quiz) == meant }
+      for pasted in hidings(teams[2], hidden) {
+        expect reading_of(line, teams[..2] + [pasted] + teams[3..], is_quiz) == meant
+      }
+    }
+  }
+}
+
+test "a character that shows nothing never makes a name a new one" {
+  hidden = invisibles[each(0..invisibles.size)]
+  for pasted in hidings("ma\u{304}lia lee", hidden) {
+    expect entrants(tidy("Mālia Lee, {pasted}")) fails Mistake.repeated_name(_)
+    expect entrants(tidy("{pasted}, Mālia Lee")) fails Mistake.repeated_name(_)
+  }
+
+  for name in ["Nobody Knows", "Peek Frean", "undo", "ask"] {
+    for pasted in hidings(name, hidden) {
+      expect entrants(tidy("Ana, {pasted}")) fails Mistake.reserved_name(_)
+    }
+  }
+
+  expect entrants("Ana, {hidden}, Ben") fails Mistake.missing_name
+}
