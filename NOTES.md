@@ -22,6 +22,7 @@
     result was typed.
 12. A refused undo changes nothing.
 13. A piped quiz never ends with exit code 0 if a line was refused after its burial.
+14. No two contestants' names differ only by case or by characters that show nothing.
 
 All but rules 9, 10 and 13 hold for a pot and for a quiz alike. Rules 3 and 4 are about the washes that
 a peek has shown: an undo may reopen only those finishes that no peek has ruled out.
@@ -34,6 +35,11 @@ a peek has shown: an undo may reopen only those finishes that no peek has ruled 
 - A contest has at least two contestants, and nobody joins or leaves once it's buried.
 - Names are compared without case. A name can't hold a comma or a colon, start with the letters
   "nobody", or read as a command.
+- Characters that show nothing are Unicode's default ignorables, the blank Braille cell and the
+  annotation marks. Names are compared without them, but printed with them. So two names that differ
+  only in how their emoji are joined or tagged, as England's and Scotland's flags do, are a repeat.
+- Once the contest is buried, a whole line is read without those characters, even its points. A line
+  with a mark that changes the direction of text is still refused, as it isn't safe to print.
 - A name may be cut short only when points follow it, no other name starts that way, and no numeral
   of any script is cut off. So `Year 7` isn't seven points for Year 7 Blue, but `Round 2` is two
   for the Rounders.

@@ -47,8 +47,9 @@ The lines can be piped in too. `--width N` and `--color auto|always|off` overrid
 
     printf 'Pudding\nPie, Jelly, Cake\n9\nPie 4\npeek Joe\nJelly 2, Pie 2\n' | tmp/main
 
-A name can't start with "nobody", and `peek 7` is refused, since either could lose the points of a
-team whose name was cut short.
+Names are matched without case, and without characters that show nothing, such as a zero-width
+space. A name can't start with "nobody", and `peek 7` is refused, since either could lose the
+points of a team whose name was cut short.
 
 The remaining points are one pot, and each can go to anyone or to nobody. Those who are level share
 a place. NOTES.md has the smaller rules.

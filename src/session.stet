@@ -144,7 +144,7 @@ pub fn Session.close(edit self, edit page: Page) {
 
 fn Session.answer(edit self, line: Str, edit page: Page) {
   claim @stage.follows(old @stage)
-  claim unicode.name_key(line) == "undo" or @stage.goes_on_from(old @stage)
+  claim typed.key_of(line) == "undo" or @stage.goes_on_from(old @stage)
   claim if old @stage is :cooking(_) and old @next_move is none { @next_move is none }
 
   // So it's true that nothing on a refused line was counted.
@@ -260,10 +260,10 @@ fn Session.play_move(edit self, edit page: Page) {
 }
 
 fn says_undo(line: [u8]) -> Bool {
-  claim result == (typed.tidy(line) returns text and unicode.name_key(text) == "undo")
+  claim result == (typed.tidy(line) returns text and typed.key_of(text) == "undo")
 
   text = typed.tidy(line) catch _ { return false }
-  unicode.name_key(text) == "undo"
+  typed.key_of(text) == "undo"
 }
 
 fn bury(oven: Oven, edit page: Page) {

@@ -46,6 +46,21 @@ pub fn tidy(line: [u8]) -> Text {
   tidied
 }
 
+// Unicode's own list leaves out the blank Braille cell and the marks around an annotation.
+fn shows_nothing(char: Char) -> Bool {
+  unicode.is_default_ignorable(char) or char is '\u{2800}' | '\u{fff9}'..='\u{fffb}'
+}
+
+// Returns tidied text without the characters that show nothing. This is only for reading it. A name
+// is printed as it was typed, since such a character may join an emoji or shape a letter.
+fn visible(text: Str) -> Text {
+  if not text.chars.any(char => shows_nothing(char)) { return text }
+  unicode.words(unicode.split_where(text, shows_nothing).join("")).join(" ")
+}
+
+// Two names are the same if they have the same key.
+pub fn key_of(name: Str) -> Text { unicode.name_key(visible(name)) }
+
 // Reads a whole number, such as 12, +12 or 1,200.
 pub fn points(text: Str) -> Points {
   claim if succeeds { is_number(text, result) }
@@ -150,9 +165,9 @@ fn ends_in_digit(text: Str) -> Bool { text.bytes.last() is some(byte) and byte.i
 
 pub spec fn can_be_told_apart(entrants: [Entrant]) -> Bool {
   every later, entrant in entrants {
-    key = unicode.name_key(entrant.name)
+    key = key_of(entrant.name)
     not key.starts_with(nobody)
-      and every earlier in 0..later { unicode.name_key(entrants[earlier].name) != key }
+      and every earlier in 0..later { key_of(entrants[earlier].name) != key }
   }
 }
 
@@ -164,13 +179,13 @@ pub fn entrants(line: Str) -> List<Entrant> {
 
   var found = List<Entrant>(), keys = Set<Text>()
   for item in items(line, points_need_colon: true) {
-    invariant every entrant in found { keys.has(unicode.name_key(entrant.name)) }
+    invariant every entrant in found { keys.has(key_of(entrant.name)) }
 
     (before, score) = item.cut(':')
     name = before.trim()
-    key = unicode.name_key(name)
-    if unicode.display_width(name) == 0 { fail Mistake.missing_name }
-    if key.starts_with(nobody) or keyword(name) is not none { fail Mistake.reserved_name(name) }
+    key = key_of(name)
+    if unicode.display_width(key) == 0 { fail Mistake.missing_name }
+    if key.starts_with(nobody) or keyword(key) is not none { fail Mistake.reserved_name(name) }
     if not keys.add(key) { fail Mistake.repeated_name(name) }
     found.push(Entrant { name, score: points((score else "0").trim()) })
   }
@@ -187,54 +202,66 @@ pub spec fn is_reading(line: Str, names: [Text], awards: [Award]) -> Bool {
 
 fn keys_of(names: [Text]) -> List<Text> {
   claim result.size == names.size
-  claim every who, name in names { result[who] == unicode.name_key(name) }
+  claim every who, name in names { result[who] == key_of(name) }
 
-  names.map(name => unicode.name_key(name))
+  names.map(name => key_of(name))
 }
 
 // Reads a tidied line that was typed while the contestants called `names` are in the oven.
 pub fn command(line: Str, names: [Text], is_quiz: Bool = false) -> Command {
+  spec shown = visible(line)
+
   // Each part of the line gives just the points that it says, to the one that it names.
-  claim if succeeds and result is :result(awards) { is_reading(line, names, awards) }
+  claim if succeeds and result is :result(awards) { is_reading(shown, names, awards) }
 
   // In a quiz, a name alone never uses up someone's sheet.
   claim if is_quiz and succeeds and result is :result(_) {
-    every item in items(line, points_need_colon: false) {
+    every item in items(shown, points_need_colon: false) {
       not keys_of(names).has(unicode.name_key(item))
     }
   }
 
   // No result is passed over. A line that has a list or a score in it is counted or refused.
-  claim if succeeds and (line.has(',') or line.has(':')) {
-    result is :result(_) or items(line, points_need_colon: false).is_empty()
+  claim if succeeds and (shown.has(',') or shown.has(':')) {
+    result is :result(_) or items(shown, points_need_colon: false).is_empty()
   }
 
   // The word alone takes a result back, and no other line does.
-  claim if not line.has(' ')
-      and not line.has(',')
-      and not line.has(':')
-      and unicode.name_key(line) == "undo" {
+  claim if not shown.has(' ')
+      and not shown.has(',')
+      and not shown.has(':')
+      and key_of(line) == "undo" {
     succeeds and result is :undo
   }
 
-  claim if succeeds and result is :undo { unicode.name_key(line) == "undo" }
+  claim if succeeds and result is :undo { key_of(line) == "undo" }
+
+  // The line is read as it looks, so a plain `name_key` is the key of any part of it.
+  text = visible(line)
 
   // Otherwise "undo: 2" could be two points for someone called Undone.
-  if line.find_in(word_ends) is some(end) and unicode.name_key(line[..end]) == "undo" {
+  if text.find_in(word_ends) is some(end) and unicode.name_key(text[..end]) == "undo" {
     fail Mistake.crowded_undo
   }
 
-  if keyword(line) is some(found) {
-    if line.has(',') or line.has(':') { fail Mistake.crowded_peek }
+  if keyword(text) is some(found) {
+    if text.has(',') or text.has(':') { fail Mistake.crowded_peek }
+    :peek(some(by)) = found else return found
 
     // "Peek 7" could be seven points for the Peeky Blinders.
-    if found is :peek(some(by)) and looks_like_number(by) { fail Mistake.unclear_peek(line) }
-    return found
+    if looks_like_number(by) { fail Mistake.unclear_peek(text) }
+    return :peek(peeker(line))
   }
 
   keys = keys_of(names)
-  awards = items(line, points_need_colon: false).map(item => award(item, keys, is_quiz))
+  awards = items(text, points_need_colon: false).map(item => award(item, keys, is_quiz))
   if awards.is_empty() { :blank } else { :result(awards) }
+}
+
+// Returns what follows a peek's first word, as it was typed.
+fn peeker(line: Str) -> Text? {
+  (_, peek) = unicode.split_prefix_where(line, char => char == ' ' or shows_nothing(char))
+  peek.cut(' ').1.map(name => Text(name))
 }
 
 pub fn keyword(line: Str) -> Command? {

@@ -296,6 +296,7 @@ test "a character that shows nothing never changes what a line means" {
       "nobody 2",
       "peek",
       "Peek 7",
+      "peek Joe, Ana: 1",
       "undo",
       "undo 2",
       "quit",
@@ -325,4 +326,10 @@ test "a character that shows nothing never makes a name a new one" {
   }
 
   expect entrants("Ana, {hidden}, Ben") fails Mistake.missing_name
+}
+
+test "a name keeps the characters that join its emoji" {
+  family = "👩\u{200d}👩\u{200d}👧 Lee"
+  expect entrants("{family}, Ben")[0].name == family
+  expect command("{each("", "\u{200b}", "\u{200b} ")}peek {family}", names) == :peek(family)
 }
