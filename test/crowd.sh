@@ -25,3 +25,19 @@ cook '2 rounds of 10' 2 'i % 11'
 grep -qF 'Auntie Mele knew the winner during round 2.' out
 grep -qF 'Auntie Sina knew the top three during round 2.' out
 grep -qF 'Old Auntie Losa knew the whole order after round 2.' out
+
+# However the marks fall, and wherever the last doubt is, each result has to be quick.
+for marks in 'int(rand() * 11)' '0' '10' 'int(i * 10 / n)' '10 - int(i * 10 / n)'; do
+  cook '1 round of 10' 1 "$marks"
+done
+
+cook '2 rounds of 10' 2 'int(rand() * 11)'
+cook '1 round of 1500' 1 'n - i'
+
+# Every place is safe from the start but those of the last two to be marked, who are tied at the
+# bottom, in the middle or at the top.
+for below in 0 750 1498; do
+  for remaining in '1 round of 1' '1500'; do
+    cook "$remaining" 1 '1' "i <= 1498 ? 4000 * i : 4000 * $below + 2000"
+  done
+done
