@@ -353,8 +353,31 @@ fn Question.tells_apart(self, place: Int, other: Int) -> Bool {
 pub fn Tally.is_settled(self, question: Question) -> Bool {
   claim result == @is_certain(question)
 
-  // Doubt is usually found near the top, so starting there saves working out most washes.
-  @ranking().all(who => not @is_in_doubt(who, question))
+  // A wash is too slow to work out for everyone in a crowd. But `who` can't finish ahead of those
+  // who are out of their reach, or behind any but those who can pass them, and those are quick to
+  // count. Only if that leaves the answer open is their wash needed.
+  bests = @bests()
+  sorted_scores = @scores.sorted()
+  sorted_bests = bests.sorted()
+  for who, score in @scores {
+    invariant every earlier in 0..who { @is_certain_of(earlier, question) }
+
+    out_of_reach = count_over(sorted_scores, bests[who])
+    can_pass = count_over(sorted_bests, score) - if bests[who] > score { 1 } else { 0 }
+    proof place_is_bounded(self, bests, who, out_of_reach, can_pass)
+    if question.tells_apart(1 + out_of_reach, 1 + can_pass) and @is_in_doubt(who, question) {
+      return false
+    }
+  }
+
+  true
+}
+
+fn count_over(sorted: [Points], level: Points) -> Int {
+  proved require sorted.is_sorted()
+  claim result == sorted.count(score => score > level)
+
+  sorted.size - sorted.partition_point(score => score <= level)
 }
 
 fn Tally.is_in_doubt(self, who: Size, question: Question) -> Bool {

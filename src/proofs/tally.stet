@@ -313,6 +313,33 @@ proof fn places_decide(tally: Tally, who: Int, question: Question) {
   }
 }
 
+// In every finish, those who are out of reach are in front of `who`, and none but those who can
+// pass.
+proof fn place_is_bounded(tally: Tally, bests: [Int], who: Size, out_of_reach: Int, can_pass: Int) {
+  require who < tally.scores.size and bests.size == tally.scores.size
+  require every each, best in bests { best == tally.scores[each] + tally.remaining.room(each) }
+  require out_of_reach == tally.scores.count(score => score > bests[who])
+  require can_pass
+    == bests.count(best => best > tally.scores[who])
+      - if bests[who] > tally.scores[who] { 1 } else { 0 }
+  claim every finish: Finish {
+    if tally.allows(finish) { 1 + out_of_reach <= finish.place(who) <= 1 + can_pass }
+  } by {
+    prove every each in 0..bests.size { finish.scores[each] <= bests[each] } by {
+      gain_is_limited(tally, finish, each)
+    }
+
+    own = finish.scores[who]
+    higher_counts_more(tally.scores, finish.scores, bests[who], own)
+    higher_counts_more(
+      finish.scores,
+      bests.with_item_at(who, tally.scores[who]),
+      own,
+      tally.scores[who],
+    )
+  }
+}
+
 proof fn ranking_has_everyone(scores: [Int], ranking: [Int]) {
   require is_permutation(ranking, range_list(0, scores.size))
   claim ranking.size == scores.size
