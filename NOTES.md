@@ -1,10 +1,11 @@
 # Notes
 
 ## Open questions
-- Should `undo` be able to take back a nod, or widen a wash that someone has seen? The ticket for
-  `undo` names neither, and rules 1 to 4 forbid both, so for now such an undo is refused. The cost
-  is that a slip can't be cured once it has made an auntie nod, or once someone has peeked at it.
-  Allowing it would mean rewording those rules to hold only between undos.
+- Should Turkish names match across case? Case follows Unicode's default rules, which pair I with i.
+  So `Işık` and `IŞIK` are two names, which bends rule 14. Pairing I with ı as well would make one
+  name of any two that differ only in i and ı.
+- Should a line with a mark that changes the direction of text, such as U+200E, be read without it?
+  Such a mark shows nothing, but isn't safe to print, so for now the line is refused aloud.
 
 ## Rules that must always hold
 1. An auntie never says so while her answer could still change.
@@ -38,8 +39,7 @@ a peek has shown: an undo may reopen only those finishes that no peek has ruled 
 - Characters that show nothing are Unicode's default ignorables, the blank Braille cell and the
   annotation marks. Names are compared without them, but printed with them. So two names that differ
   only in how their emoji are joined or tagged, as England's and Scotland's flags do, are a repeat.
-- Once the contest is buried, a whole line is read without those characters, even its points. A line
-  with a mark that changes the direction of text is still refused, as it isn't safe to print.
+- Once the contest is buried, a whole line is read without those characters, even its points.
 - A name may be cut short only when points follow it, no other name starts that way, and no numeral
   of any script is cut off. So `Year 7` isn't seven points for Year 7 Blue, but `Round 2` is two
   for the Rounders.
@@ -71,6 +71,7 @@ a peek has shown: an undo may reopen only those finishes that no peek has ruled 
   in the same way.
 
 ## Other rules of undo
+- An undo never takes back a nod, or widens a wash that was shown.
 - An undo is refused if the latest result made an auntie nod, or if the raw chart has been shown
   since it went in. That result then stays for good, and so do all before it. A nod from the start
   stops nothing, and nor does a look at the feast.
@@ -93,4 +94,6 @@ a peek has shown: an undo may reopen only those finishes that no peek has ruled 
 - A wash is shaded by how many points that contestant needs themselves, against the most that they
   can still score. So a place that they could drop to is always in the darker shade.
 - Under the ribbons, a thumbprint from a part-marked round sits halfway through that round.
+- A quiz of 1,500 pupils, with one sheet to a line, takes under 10 seconds for one round or two,
+  unless the feast is served early and each later sheet has to draw all the bars.
 - Each block of the score table repeats the names, and the totals are in the last.

@@ -117,8 +117,9 @@ records every showing of the raw chart is only tested.
 **The results**
 - Each part of a line that's read as a result gives just the points that it says, to the contestant
   whom it names: in full, or by a start that no other name shares. A whole name alone is one point,
-  even if it ends in a number, and in a quiz it's refused. No two contestants' names are the same
-  apart from case.
+  even if it ends in a number, and in a quiz it's refused. No two contestants' names are the same,
+  and none starts with "nobody", once case and the characters that show nothing are dropped.
+  Dropping them is only tested.
 - During a contest, a line with a comma or a colon in it is never taken for a command.
 - A result that was read is refused just when it has more points than the pot does. In a quiz it's
   refused just when it has a second sheet for someone, a sheet over the limit, one for nobody, or
@@ -129,6 +130,8 @@ records every showing of the raw chart is only tested.
   open round.
 - A refused line, `ask`, `help` and `quit` leave the oven as it was. So does a blank line, except
   in the made-up contest.
+- The reply to a line that can't be read, counted or undone during a contest is marked as a refusal.
+  Turning those marks into a piped quiz's warning and exit code is only tested.
 - Peeking leaves the scores, the points remaining, the results and the nods as they were.
 - The scores are always the starting ones plus the results that are in. No peek or nod is taken
   back.
@@ -156,11 +159,17 @@ The proofs stop where those values are put on the page, and where a line is sort
   parts, which lines can't be read, where a number may have commas, the starting scores, the list of
   rounds, and handing the three opening answers to the oven. Generated rounds with look-alike names
   have to be read as they were meant. Comparing names without case is left to the `unicode` library.
+  An invisible character, at any place in a sample of lines and names, has to make no difference.
+  Each short form of a name that starts like `peek` or another of the oven's words, with a number
+  after it, has to be counted for that team or refused.
 - **Speaking.** That an auntie speaks up when she nods, which list of names goes in her sentence,
   and that the feast follows the eldest's nod. Whole sessions are compared with a contest kept on
   paper, as are the feast's places, scores, lead changes and nods. So are a quiz's dates, such as
   "during round 3", and the naming of missing sheets. The reason given for a refusal and the mound's
-  round are tested by examples.
+  round are tested by examples. Generated rosters have to be read back into their names.
+- **Ending.** Generated piped contests, with refused lines of many kinds, have to end with the right
+  exit code and warning.
+- **Speed.** Quizzes and pots of 1,500, with marks of many shapes, each get 10 seconds.
 - **Undoing.** What the reply says, that an undo stops the made-up contest, that `undo 2` is
   refused, that a name can't start with "undo", and the dates of thumbprints. Generated sessions
   with undos have to end just as if the undone lines had never been typed, and the contests kept on
