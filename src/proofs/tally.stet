@@ -324,19 +324,6 @@ proof fn place_is_bounded(tally: Tally, bests: [Int], who: Size, out_of_reach: I
       - if bests[who] > tally.scores[who] { 1 } else { 0 }
   claim every finish: Finish {
     if tally.allows(finish) { 1 + out_of_reach <= finish.place(who) <= 1 + can_pass }
-  } by {
-    prove every each in 0..bests.size { finish.scores[each] <= bests[each] } by {
-      gain_is_limited(tally, finish, each)
-    }
-
-    own = finish.scores[who]
-    higher_counts_more(tally.scores, finish.scores, bests[who], own)
-    higher_counts_more(
-      finish.scores,
-      bests.with_item_at(who, tally.scores[who]),
-      own,
-      tally.scores[who],
-    )
   }
 }
 
