@@ -57,12 +57,21 @@ grep -q '^Table 1  *2  *-  *2$' out
 
 # 20,000 results are all undone, from a pot and from a quiz, and one more undo is refused.
 for remaining in '30000' '10000 rounds of 1, 1 round of 20000'; do
+  code=0
   awk -v remaining="$remaining" 'BEGIN {
     print "Long slip"; print "Ana, Ben"; print remaining
     for (result = 0; result < 20000; result++) print (result % 2 ? "Ben 1" : "Ana 1")
     for (result = 0; result <= 20000; result++) print "undo"
     print "peek"
-  }' | "$PROGRAM" > out
+  }' | "$PROGRAM" > out 2> warning || code=$?
+  if [ "$remaining" = 30000 ]; then
+    test "$code" -eq 0
+    test ! -s warning
+  else
+    test "$code" -eq 1
+    grep -qF '1 line was refused, and the first was line 40004.' warning
+  fi
+
   test "$(grep -c 'has come out' out)" -eq 20000
   grep -qF "There's no result to take back" out
   test "$(grep -c ' 0 to 30,000$' out)" -eq 2
