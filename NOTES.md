@@ -25,8 +25,8 @@
 13. A piped quiz never ends with exit code 0 if a line was refused after its burial.
 14. No two contestants' names differ only by case or by characters that show nothing.
 
-All but rules 9, 10 and 13 hold for a pot and for a quiz alike. Rules 3 and 4 are about the washes that
-a peek has shown: an undo may reopen only those finishes that no peek has ruled out.
+All but rules 9, 10 and 13 hold for a pot and for a quiz alike. Rules 3 and 4 are about the washes
+that a peek has shown: an undo may reopen only those finishes that no peek has ruled out.
 
 ## Other rules
 - Contestants who are level share a place, and the next place is skipped: 1st, 1st, 3rd. So the top
