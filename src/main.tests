@@ -136,3 +136,32 @@ test "a piped contest ends with a warning just when a buried quiz refused a line
     }
   })
 }
+
+test "exit leaves before the contest is buried" with scenarios {
+  with_tool(() => {
+    run = run_command("", input: "Vote\nAna, Ben\nEXIT\n9\n")
+    expect run.exit_code == 0 and run.stdout.contains("Auntie Sina:     Off you go, then.")
+    expect not run.stdout.contains("goes onto the hot stones")
+  })
+}
+
+test "a line may end in a carriage return and a line feed" with scenarios {
+  with_tool(() => {
+    input = "Quiz\nAna, Ben\n1 round of 5\nAna 5\nBen 2\n"
+    run = run_command("", input: input.replace("\n", "\r\n"))
+    expect run == run_command("", input: input)
+    expect run.exit_code == 0 and run.stdout.contains("The winner is Ana.")
+    expect run.stdout.contains("Old Auntie Losa: Every sheet is in.")
+  })
+}
+
+test "a byte that isn't text is refused, and counts toward a quiz's warning" with scenarios {
+  with_tool(() => {
+    input = concat(["Quiz\nAna, Ben\n2 rounds of 5\nAna ", [0xff]])
+    process = start_command("", piped_input: input)
+    expect process.wait_for_exit(1s) == 1
+    expect process.stdout().contains("Auntie Sina:     There's grit in that line.")
+    expect process.stdout().contains("Old Auntie Losa: Leaving with round 1 of 2 still open?")
+    expect process.stderr().contains("1 line was refused, and the first was line 4.")
+  })
+}

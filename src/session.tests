@@ -873,3 +873,70 @@ test "a pasted name is the name that it shows" {
   said = vote.reply_to("B\u{200b}en 2")
   expect said.contains("Result 2 goes in: Ben +2.") and said.contains(" 17 points still out")
 }
+
+test "a quiz that's settled from the start is served at its burial" {
+  buried = ["Quiz", "Ana: 30, Ben", "2 rounds of 5"]
+  note = "Round 1 of 2 is open, but no sheet can change anyone's place."
+  served = reply(buried)
+  expect served.contains("F E A S T") and served.contains("2nd Ben 0 {note}")
+  for auntie in Auntie.all {
+    expect served.contains("knew {auntie.subject()} at the start.")
+  }
+
+  later = reply(buried + ["Ana 1"])
+  expect later.contains("█ 31 2nd Ben 0 {note}") and later.count("── ") == 2
+  expect later.contains("── BARS") and not later.contains("F E A S T")
+}
+
+test "each peek gets new objections, and is runny until somebody has nodded" {
+  var vote = session_of("Ana, Ben, Cy, Dee", "10")
+  first = vote.reply_to("peek")
+  expect first.starts_with("Auntie Mele: You there! Put that leaf down.")
+  second = vote.reply_to("peek Joe")
+  expect second.starts_with("Auntie Mele: Joe! Lifting the leaf doesn't cook it.")
+  for said in [first, second] { expect said.contains("takes more Old Auntie Losa: Runny.") }
+
+  _ = vote.reply_to("Ana 6")
+  (objections, some(chart)) = vote.reply_to("peek").cut_text("RAW") else panic("it's shown")
+  expect Auntie.all.filter(auntie => objections.contains(auntie.title)) == [:sina, :losa]
+  expect chart.contains("takes more Old Auntie Losa: Firm in places")
+}
+
+test "after the feast, uncover serves it again, unless a number follows" {
+  var vote = session_of("Ana, Ben", "10")
+  expect vote.reply_to("Ana 7").contains("F E A S T")
+  vote.expect_refused("uncover 7", "a peek, or somebody's points?")
+  expect not vote.reply_to("uncover 7").contains("█")
+  again = vote.reply_to("uncover")
+  expect again.contains("F E A S T") and again.contains("None. The aunties find this suspicious.")
+}
+
+test "a short name may leave off a numeral that's written in letters" {
+  var vote = session_of("Rounders, Henry VIII, Table 七", "30")
+  expect vote.reply_to("Round 2").contains("goes in: Rounders +2.")
+  expect vote.reply_to("Henry 8").contains("goes in: Henry VIII +8.")
+  said = vote.reply_to("Table 7")
+  expect said.contains("goes in: Table 七 +7.") and said.contains(" 13 points still out")
+}
+
+test "case follows Unicode's default rules, and a direction mark is grit" {
+  expect reply(["Vote", "Işık, IŞIK", "9"]).contains("In the oven, 2 in all:")
+  var vote = session_of("Işık, IŞIK", "9")
+  vote.expect_refused("Işık\u{200e} 2", "There's grit in that line.")
+  said = vote.reply_to("IŞIK 2")
+  expect said.contains("Result 1 goes in: IŞIK +2.") and said.contains(" 7 points still out")
+}
+
+test "in an opening answer, only names are read without the characters that show nothing" {
+  expect reply(["{each("quit", "help", "demo")}\u{200b}"]).contains("Who's in it?")
+  expect reply(["Vote", "Ana: 1,200\u{200b}, Ben", "9"])
+    .contains("3 in all: \"Ana\" (from 1), \"200\u{200b}\" and \"Ben\".")
+}
+
+test "the third question is asked again only after a list of rounds, even one with grit in it" {
+  question = "How many points remain"
+  expect reply(["Quiz", "Ana, Ben", "2 ROUNDS of 5\u{1b}"])
+    .contains("Plain text only, love. Old Auntie Losa: {question}")
+  expect not reply(["Quiz", "Ana, Ben", each("lots", "9\u{1b}")]).contains(question)
+  expect not reply(["Quiz", "Rounders"]).contains(question)
+}
