@@ -32,7 +32,7 @@ test "all through a contest, nods are exact, washes narrow and peeks change noth
   var oven = oven_of("A: 6, B: 5, C: 3, D: 1, E", remaining)
   for move in moves {
     before = copy oven.tally
-    match typed.command(move.line(), oven.names) {
+    match typed.command(move.line(), oven.names, oven.is_quiz()) {
       :result(awards) => oven.add(awards) catch _ { expect oven.tally == before }
       else => {
         oven.peek(none)

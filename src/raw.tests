@@ -35,7 +35,7 @@ test "the drawn washes cover every finish, and only narrow" (
   var oven = oven_of("A: 6, B: 5, C: 3, D: 1, E", remaining + 1)
   for move in moves.first_items(6) {
     before = copy oven
-    if typed.command(move.line(), oven.names) is :result(awards) {
+    if typed.command(move.line(), oven.names, oven.is_quiz()) is :result(awards) {
       oven.add(awards) catch _ {}
     }
 

@@ -25,7 +25,7 @@ fn cook(entrants: Str, remaining: Remaining, lines: [Str]) -> Oven {
   tally = Tally.new(list.map(entrant => entrant.score), remaining) else panic("too large")
   var oven = Oven.new("Test", list.map(entrant => entrant.name), tally)
   for line in lines {
-    match typed.command(line, oven.names) {
+    match typed.command(line, oven.names, oven.is_quiz()) {
       :result(awards) => oven.add(awards)
       :peek(by) => oven.peek(by)
       else => panic("expected a result or a peek")

@@ -1,5 +1,4 @@
 // One conversation at the oven. It takes typed lines and returns the lines to print.
-import unicode
 import ./aunties { Auntie, Remark }
 import ./demo
 import ./feast
@@ -188,11 +187,11 @@ fn Session.answer(edit self, line: Str, edit page: Page) {
 
 // Takes the answer to one of the three questions that come before the contest is buried.
 fn Session.prepare(edit self, line: Str, edit page: Page) {
-  keyword = typed.keyword(line)
-  if keyword is some(:quit) { return @close(edit page) }
-  if @stage is :needs_title and unicode.name_key(line) == "demo" { return @start_demo(edit page) }
+  aside = typed.aside(line)
+  if aside is some(:quit) { return @close(edit page) }
+  if @stage is :needs_title and aside is some(:demo) { return @start_demo(edit page) }
 
-  if not line.is_empty() and keyword is not some(:help) {
+  if not line.is_empty() and aside is not some(:help) {
     @stage = match @stage {
       :needs_title => :needs_names(line)
       :needs_names(title) => :needs_points(title, typed.entrants(line))

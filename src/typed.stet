@@ -35,8 +35,6 @@ pub type Mistake =
 // The name that takes unclaimed points.
 const nobody = "nobody"
 
-const word_ends = ascii_set(" ,:")
-
 // Returns the line with single spaces between its words. Control characters are refused, since
 // names are printed back to the terminal.
 pub fn tidy(line: [u8]) -> Text {
@@ -51,14 +49,16 @@ fn shows_nothing(char: Char) -> Bool {
   unicode.is_default_ignorable(char) or char is '\u{2800}' | '\u{fff9}'..='\u{fffb}'
 }
 
+fn has_hidden(text: Str) -> Bool { text.chars.any(char => shows_nothing(char)) }
+
 // Returns tidied text without the characters that show nothing. This is only for reading it. A name
 // is printed as it was typed, since such a character may join an emoji or shape a letter.
 fn visible(text: Str) -> Text {
-  if not text.chars.any(char => shows_nothing(char)) { return text }
+  if not has_hidden(text) { return text }
   unicode.words(unicode.split_where(text, shows_nothing).join("")).join(" ")
 }
 
-// Two names are the same if they have the same key.
+// Two names or words are the same if they have the same key.
 pub fn key_of(name: Str) -> Text { unicode.name_key(visible(name)) }
 
 // Reads a whole number, such as 12, +12 or 1,200.
@@ -185,7 +185,7 @@ pub fn entrants(line: Str) -> List<Entrant> {
     name = before.trim()
     key = key_of(name)
     if unicode.display_width(key) == 0 { fail Mistake.missing_name }
-    if key.starts_with(nobody) or keyword(key) is not none { fail Mistake.reserved_name(name) }
+    if key.starts_with(nobody) or keyword(name) is not none { fail Mistake.reserved_name(name) }
     if not keys.add(key) { fail Mistake.repeated_name(name) }
     found.push(Entrant { name, score: points((score else "0").trim()) })
   }
@@ -195,7 +195,7 @@ pub fn entrants(line: Str) -> List<Entrant> {
 }
 
 pub spec fn is_reading(line: Str, names: [Text], awards: [Award]) -> Bool {
-  parts = items(line, points_need_colon: false)
+  parts = parts_of(line)
   awards.size == parts.size
     and every index, award in awards { says(parts[index], keys_of(names), award) }
 }
@@ -208,67 +208,54 @@ fn keys_of(names: [Text]) -> List<Text> {
 }
 
 // Reads a tidied line that was typed while the contestants called `names` are in the oven.
-pub fn command(line: Str, names: [Text], is_quiz: Bool = false) -> Command {
-  spec shown = visible(line)
-
+pub fn command(line: Str, names: [Text], is_quiz: Bool) -> Command {
   // Each part of the line gives just the points that it says, to the one that it names.
-  claim if succeeds and result is :result(awards) { is_reading(shown, names, awards) }
+  claim if succeeds and result is :result(awards) { is_reading(line, names, awards) }
 
   // In a quiz, a name alone never uses up someone's sheet.
   claim if is_quiz and succeeds and result is :result(_) {
-    every item in items(shown, points_need_colon: false) {
-      not keys_of(names).has(unicode.name_key(item))
-    }
+    every part in parts_of(line) { not keys_of(names).has(key_of(part)) }
   }
 
   // No result is passed over. A line that has a list or a score in it is counted or refused.
-  claim if succeeds and (shown.has(',') or shown.has(':')) {
-    result is :result(_) or items(shown, points_need_colon: false).is_empty()
+  claim if succeeds and (visible(line).has(',') or visible(line).has(':')) {
+    result is :result(_) or parts_of(line).is_empty()
   }
 
   // The word alone takes a result back, and no other line does.
-  claim if not shown.has(' ')
-      and not shown.has(',')
-      and not shown.has(':')
-      and key_of(line) == "undo" {
+  claim if key_of(line) == "undo" and not visible(line).has(',') and not visible(line).has(':') {
     succeeds and result is :undo
   }
 
   claim if succeeds and result is :undo { key_of(line) == "undo" }
 
-  // The line is read as it looks, so a plain `name_key` is the key of any part of it.
-  text = visible(line)
-
-  // Otherwise "undo: 2" could be two points for someone called Undone.
-  if text.find_in(word_ends) is some(end) and unicode.name_key(text[..end]) == "undo" {
-    fail Mistake.crowded_undo
+  match keyword(line) {
+    none => read_result(line, names, is_quiz)
+    some(:undo(is_alone)) if not is_alone => fail Mistake.crowded_undo
+    some(_) if could_hold_result(line) => fail Mistake.crowded_peek
+    some(:peek) => :peek(peeker(line))
+    some(:undo(_)) => :undo
+    some(:ask) => :ask
+    some(:help) => :help
+    some(:quit) => :quit
   }
-
-  if keyword(text) is some(found) {
-    if text.has(',') or text.has(':') { fail Mistake.crowded_peek }
-    :peek(some(by)) = found else return found
-
-    // "Peek 7" could be seven points for the Peeky Blinders.
-    if looks_like_number(by) { fail Mistake.unclear_peek(text) }
-    return :peek(peeker(line))
-  }
-
-  keys = keys_of(names)
-  awards = items(text, points_need_colon: false).map(item => award(item, keys, is_quiz))
-  if awards.is_empty() { :blank } else { :result(awards) }
 }
 
-// Returns what follows a peek's first word, as it was typed.
-fn peeker(line: Str) -> Text? {
-  (_, peek) = unicode.split_prefix_where(line, char => char == ' ' or shows_nothing(char))
-  peek.cut(' ').1.map(name => Text(name))
-}
+// The word that makes a line a command. No name may have one.
+type Keyword = peek | undo(is_alone: Bool) | ask | help | quit
 
-pub fn keyword(line: Str) -> Command? {
-  (first, rest) = line.cut(' ')
-  match (unicode.name_key(first)[..], rest) {
-    ("peek" | "uncover", _) => :peek(rest.map(name => Text(name)))
-    ("undo", _) => :undo
+const word_ends = ascii_set(" ,:")
+
+fn keyword(line: Str) -> Keyword? {
+  key = key_of(line)
+
+  // A comma or a colon ends this word too, or "undo: 2" could be points for someone called Undone.
+  if key.strip_prefix("undo") is some(rest) and (rest.is_empty() or word_ends.has(rest[0])) {
+    return :undo(rest.is_empty())
+  }
+
+  match key.cut(' ') {
+    ("peek" | "uncover", _) => :peek
     ("ask", none) => :ask
     ("help" | "?", none) => :help
     ("quit" | "exit", none) => :quit
@@ -276,16 +263,54 @@ pub fn keyword(line: Str) -> Command? {
   }
 }
 
+fn could_hold_result(line: Str) -> Bool {
+  shown = visible(line)
+  shown.has(',') or shown.has(':')
+}
+
+// Returns the name that follows a peek's first word, as it was typed.
+fn peeker(line: Str) -> Text? {
+  (_, peek) = unicode.split_prefix_where(line, char => char == ' ' or shows_nothing(char))
+  name = try peek.cut(' ').1
+  shown = visible(name)
+
+  // "Peek 7" could be seven points for the Peeky Blinders.
+  if looks_like_number(shown) { fail Mistake.unclear_peek(visible(line)) }
+  if shown.is_empty() { none } else { name }
+}
+
+// A word that may be said in place of an opening answer.
+pub type Aside = demo | help | quit
+
+// The opening answers are taken as they were typed, so a hidden character spoils such a word.
+pub fn aside(line: Str) -> Aside? {
+  if has_hidden(line) { return none }
+  match keyword(line) {
+    some(:help) => :help
+    some(:quit) => :quit
+    else => if key_of(line) == "demo" { :demo } else { none }
+  }
+}
+
+// Returns the parts of a result as they look, such as "Ana 3" and "Ben 1".
+fn parts_of(line: Str) -> List<Text> { items(visible(line), points_need_colon: false) }
+
+fn read_result(line: Str, names: [Text], is_quiz: Bool) -> Command {
+  keys = keys_of(names)
+  awards = parts_of(line).map(part => award(part, keys, is_quiz))
+  if awards.is_empty() { :blank } else { :result(awards) }
+}
+
 // An item that's just a whole name is one point, even if that name ends in a number. Any other is a
 // name, a colon or a space, and the points.
 pub spec fn says(item: Str, keys: [Text], award: Award) -> Bool {
-  key = unicode.name_key(item)
+  key = key_of(item)
   if keys.has(key) or key == nobody {
     award.points == 1 and is_whole_name(key, keys, award.to)
   } else {
     any at in 0..item.size {
       item[at] is ':' | ' '
-        and refers_to(unicode.name_key(item[..at].trim()), keys, award.to)
+        and refers_to(key_of(item[..at].trim()), keys, award.to)
         and is_number(item[at + 1..].trim(), award.points)
     }
   }
@@ -301,9 +326,9 @@ pub spec fn is_number(text: [u8], number: Int) -> Bool {
 // only if points follow it. Otherwise a mistyped command could be a vote.
 fn award(item: Str, keys: [Text], is_quiz: Bool) -> Award {
   claim if succeeds { says(item, keys, result) }
-  claim if is_quiz and keys.has(unicode.name_key(item)) { fails }
+  claim if is_quiz and keys.has(key_of(item)) { fails }
 
-  key = unicode.name_key(item)
+  key = key_of(item)
   if is_quiz and keys.has(key) { fail Mistake.bare_name(item) }
   if keys.find(key) is some(who) { return Award { to: who, points: 1 } }
   if key == nobody { return Award { to: none, points: 1 } }
@@ -342,12 +367,12 @@ pub spec fn is_short_for(key: [u8], keys: [Text], who: Size) -> Bool {
 
 // Returns the contestant whose name is `name` or starts with it, or none for "nobody".
 fn recipient(name: Str, keys: [Text]) -> Size? {
-  claim if succeeds { refers_to(unicode.name_key(name), keys, result) }
+  claim if succeeds { refers_to(key_of(name), keys, result) }
 
   // A whole name is never refused.
-  claim if not unicode.name_key(name).is_empty() and keys.has(unicode.name_key(name)) { succeeds }
+  claim if not key_of(name).is_empty() and keys.has(key_of(name)) { succeeds }
 
-  key = unicode.name_key(name)
+  key = key_of(name)
   if key.is_empty() { fail Mistake.missing_name }
   if key == nobody { return none }
   if keys.find(key) is some(who) { return who }

@@ -4,6 +4,9 @@ fn to(who: Size?, points: Points) -> Award { Award { to: who, points } }
 
 fn one(who: Size?, points: Points) -> Command { :result([to(who, points)]) }
 
+// Reads a line that's typed into a pot.
+fn in_pot(line: Str, teams: [Text]) -> Command { command(line, teams, is_quiz: false) }
+
 test "a line is tidied, and refused if it isn't safe to print" {
   expect tidy("  Ana \t 3 ") == "Ana 3"
   expect tidy("Ana\u{1b}[2J") fails Mistake.not_text
@@ -17,7 +20,7 @@ test "points are whole numbers from zero up" {
 }
 
 test "a comma that can't be marking thousands isn't dropped" {
-  expect command("Ana 0,500", names) fails Mistake.not_points("0,500")
+  expect in_pot("Ana 0,500", names) fails Mistake.not_points("0,500")
   expect entrants("Ana: 1200,101,Ben") fails Mistake.not_points("1200,101")
 }
 
@@ -59,53 +62,53 @@ test "names have to be told apart from each other and from commands" {
 }
 
 test "a result is a name, with points if there's more than one" {
-  expect command("ana", names) == one(0, 1)
-  expect command(each("Ana 3", "Ana +3", "Ana:3", "ANA : 3"), names) == one(0, 3)
-  expect command("Table 7", names) == one(2, 1)
-  expect command("Table 7 2", names) == one(2, 2)
-  expect command("nobody 4", names) == one(none, 4)
-  expect command("Anaru 1,000, MĀLIA, nobody", names)
+  expect in_pot("ana", names) == one(0, 1)
+  expect in_pot(each("Ana 3", "Ana +3", "Ana:3", "ANA : 3"), names) == one(0, 3)
+  expect in_pot("Table 7", names) == one(2, 1)
+  expect in_pot("Table 7 2", names) == one(2, 2)
+  expect in_pot("nobody 4", names) == one(none, 4)
+  expect in_pot("Anaru 1,000, MĀLIA, nobody", names)
     == :result([to(1, 1000), to(3, 1), to(none, 1)])
 }
 
 test "a whole name is one vote, even if it could be another name and points" {
-  expect command("Ana 2", ["Ana", "Ana 2"]) == one(1, 1)
-  expect command("Ana: 2", ["Ana", "Ana 2"]) == one(0, 2)
+  expect in_pot("Ana 2", ["Ana", "Ana 2"]) == one(1, 1)
+  expect in_pot("Ana: 2", ["Ana", "Ana 2"]) == one(0, 2)
 }
 
 test "a name may be cut short only if that's clear" {
-  expect command("anar 2", names) == one(1, 2)
-  expect command("an 2", names) fails Mistake.ambiguous_name("an")
-  expect command("anar", names) fails Mistake.unknown_name("anar")
-  expect command("Table 8", names) fails Mistake.unknown_name("Table")
+  expect in_pot("anar 2", names) == one(1, 2)
+  expect in_pot("an 2", names) fails Mistake.ambiguous_name("an")
+  expect in_pot("anar", names) fails Mistake.unknown_name("anar")
+  expect in_pot("Table 8", names) fails Mistake.unknown_name("Table")
 }
 
 test "one mistake refuses the whole line" {
-  expect command("Ana 2, Zed 1", names) fails Mistake.unknown_name("Zed")
-  expect command("Ana 2, Anaru -1", names) fails Mistake.not_points("-1")
-  expect command(": 2", names) fails Mistake.missing_name
+  expect in_pot("Ana 2, Zed 1", names) fails Mistake.unknown_name("Zed")
+  expect in_pot("Ana 2, Anaru -1", names) fails Mistake.not_points("-1")
+  expect in_pot(": 2", names) fails Mistake.missing_name
 }
 
 test "commands" {
-  expect command(each("", ","), names) == :blank
-  expect command("Peek", names) == :peek(none)
-  expect command("uncover Uncle Joe", names) == :peek("Uncle Joe")
-  expect ["ask", "?", "quit"].map(line => command(line, names)) == [:ask, :help, :quit]
+  expect in_pot(each("", ","), names) == :blank
+  expect in_pot("Peek", names) == :peek(none)
+  expect in_pot("uncover Uncle Joe", names) == :peek("Uncle Joe")
+  expect ["ask", "?", "quit"].map(line => in_pot(line, names)) == [:ask, :help, :quit]
 }
 
 test "undo has its line to itself, and isn't short for a name that starts it" {
   teams: List<Text> = ["Ana", "Undone"]
-  expect command(each("undo", "UNDO", "Undo"), teams) == :undo
+  expect in_pot(each("undo", "UNDO", "Undo"), teams) == :undo
   crowded = each("undo 2", "Undo: 2", "undo:2", "undo : 2", "undo, Ana 1", "undo,", "undo Ana")
   expect command(crowded, teams, is_quiz: each(false, true)) fails Mistake.crowded_undo
-  expect command("Undone 2", teams) == one(1, 2)
-  expect command("Ana 1, undo 2", teams) == :result([to(0, 1), to(1, 2)])
+  expect in_pot("Undone 2", teams) == one(1, 2)
+  expect in_pot("Ana 1, undo 2", teams) == :result([to(0, 1), to(1, 2)])
 }
 
 test "any line is read or refused" (line: Text) {
   _ = entrants(line) catch _ { [] }
   _ = rounds("{line} rounds of {line}") catch _ { [] }
-  _ = command(line, names) catch _ { :blank }
+  _ = in_pot(line, names) catch _ { :blank }
 }
 
 test "a name never holds a comma, even between digits" {
@@ -115,21 +118,21 @@ test "a name never holds a comma, even between digits" {
 
 test "a number in a name that's cut short isn't taken for points" {
   classes: List<Text> = ["Year 7 Blue", "Staff"]
-  expect command(each("Year 7", "Year 8"), classes) fails Mistake.unknown_name("Year")
-  expect command(each("Year 7 3", "year 7 b 3", "Year 7: 3"), classes) == one(0, 3)
+  expect in_pot(each("Year 7", "Year 8"), classes) fails Mistake.unknown_name("Year")
+  expect in_pot(each("Year 7 3", "year 7 b 3", "Year 7: 3"), classes) == one(0, 3)
 }
 
 test "nor is a number in a name that's written in another script" {
-  expect command("Table 7", ["Table ７", "Staff"]) fails Mistake.unknown_name("Table")
-  expect command("فريق 7", ["فريق ٧", "Staff"]) fails Mistake.unknown_name("فريق")
+  expect in_pot("Table 7", ["Table ７", "Staff"]) fails Mistake.unknown_name("Table")
+  expect in_pot("فريق 7", ["فريق ٧", "Staff"]) fails Mistake.unknown_name("فريق")
 }
 
 test "a comma that could be in a number or before a name is refused" {
   rooms: List<Text> = ["101", "102"]
-  expect command("101 5,102", rooms) fails Mistake.unclear_comma("101 5,102")
-  expect command("101 5, 102", rooms) == :result([to(0, 5), to(1, 1)])
-  expect command("101 5102", rooms) == one(0, 5102)
-  expect command("101 102,000", rooms) == one(0, 102_000)
+  expect in_pot("101 5,102", rooms) fails Mistake.unclear_comma("101 5,102")
+  expect in_pot("101 5, 102", rooms) == :result([to(0, 5), to(1, 1)])
+  expect in_pot("101 5102", rooms) == one(0, 5102)
+  expect in_pot("101 102,000", rooms) == one(0, 102_000)
 }
 
 // Ways to write each of these names, and nobody's, that are easy to mistake for one another.
@@ -168,7 +171,7 @@ test "a round that's written in any of the allowed ways is read as it was meant"
     })
   }
 
-  expect command(tidy(parts.join(", ")), lookalikes) == :result(meant)
+  expect in_pot(tidy(parts.join(", ")), lookalikes) == :result(meant)
 }
 
 fn stretch(count: Positive, limit: Positive) -> Stretch { Stretch { rounds: count, limit } }
@@ -245,7 +248,7 @@ test "a name that's cut short, and points, are counted for its owner or refused"
 
 test "a peeker's name may have a number in it" {
   by = each("Table 7", "7 Up", "7th", "7-11", "R2", "...")
-  expect command("peek {by}", names) == :peek(by)
+  expect in_pot("peek {by}", names) == :peek(by)
 }
 
 // Those that change the direction of text are left out, since `tidy` refuses them.
@@ -331,5 +334,5 @@ test "a character that shows nothing never makes a name a new one" {
 test "a name keeps the characters that join its emoji" {
   family = "👩\u{200d}👩\u{200d}👧 Lee"
   expect entrants("{family}, Ben")[0].name == family
-  expect command("{each("", "\u{200b}", "\u{200b} ")}peek {family}", names) == :peek(family)
+  expect in_pot("{each("", "\u{200b}", "\u{200b} ")}peek {family}", names) == :peek(family)
 }
