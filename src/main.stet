@@ -4,8 +4,9 @@ import colors { ColorSupport }
 import io
 import terminal
 import extra/tui
+import ./page { Page }
 import ./paint { Width }
-import ./session { Page, Session }
+import ./session { Session }
 
 // Cooks a vote or a contest in an earth oven. Run it, and answer the aunties.
 data Options {

@@ -1,15 +1,14 @@
 // One conversation at the oven. It takes typed lines and returns the lines to print.
-import ./aunties { Auntie, Remark }
+import ./aunties
 import ./demo
-import ./feast
-import ./mound
+import ./help
 import ./oven { CantUndo, Oven }
-import ./paint { Line, Width }
+import ./page { Page }
+import ./paint { Line }
 import ./quiz { Quiz, Refusal }
-import ./raw
-import ./tally { Award, Remaining, Tally, TooManyPoints }
+import ./replies
+import ./tally { Remaining, Tally, TooManyPoints }
 import ./typed { Command, Entrant, Mistake }
-import ./words
 
 type Stage =
   | needs_title
@@ -60,23 +59,8 @@ spec fn must_refuse(oven: Oven, command: Command) -> Bool {
   }
 }
 
-// The lines to print in reply to one that was typed.
-pub type Page {
-  width: Width,
-  pub readonly lines: List<Line> = [],
-  pub readonly is_refusal: Bool = false,
-}
-
-pub fn Page.new(width: Width) -> Page { Page { width } }
-
-fn Page.say(edit self, remark: Remark) { @lines += remark.lines(@width) }
-
-fn Page.tell(edit self, text: Str) { @lines += paint.paragraph(text, paint.plain, @width) }
-
-fn Page.gap(edit self) { @lines.push(Line {}) }
-
 pub fn Session.open(is_demo: Bool, edit page: Page) -> Session {
-  page.lines += paint.paragraph("THE AUNTIES SAY WHEN", paint.bold, page.width)
+  page.show(paint.paragraph("THE AUNTIES SAY WHEN", paint.bold, page.width))
   page.gap()
   for remark in aunties.greeting() { page.say(remark) }
   page.gap()
@@ -116,8 +100,7 @@ pub fn Session.hear(edit self, line: [u8], edit page: Page) {
   }
 
   @answer(typed.tidy(line), edit page) catch e {
-    page.is_refusal = true
-    page.say(match e {
+    page.refuse(match e {
       Mistake(mistake) => aunties.correction(mistake)
       TooManyPoints(limit) => aunties.overflow(limit.remaining)
       CantUndo(reason) => aunties.no_undo(reason)
@@ -165,19 +148,16 @@ fn Session.answer(edit self, line: Str, edit page: Page) {
     match typed.command(line, oven.names, oven.is_quiz()) {
       :blank => @play_move(edit page)
       :result(awards) => {
-        count(edit oven, awards, edit page)
+        replies.count(edit oven, awards, edit page)
         @stop_demo(edit page)
       }
       :undo => {
-        take_back(edit oven, edit page)
+        replies.take_back(edit oven, edit page)
         @stop_demo(edit page)
       }
-      :peek(by) => uncover(edit oven, by, edit page)
-      :ask => {
-        for auntie in Auntie.all { page.say(auntie.verdict(oven)) }
-        name_missing(oven, edit page)
-      }
-      :help => explain(oven, edit page)
+      :peek(by) => replies.uncover(edit oven, by, edit page)
+      :ask => replies.give_verdicts(oven, edit page)
+      :help => help.explain(oven, edit page)
       :quit => @close(edit page)
     }
   } else {
@@ -205,7 +185,7 @@ fn Session.prepare(edit self, line: Str, edit page: Page) {
     :needs_title => page.say(aunties.ask_for_title())
     :needs_names(_) => page.say(aunties.ask_for_names())
     :needs_points(_, _) => page.say(aunties.ask_for_points())
-    :cooking(oven) => bury(oven, edit page)
+    :cooking(oven) => replies.bury(oven, edit page)
   }
 }
 
@@ -230,7 +210,7 @@ fn Session.start_demo(edit self, edit page: Page) {
     panic("the made-up contest is valid")
   }
 
-  bury(oven, edit page)
+  replies.bury(oven, edit page)
   page.tell("This contest is made up. Press Enter to move it along, and peek when you like.")
   @stage = :cooking(oven)
   @next_move = 0
@@ -255,7 +235,7 @@ fn Session.play_move(edit self, edit page: Page) {
   if index + 1 == demo.moves.size { return @close(edit page) }
 
   @next_move = index + 1
-  page.lines.push(Line.of("Press Enter for more.", paint.faint))
+  page.show([Line.of("Press Enter for more.", paint.faint)])
 }
 
 fn says_undo(line: [u8]) -> Bool {
@@ -263,140 +243,4 @@ fn says_undo(line: [u8]) -> Bool {
 
   text = typed.tidy(line) catch _ { return false }
   typed.key_of(text) == "undo"
-}
-
-fn bury(oven: Oven, edit page: Page) {
-  page.gap()
-  page.tell("{oven.title} goes onto the hot stones. Leaves go over it, and then the earth.")
-  explain(oven, edit page)
-  show_progress(oven, edit page)
-}
-
-const pot_forms: List<(Text, Text)> = [
-  ("NAME", "one point, or one vote"),
-  ("NAME 3", "three points"),
-  ("NAME 3, NAME 1", "a whole round"),
-  ("nobody 2", "two went unclaimed"),
-]
-
-const quiz_forms: List<(Text, Text)> = [
-  ("NAME 7", "a sheet for this round"),
-  ("NAME 0", "zero is a sheet too"),
-  ("NAME 7, NAME 4", "several sheets"),
-]
-
-const command_forms: List<(Text, Text)> = [
-  ("undo", "take a result back"),
-  ("peek, peek WHO", "uncover it early"),
-  ("ask", "is it ready yet?"),
-  ("help, quit", ""),
-]
-
-fn explain(oven: Oven, edit page: Page) {
-  var roster = oven.names.map(name => "\"{name}\"")
-  for who, score in oven.opening.scores {
-    if score > 0 { roster[who].add(" (from {score.with_commas()})") }
-  }
-
-  page.tell("In the oven, {roster.size.with_commas()} in all: {words.list(roster)}.")
-  if oven.tally.remaining is :quiz(quiz) {
-    page.tell("It's {words.schedule(quiz)}. A round closes once everyone has a sheet.")
-  }
-
-  page.gap()
-  page.tell("Type each result as it comes:")
-  for (example, meaning) in (if oven.is_quiz() { quiz_forms } else { pot_forms }) + command_forms {
-    page.lines.push(Line.of("  {example.pad_end(16)}{meaning}".trim_end(), paint.plain))
-  }
-
-  page.gap()
-}
-
-fn count(edit oven: Oven, awards: [Award], edit page: Page) {
-  was_cooked = oven.is_cooked()
-  oven.add(awards)
-  page.tell("Result {oven.results.size} goes in: {spell_out(awards, oven.names)}.")
-  name_missing(oven, edit page)
-  if was_cooked { serve_seconds(oven, edit page) } else { show_progress(oven, edit page) }
-}
-
-// An undo settles nothing, so nobody nods and no feast is served.
-fn take_back(edit oven: Oven, edit page: Page) {
-  awards = oven.undo()
-  page.tell("Result {oven.results.size + 1} has come out: {spell_out(awards, oven.names)}.")
-  name_missing(oven, edit page)
-  page.lines += if oven.is_cooked() {
-    feast.bars(oven, page.width)
-  } else {
-    mound.draw(oven, page.width)
-  }
-
-  page.gap()
-  page.say(aunties.fished_out())
-  page.gap()
-}
-
-fn spell_out(awards: [Award], names: [Text]) -> Text {
-  parts = awards.map(award => {
-    name = if award.to is some(who) { names[who] } else { "nobody" }
-    "{name} +{award.points.with_commas()}"
-  })
-
-  parts.join(", ")
-}
-
-fn name_missing(oven: Oven, edit page: Page) {
-  if oven.tally.remaining is :quiz(quiz) and quiz.is_part_marked() {
-    missing = quiz.missing().map(who => oven.names[who])
-    page.tell("Sheets missing from round {quiz.closed + 1}: {words.list(missing)}.")
-  }
-}
-
-// Shows the mound, and lets each auntie speak whose question has just been settled. If the
-// eldest is one of them, the feast follows.
-fn show_progress(oven: Oven, edit page: Page) {
-  page.lines += mound.draw(oven, page.width)
-  page.gap()
-  nodding = Auntie.all.filter(auntie => oven.has_just_nodded(auntie.watches))
-  for auntie in nodding { page.say(auntie.verdict(oven)) }
-  if nodding.is_empty() { page.say(aunties.chatter(oven)) }
-  page.gap()
-  if oven.is_cooked() { serve(oven, edit page) }
-}
-
-fn serve(oven: Oven, edit page: Page) {
-  proved require oven.tally.is_certain(:whole_order)
-
-  page.lines += feast.draw(oven, page.width)
-  page.gap()
-  page.say(aunties.grace(oven))
-  page.gap()
-}
-
-// A result that comes after the feast can only lengthen the bars.
-fn serve_seconds(oven: Oven, edit page: Page) {
-  proved require oven.tally.is_certain(:whole_order)
-
-  page.lines += feast.bars(oven, page.width)
-  page.gap()
-  page.say(aunties.leftovers())
-  page.gap()
-}
-
-fn uncover(edit oven: Oven, by: Text?, edit page: Page) {
-  // Peeking never alters the numbers.
-  claim oven.tally == old oven.tally
-    and oven.results == old oven.results
-    and oven.nods == old oven.nods
-
-  // Looking at a feast isn't peeking.
-  if oven.is_cooked() { return serve(oven, edit page) }
-
-  oven.peek(by)
-  for remark in aunties.objections(oven) { page.say(remark) }
-  page.gap()
-  page.lines += raw.draw(oven, page.width)
-  page.gap()
-  page.say(aunties.cover_up(oven))
-  page.gap()
 }

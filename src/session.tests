@@ -1,7 +1,12 @@
 import random
 import unicode
+import ./aunties { Auntie }
+import ./feast
 import ./model { FewPoints }
+import ./paint { Width }
+import ./raw
 import ./samples { Move }
+import ./words
 
 // Returns the lines that are printed in reply to the last of `typed`.
 fn reply_lines(typed: [Str], width: Width) -> List<Text> {
