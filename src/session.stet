@@ -2,19 +2,16 @@
 import ./aunties
 import ./demo
 import ./help
+import ./opening { Opening, Outcome }
 import ./oven { CantUndo, Oven }
 import ./page { Page }
 import ./paint { Line }
-import ./quiz { Quiz, Refusal }
+import ./quiz { Refusal }
 import ./replies
-import ./tally { Remaining, Tally, TooManyPoints }
-import ./typed { Command, Entrant, Mistake }
+import ./tally { TooManyPoints }
+import ./typed { Command, Mistake }
 
-type Stage =
-  | needs_title
-  | needs_names(title: Text)
-  | needs_points(title: Text, entrants: List<Entrant>)
-  | cooking(Oven)
+type Stage = opening(Opening) | cooking(Oven)
 
 pub type Session {
   stage: Stage,
@@ -64,8 +61,8 @@ pub fn Session.open(is_demo: Bool, edit page: Page) -> Session {
   page.gap()
   for remark in aunties.greeting() { page.say(remark) }
   page.gap()
-  var session = Session { stage: :needs_title }
-  if is_demo { session.start_demo(edit page) } else { page.say(aunties.ask_for_title()) }
+  var session = Session { stage: :opening(:needs_title) }
+  session.prepare(if is_demo { :demo } else { :asks(:needs_title) }, edit page)
   session
 }
 
@@ -99,6 +96,8 @@ pub fn Session.hear(edit self, line: [u8], edit page: Page) {
       }
   }
 
+  if @stage is :opening(waiting) { return @prepare(waiting.hear(line), edit page) }
+
   @answer(typed.tidy(line), edit page) catch e {
     page.refuse(match e {
       Mistake(mistake) => aunties.correction(mistake)
@@ -110,10 +109,7 @@ pub fn Session.hear(edit self, line: [u8], edit page: Page) {
       }
     })
 
-    if @stage is :cooking(_) { page.tell("Nothing on that line was counted.") }
-    if @stage is :needs_points(_, _) and typed.mentions_rounds(line) {
-      page.say(aunties.ask_for_points())
-    }
+    page.tell("Nothing on that line was counted.")
   }
 }
 
@@ -144,69 +140,47 @@ fn Session.answer(edit self, line: Str, edit page: Page) {
     }
   }
 
-  if edit @stage is :cooking(oven) {
-    match typed.command(line, oven.names, oven.is_quiz()) {
-      :blank => @play_move(edit page)
-      :result(awards) => {
-        replies.count(edit oven, awards, edit page)
-        @stop_demo(edit page)
-      }
-      :undo => {
-        replies.take_back(edit oven, edit page)
-        @stop_demo(edit page)
-      }
-      :peek(by) => replies.uncover(edit oven, by, edit page)
-      :ask => replies.give_verdicts(oven, edit page)
-      :help => help.explain(oven, edit page)
-      :quit => @close(edit page)
+  :cooking(oven) = edit @stage else panic("the contest is buried")
+  match typed.command(line, oven.names, oven.is_quiz()) {
+    :blank => @play_move(edit page)
+    :result(awards) => {
+      replies.count(edit oven, awards, edit page)
+      @stop_demo(edit page)
     }
-  } else {
-    @prepare(line, edit page)
-  }
-}
-
-// Takes the answer to one of the three questions that come before the contest is buried.
-fn Session.prepare(edit self, line: Str, edit page: Page) {
-  aside = typed.aside(line)
-  if aside is some(:quit) { return @close(edit page) }
-  if @stage is :needs_title and aside is some(:demo) { return @start_demo(edit page) }
-
-  if not line.is_empty() and aside is not some(:help) {
-    @stage = match @stage {
-      :needs_title => :needs_names(line)
-      :needs_names(title) => :needs_points(title, typed.entrants(line))
-      :needs_points(title, entrants) =>
-        :cooking(load(title, entrants, read_remaining(line, entrants.size)))
-      :cooking(_) => panic("the contest is already buried")
+    :undo => {
+      replies.take_back(edit oven, edit page)
+      @stop_demo(edit page)
     }
-  }
-
-  match @stage {
-    :needs_title => page.say(aunties.ask_for_title())
-    :needs_names(_) => page.say(aunties.ask_for_names())
-    :needs_points(_, _) => page.say(aunties.ask_for_points())
-    :cooking(oven) => replies.bury(oven, edit page)
+    :peek(by) => replies.uncover(edit oven, by, edit page)
+    :ask => replies.give_verdicts(oven, edit page)
+    :help => help.explain(oven, edit page)
+    :quit => @close(edit page)
   }
 }
 
-fn read_remaining(line: Str, contestants: Size) -> Remaining {
-  if not typed.mentions_rounds(line) { return :pot(typed.points(line)) }
-  :quiz(Quiz.new(typed.rounds(line), contestants) else fail Mistake.too_large)
-}
-
-fn load(title: Str, entrants: [Entrant], remaining: Remaining) -> Oven {
-  claim if succeeds {
-    result.names == entrants.map(entrant => entrant.name)
-      and result.tally.scores == entrants.map(entrant => entrant.score)
-      and result.tally.remaining == remaining
+// Acts on the answer to one of the opening questions.
+fn Session.prepare(edit self, take outcome: Outcome, edit page: Page) {
+  match take outcome {
+    :asks(next) => {
+      page.say(next.question())
+      @stage = :opening(next)
+    }
+    :loaded(oven) => {
+      replies.bury(oven, edit page)
+      @stage = :cooking(oven)
+    }
+    :refused(mistake) => page.refuse(aunties.correction(mistake))
+    :refused_and_asks(mistake, question) => {
+      page.refuse(aunties.correction(mistake))
+      page.say(question)
+    }
+    :demo => @start_demo(edit page)
+    :quit => @close(edit page)
   }
-
-  tally = Tally.new(entrants.map(entrant => entrant.score), remaining) else fail Mistake.too_large
-  Oven.new(title, entrants.map(entrant => entrant.name), tally)
 }
 
 fn Session.start_demo(edit self, edit page: Page) {
-  oven = load(demo.title, typed.entrants(demo.entrants), :pot(demo.points)) catch _ {
+  oven = opening.load(demo.title, typed.entrants(demo.entrants), :pot(demo.points)) catch _ {
     panic("the made-up contest is valid")
   }
 
