@@ -1,8 +1,14 @@
 // A made-up contest: a buzzer quiz, in which each point goes to one team at most.
+import ./opening
+import ./oven { Oven }
+import ./page { Page }
+import ./paint { Line }
+import ./replies
+import ./typed
 
-pub const title = "The Family Reunion Quiz"
-pub const entrants = "Cousins, Uncles, In-Laws, Grandkids, Choir"
-pub const points = 70
+const title = "The Family Reunion Quiz"
+const entrants = "Cousins, Uncles, In-Laws, Grandkids, Choir"
+const points = 70
 
 // Each move is what was going on, and the line that somebody typed for it.
 pub const moves: List<(Text, Text)> = [
@@ -19,3 +25,34 @@ pub const moves: List<(Text, Text)> = [
   ("Round 8 is Name That Chicken.", "Cousins 2, Choir 1"),
   ("The last question is how old Auntie Losa is. Nobody dares.", "nobody 2"),
 ]
+
+pub fn bury(edit page: Page) -> Oven {
+  oven = opening.load(title, typed.entrants(entrants), :pot(points)) catch _ {
+    panic("the made-up contest is valid")
+  }
+
+  replies.bury(oven, edit page)
+  page.tell("This contest is made up. Press Enter to move it along, and peek when you like.")
+  oven
+}
+
+// Plays one move as if it had been typed. Returns the next, or none if that was the last.
+pub fn play(move: Size, edit oven: Oven, edit page: Page) -> Size? {
+  claim oven.keeps_faith_with(old oven) and oven.goes_on_from(old oven)
+
+  (scene, line) = moves[move]
+  page.tell(scene)
+  play_line(line, edit oven, edit page) catch _ { panic("the script is valid") }
+  if move + 1 == moves.size { return none }
+
+  page.show([Line.of("Press Enter for more.", paint.faint)])
+  move + 1
+}
+
+fn play_line(line: Str, edit oven: Oven, edit page: Page) {
+  match typed.command(line, oven.names, oven.is_quiz()) {
+    :result(awards) => replies.count(edit oven, awards, edit page)
+    :peek(by) => replies.uncover(edit oven, by, edit page)
+    :blank | :undo | :ask | :help | :quit => panic("the script has only results and peeks")
+  }
+}

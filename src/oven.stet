@@ -83,6 +83,11 @@ pub spec fn Oven.keeps_faith_with(self, was: Oven) -> Bool {
     }
 }
 
+// It has lost no result, and no finish has opened up.
+pub spec fn Oven.goes_on_from(self, was: Oven) -> Bool {
+  was.results.is_prefix_of(@results) and @tally.narrows(was.tally)
+}
+
 // Every finish of this tally is one that each peek left open.
 pub spec fn Oven.is_within_peeks(self, tally: Tally) -> Bool {
   every peek in @peeks {

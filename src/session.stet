@@ -5,7 +5,7 @@ import ./help
 import ./opening { Opening, Outcome }
 import ./oven { CantUndo, Oven }
 import ./page { Page }
-import ./paint { Line }
+import ./paint
 import ./quiz { Refusal }
 import ./replies
 import ./tally { TooManyPoints }
@@ -24,12 +24,8 @@ spec fn Stage.follows(self, before: Stage) -> Bool {
   before is not :cooking(was) or self is :cooking(now) and now.keeps_faith_with(was)
 }
 
-// It has lost no result, and no finish has opened up.
 spec fn Stage.goes_on_from(self, before: Stage) -> Bool {
-  before is not :cooking(was)
-    or self is :cooking(now)
-      and was.results.is_prefix_of(now.results)
-      and now.tally.narrows(was.tally)
+  before is not :cooking(was) or self is :cooking(now) and now.goes_on_from(was)
 }
 
 // All that a command may do to the oven. A blank line is the only one that plays the made-up
@@ -68,7 +64,8 @@ pub fn Session.open(is_demo: Bool, edit page: Page) -> Session {
 
 pub fn Session.hear(edit self, line: [u8], edit page: Page) {
   claim @stage.follows(old @stage)
-  claim says_undo(line) or @stage.goes_on_from(old @stage)
+  claim (typed.tidy(line) returns text and typed.key_of(text) == "undo")
+    or @stage.goes_on_from(old @stage)
 
   // The made-up contest's results never turn up in one of your own.
   claim if old @stage is :cooking(_) and old @next_move is none { @next_move is none }
@@ -142,7 +139,11 @@ fn Session.answer(edit self, line: Str, edit page: Page) {
 
   :cooking(oven) = edit @stage else panic("the contest is buried")
   match typed.command(line, oven.names, oven.is_quiz()) {
-    :blank => @play_move(edit page)
+    :blank => {
+      move = @next_move else return
+      @next_move = demo.play(move, edit oven, edit page)
+      if @next_move is none { @close(edit page) }
+    }
     :result(awards) => {
       replies.count(edit oven, awards, edit page)
       @stop_demo(edit page)
@@ -174,47 +175,14 @@ fn Session.prepare(edit self, take outcome: Outcome, edit page: Page) {
       page.refuse(aunties.correction(mistake))
       page.say(question)
     }
-    :demo => @start_demo(edit page)
+    :demo => {
+      @stage = :cooking(demo.bury(edit page))
+      @next_move = 0
+    }
     :quit => @close(edit page)
   }
 }
 
-fn Session.start_demo(edit self, edit page: Page) {
-  oven = opening.load(demo.title, typed.entrants(demo.entrants), :pot(demo.points)) catch _ {
-    panic("the made-up contest is valid")
-  }
-
-  replies.bury(oven, edit page)
-  page.tell("This contest is made up. Press Enter to move it along, and peek when you like.")
-  @stage = :cooking(oven)
-  @next_move = 0
-}
-
 fn Session.stop_demo(edit self, edit page: Page) {
   if @next_move.take() is not none { page.say(aunties.hand_over()) }
-}
-
-// Plays the next line of the made-up contest as if it had been typed. The last one ends the
-// session.
-fn Session.play_move(edit self, edit page: Page) {
-  claim @stage.follows(old @stage)
-  claim if old @next_move is none { self == old self }
-  claim @stage.goes_on_from(old @stage)
-
-  index = @next_move.take() else return
-  (scene, line) = demo.moves[index]
-  if says_undo(line) { panic("the script only goes forward") }
-  page.tell(scene)
-  @hear(line, edit page)
-  if index + 1 == demo.moves.size { return @close(edit page) }
-
-  @next_move = index + 1
-  page.show([Line.of("Press Enter for more.", paint.faint)])
-}
-
-fn says_undo(line: [u8]) -> Bool {
-  claim result == (typed.tidy(line) returns text and typed.key_of(text) == "undo")
-
-  text = typed.tidy(line) catch _ { return false }
-  typed.key_of(text) == "undo"
 }
