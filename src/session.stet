@@ -19,19 +19,30 @@ pub type Session {
   pub readonly is_over: Bool = false,
 }
 
-// A contest that was buried at `before` is still there, with all that was said and shown of it.
-spec fn Stage.follows(self, before: Stage) -> Bool {
-  before is not :cooking(was) or self is :cooking(now) and now.keeps_faith_with(was)
+// What a line asks of the oven, or none if it can't be read.
+spec fn meaning(line: [u8], oven: Oven) -> Command? {
+  if typed.tidy(line) returns text
+      and typed.command(text, oven.names, oven.is_quiz()) returns command {
+    command
+  } else {
+    none
+  }
 }
 
-spec fn Stage.goes_on_from(self, before: Stage) -> Bool {
-  before is not :cooking(was) or self is :cooking(now) and now.goes_on_from(was)
+// The line can't be read, counted or undone.
+spec fn Stage.must_refuse(self, line: [u8]) -> Bool {
+  :cooking(oven) = self else return typed.tidy(line) fails _
+  match meaning(line, oven) {
+    none => true
+    some(:result(awards)) => not oven.tally.remaining.accepts(awards)
+    some(:undo) => not oven.can_undo()
+    some(:blank | :peek(_) | :ask | :help | :quit) => false
+  }
 }
 
 // All that a command may do to the oven. A blank line is the only one that plays the made-up
 // contest.
-spec fn Stage.obeys(self, command: Command, was: Oven, is_playing: Bool) -> Bool {
-  :cooking(now) = self else return false
+spec fn obeys(now: Oven, command: Command, was: Oven, is_playing: Bool) -> Bool {
   match command {
     :result(awards) if was.tally.remaining.accepts(awards) =>
       now.results == was.results + [awards] and now.peeks == was.peeks
@@ -41,14 +52,6 @@ spec fn Stage.obeys(self, command: Command, was: Oven, is_playing: Bool) -> Bool
     :peek(_) => now.tally == was.tally and now.results == was.results and now.nods == was.nods
     :blank => is_playing or now == was
     :result(_) | :undo | :ask | :help | :quit => now == was
-  }
-}
-
-spec fn must_refuse(oven: Oven, command: Command) -> Bool {
-  match command {
-    :result(awards) => not oven.tally.remaining.accepts(awards)
-    :undo => not oven.can_undo()
-    :blank | :peek(_) | :ask | :help | :quit => false
   }
 }
 
@@ -63,35 +66,22 @@ pub fn Session.open(is_demo: Bool, edit page: Page) -> Session {
 }
 
 pub fn Session.hear(edit self, line: [u8], edit page: Page) {
-  claim @stage.follows(old @stage)
-  claim (typed.tidy(line) returns text and typed.key_of(text) == "undo")
-    or @stage.goes_on_from(old @stage)
+  // A refused line is marked, and changes nothing. So it doesn't stop the made-up contest.
+  claim if (old @stage).must_refuse(line) { page.is_refusal and self == old self }
+  claim if page.is_refusal and not old page.is_refusal { self == old self }
+
+  // A line does just what it says. Nothing that was said or shown is taken back, and only an undo
+  // loses a result or opens a finish.
+  claim if old @stage is :cooking(was) {
+    @stage is :cooking(now)
+      and now.keeps_faith_with(was)
+      and (meaning(line, was) is not some(command)
+        or obeys(now, command, was, old @next_move is not none))
+      and (meaning(line, was) is some(:undo) or now.goes_on_from(was))
+  }
 
   // The made-up contest's results never turn up in one of your own.
   claim if old @stage is :cooking(_) and old @next_move is none { @next_move is none }
-
-  // A line that can't be read changes nothing, and one that can does just what it says.
-  claim if typed.tidy(line) fails _ { self == old self }
-  claim if old @stage is :cooking(was) and typed.tidy(line) returns text {
-    (if typed.command(text, was.names, was.is_quiz()) fails _ { self == old self })
-      and if typed.command(text, was.names, was.is_quiz()) returns command {
-        @stage.obeys(command, was, old @next_move is not none)
-      }
-  }
-
-  // A refused undo changes nothing, and so doesn't stop the made-up contest.
-  claim if old @stage is :cooking(was) and not was.can_undo() and typed.tidy(line) returns text {
-    if typed.command(text, was.names, was.is_quiz()) returns :undo { self == old self }
-  }
-
-  // A line that can't be read, counted or undone is marked as refused.
-  claim if typed.tidy(line) fails _ { page.is_refusal }
-  claim if old @stage is :cooking(was) and typed.tidy(line) returns text {
-    (if typed.command(text, was.names, was.is_quiz()) fails _ { page.is_refusal })
-      and if typed.command(text, was.names, was.is_quiz()) returns command {
-        if must_refuse(was, command) { page.is_refusal }
-      }
-  }
 
   if @stage is :opening(waiting) { return @prepare(waiting.hear(line), edit page) }
 
@@ -117,25 +107,10 @@ pub fn Session.close(edit self, edit page: Page) {
   @is_over = true
 }
 
+// Carries out a line that's typed once the contest is buried.
 fn Session.answer(edit self, line: Str, edit page: Page) {
-  claim @stage.follows(old @stage)
-  claim typed.key_of(line) == "undo" or @stage.goes_on_from(old @stage)
-  claim if old @stage is :cooking(_) and old @next_move is none { @next_move is none }
-
   // So it's true that nothing on a refused line was counted.
   claim if fails { self == old self }
-  claim if old @stage is :cooking(was) {
-    (if typed.command(line, was.names, was.is_quiz()) fails _ { fails })
-      and if typed.command(line, was.names, was.is_quiz()) returns command {
-        @stage.obeys(command, was, old @next_move is not none)
-      }
-  }
-
-  claim if old @stage is :cooking(was) {
-    if typed.command(line, was.names, was.is_quiz()) returns command {
-      if must_refuse(was, command) { fails }
-    }
-  }
 
   :cooking(oven) = edit @stage else panic("the contest is buried")
   match typed.command(line, oven.names, oven.is_quiz()) {
