@@ -18,8 +18,6 @@ fn date_of(results: Size, remaining: Remaining) -> Date {
   }
 }
 
-pub data LeadChange { from: Size?, to: Size, step: Size }
-
 // In both of these, `results` is how many results were in at the time.
 pub data Peek { by: Text?, results: Size, date: Date }
 pub data Nod { question: Question, results: Size, remaining: Remaining }
@@ -370,151 +368,4 @@ pub fn Oven.progress(self, out_of: Int) -> Int {
   }
 
   if whole == 0 { out_of } else { Int(done * out_of / whole) }
-}
-
-// The feast tells the story in steps. For a pot those are the results. For a quiz they're the
-// rounds begun, so that the order of marking can't invent a lead.
-pub fn Oven.steps(self) -> Size {
-  match @tally.remaining {
-    :pot(_) => @results.size
-    :quiz(quiz) => quiz.rounds_begun()
-  }
-}
-
-pub fn Oven.date_of_step(self, step: Size) -> Date {
-  if step == 0 { return :start }
-  match @tally.remaining {
-    :pot(_) => :after_result(step)
-    :quiz(quiz) => if step <= quiz.closed { :after_round(step) } else { :during_round(step) }
-  }
-}
-
-// A contestant's score at the end of a step. A part-marked round counts as it stands.
-pub spec fn Oven.score_at(self, step: Int, who: Int) -> Int {
-  :quiz(quiz) = @tally.remaining else return @score_after(step, who)
-  score_of(@opening.scores, who) + quiz.scored_by(step, who)
-}
-
-spec fn Oven.had_scores(self, step: Int, tally: Tally) -> Bool {
-  tally.scores.size == @names.size
-    and every who, score in tally.scores { score == @score_at(step, who) }
-}
-
-// Visits the opening tally and the one after each step, with the number of steps in it.
-pub fn Oven.replay(self, visit: fn(Size, Tally)) {
-  var tally = copy @opening
-  for step in 0..@steps() + 1 {
-    invariant @had_scores(max(step - 1, 0), tally)
-
-    if step > 0 {
-      awards = match @tally.remaining {
-        :pot(_) => copy @results[step - 1]
-        :quiz(quiz) => quiz.round_after(step - 1)
-      }
-
-      tally.add(awards) catch _ { panic("this step was counted before") }
-    }
-
-    prove @had_scores(step, tally)
-    visit(step, tally)
-  }
-}
-
-pub spec fn Oven.was_in_front(self, step: Int, who: Int) -> Bool {
-  every other in 0..@names.size {
-    other == who or @score_at(step, other) < @score_at(step, who)
-  }
-}
-
-// Whoever was last in front alone, by the end of this step.
-pub spec fn Oven.holder_after(self, step: Int) -> Int? {
-  if step < 0 { return none }
-  range_list(0, @names.size).find_where(who => @was_in_front(step, who))
-    else @holder_after(step - 1)
-}
-
-// The steps before `end` at which the lead passed to someone new.
-pub spec fn Oven.turning_points(self, end: Int) -> [Int] {
-  range_list(0, end).filter(step => @holder_after(step) != @holder_after(step - 1))
-}
-
-// Returns each time that someone new went in front alone. Drawing level doesn't take the lead.
-pub fn Oven.lead_changes(self) -> List<LeadChange> {
-  claim result.map(change => Int(change.step)) == @turning_points(@steps() + 1)
-  claim every change in result {
-    change.from == @holder_after(change.step - 1) and change.to == @holder_after(change.step)
-  }
-
-  // Nobody is said to have taken the lead while they were level or behind.
-  claim every change in result { @was_in_front(change.step, change.to) }
-
-  var changes = List<LeadChange>(), holder: Size? = none
-  spec var seen = 0
-  @replay((step, tally) => {
-    invariant holder == @holder_after(seen - 1)
-    invariant changes.map(change => Int(change.step)) == @turning_points(seen)
-    invariant every change in changes {
-      change.from == @holder_after(change.step - 1)
-        and change.to == @holder_after(change.step)
-        and @was_in_front(change.step, change.to)
-    }
-
-    prove step == seen
-    proof lead_step(self, step, tally)
-    if tally.leader() is some(leader) and holder != leader {
-      changes.push(LeadChange { from: holder, to: leader, step })
-      holder = leader
-    }
-
-    spec seen += 1
-  })
-
-  changes
-}
-
-// Two quizzes in which each contestant was given the same sheets have the same lead changes,
-// however the sheets were ordered or put on lines.
-pub proof fn marking_order_is_forgotten(one: Oven, other: Oven) {
-  require one.is_quiz(), one.opening == other.opening
-  require every who in 0..one.names.size {
-    sheets_for(one.results, who) == sheets_for(other.results, who)
-  }
-
-  claim one.tally == other.tally
-  claim if one.lead_changes() returns these and other.lead_changes() returns those {
-    these == those
-  }
-
-  prove one.tally == other.tally
-  prove every step in -1..one.steps() + 1 {
-    one.holder_after(step) == other.holder_after(step)
-  } by {
-    same_holder(one, other, step)
-  }
-
-  filter_same(
-    range_list(0, one.steps() + 1),
-    step => one.holder_after(step) != one.holder_after(step - 1),
-    step => other.holder_after(step) != other.holder_after(step - 1),
-  )
-  prove one.turning_points(one.steps() + 1) == other.turning_points(other.steps() + 1)
-}
-
-proof fn same_holder(one: Oven, other: Oven, step: Int) {
-  require one.is_quiz(), one.opening == other.opening, one.tally == other.tally
-  claim one.holder_after(step) == other.holder_after(step)
-  decreases step + 1
-
-  if step >= 0 { same_holder(one, other, step - 1) }
-}
-
-proof fn lead_step(oven: Oven, step: Int, tally: Tally) {
-  require step >= 0, oven.had_scores(step, tally)
-  claim if tally.leader() is some(who) {
-    oven.was_in_front(step, who) and oven.holder_after(step) == who
-  } else {
-    oven.holder_after(step) == oven.holder_after(step - 1)
-  }
-
-  prove every who in 0..oven.names.size { oven.was_in_front(step, who) == (tally.leader() == who) }
 }

@@ -16,15 +16,6 @@ test "a contest can be cooked before it's buried" {
   expect oven_of("A, B", 0).progress(10) == 10
 }
 
-test "drawing level isn't a lead change" {
-  oven = oven_of("A, B, C", 20, ["A", "B", "A", "B", "B", "C 9"])
-  expect oven.lead_changes() == [
-    LeadChange { from: none, to: 0, step: 1 },
-    LeadChange { from: 0, to: 1, step: 5 },
-    LeadChange { from: 1, to: 2, step: 6 },
-  ]
-}
-
 test "all through a contest, nods are exact, washes narrow and peeks change nothing" (
   remaining: FewPoints,
   moves: List<Move>,

@@ -3,8 +3,9 @@
 import unicode
 import extra/tui { Style }
 import ./aunties { Auntie }
-import ./oven { Date, LeadChange, Oven }
+import ./oven { Date, Oven }
 import ./paint { Canvas, Dye, Line, Width }
+import ./story { LeadChange }
 import ./words
 
 // The ribbons are drawn in pixels that are half a row high. A lane is a ribbon and the gap below
@@ -43,9 +44,9 @@ fn Track.column_on(self, date: Date) -> Int {
 
 pub fn draw(oven: Oven, width: Width) -> List<Line> {
   name_columns = paint.name_columns(oven.names, width)
-  track = Track(width - name_columns - 1, oven.steps())
+  track = Track(width - name_columns - 1, story.steps(oven))
   stops = lanes_at_stops(oven, track)
-  changes = oven.lead_changes()
+  changes = story.lead_changes(oven)
   bottom = 2 * oven.names.size
 
   var canvas = Canvas()
@@ -64,7 +65,7 @@ pub fn draw(oven: Oven, width: Width) -> List<Line> {
   canvas.lines()
     + paint.paragraph(key(oven), paint.faint, width)
     + [Line {}]
-    + story(oven, changes, width)
+    + narrate(oven, changes, width)
 }
 
 fn key(oven: Oven) -> Text {
@@ -81,7 +82,7 @@ fn key(oven: Oven) -> Text {
 // were in, so that ribbons only cross when someone is passed.
 fn lanes_at_stops(oven: Oven, track: Track) -> List<List<Int>> {
   var stops = List<List<Int>>(), order = oven.opening.ranking()
-  oven.replay((steps, tally) => {
+  story.replay(oven, (steps, tally) => {
     order.sort_by(who => -tally.scores[who])
     if stops.size <= track.legs and steps == track.steps_at(stops.size) {
       var lanes = List.filled(order.size, 0)
@@ -201,12 +202,12 @@ fn draw_axis(edit canvas: Canvas, row: Int, track: Track) {
 }
 
 // Tells of each lead change, and then of each nod.
-fn story(oven: Oven, changes: [LeadChange], width: Width) -> List<Line> {
+fn narrate(oven: Oven, changes: [LeadChange], width: Width) -> List<Line> {
   var lines = List<Line>()
   for change in changes {
     name = oven.names[change.to]
     deed = if change.from is some(who) { "took the lead from {oven.names[who]}" } else { "led" }
-    sentence = "▼ {name} {deed} {words.moment(oven.date_of_step(change.step))}."
+    sentence = "▼ {name} {deed} {words.moment(story.date_of_step(oven, change.step))}."
     lines += paint.paragraph(sentence, paint.dye_of(change.to).ink(), width)
   }
 
