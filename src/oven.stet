@@ -1,9 +1,7 @@
 // A contest from the moment that it's buried: its numbers, and all that has happened to it.
+import ./history { History, is_left, past_is_shared }
 import ./quiz { sheets_add_up, sheets_in }
-import ./tally {
-  Award, Points, Question, Remaining, Tally, certainty_lasts, going_back_widens, score_of, spent,
-  won,
-}
+import ./tally { Award, Question, Remaining, Tally, certainty_lasts, going_back_widens, won }
 
 part proofs/oven
 
@@ -42,7 +40,7 @@ pub type Oven {
     every award in awards { award.to is not some(who) or who < @names.size }
   }
 
-  claim every count in 0..@results.size { @was_counted(count) }
+  claim every count in 0..@results.size { @history().was_counted(count) }
 
   // In a quiz, the sheets add up to the scores.
   claim if @tally.remaining is :quiz(quiz) {
@@ -57,9 +55,9 @@ pub type Oven {
   // She nods once, and her nod records the result that made her sure and what then remained.
   claim @nods.all_distinct(nod => nod.question)
   claim every nod in @nods {
-    nod.results <= @results.size and @had_left(nod.results, nod.remaining)
+    nod.results <= @results.size and @history().had_left(nod.results, nod.remaining)
   }
-  claim every nod in @nods { @became_certain(nod.question, nod.results) }
+  claim every nod in @nods { @history().became_certain(nod.question, nod.results) }
 
   // No finish is open that a peek has ruled out.
   claim every peek in @peeks { peek.results <= @results.size }
@@ -95,58 +93,10 @@ pub spec fn Oven.is_within_peeks(self, tally: Tally) -> Bool {
   }
 }
 
-spec fn Oven.first_results(self, count: Int) -> [List<Award>] {
-  if 0 <= count <= @results.size { @results[..count] } else { [] }
-}
-
-// These give the numbers as they were when so many results were in.
-pub spec fn Oven.score_after(self, results: Int, who: Int) -> Int {
-  score_of(@opening.scores, who) + @first_results(results).sum(awards => won(awards, who))
-}
-
-pub spec fn Oven.had_left(self, results: Int, remaining: Remaining) -> Bool {
-  is_left(remaining, @opening.remaining, @first_results(results))
-}
-
-pub spec fn is_left(remaining: Remaining, opening: Remaining, results: [List<Award>]) -> Bool {
-  opaque
-
-  match opening {
-    :pot(points) => remaining is :pot(left) and left == points - results.sum(each => spent(each))
-    :quiz(start) => remaining is :quiz(quiz)
-      and quiz.schedule == start.schedule
-      and quiz.sheets.size == start.sheets.size
-      and every who, own in quiz.sheets { own == sheets_for(results, who) }
-  }
-}
-
-pub spec fn sheets_for(results: [List<Award>], who: Int) -> List<Points> {
-  results.flat_map(awards => sheets_in(awards, who))
-}
+pub spec fn Oven.history(self) -> History { History { opening: @opening, results: @results } }
 
 pub spec fn Oven.stood_at(self, results: Int, tally: Tally) -> Bool {
-  @had_left(results, tally.remaining)
-    and tally.scores.size == @opening.scores.size
-    and every who, score in tally.scores { score == @score_after(results, who) }
-}
-
-// The result that came after `count` others was a fair one, and opened up no finish.
-spec fn Oven.was_counted(self, count: Int) -> Bool {
-  0 <= count < @results.size and any before: Tally {
-    @stood_at(count, before) and any after: Tally {
-      @stood_at(count + 1, after)
-        and after.follows(before, @results[count])
-        and after.narrows(before)
-    }
-  }
-}
-
-// The question was certain when so many results were in, and not before the last of them.
-pub spec fn Oven.became_certain(self, question: Question, results: Int) -> Bool {
-  (any then: Tally { @stood_at(results, then) and then.is_certain(question) })
-    and (results == 0 or any before: Tally {
-      @stood_at(results - 1, before) and not before.is_certain(question)
-    })
+  @history().stood_at(results, tally)
 }
 
 pub fn Oven.new(title: Str, names: [Text], tally: Tally) -> Oven {
@@ -182,35 +132,7 @@ pub fn Oven.add(edit self, awards: [Award]) {
 
   @tally.add(awards)
   @results.push(copy awards)
-  prove if @tally.remaining is :quiz(quiz) and old @tally.remaining is :quiz(was) {
-    every who, own in quiz.sheets { own.sum() == was.sheets[who].sum() + won(awards, who) }
-  } by {
-    prove every who in 0..@names.size { sheets_in(awards, who).sum() == won(awards, who) } by {
-      sheets_add_up(awards, who)
-    }
-  }
-
-  prove every question: Question {
-    if (old @tally).is_certain(question) { @tally.is_certain(question) }
-  } by {
-    certainty_lasts(old @tally, @tally, question)
-  }
-
-  prove every count in 0..@results.size { @first_results(count) == (old self).first_results(count) }
-  prove @stood_at(@results.size - 1, old @tally)
-  prove every nod in @nods { @became_certain(nod.question, nod.results) }
-  prove @results[..@results.size] == old @results + [awards]
-  prove is_left(@tally.remaining, @opening.remaining, @results)
-  prove every count in 0..@results.size {
-    every then: Tally { @stood_at(count, then) == (old self).stood_at(count, then) }
-  }
-
-  prove @tally.follows(old @tally, awards)
-  prove @was_counted(@results.size - 1)
-  prove every count in 0..@results.size - 1 { @was_counted(count) } by {
-    prove (old self).was_counted(count)
-  }
-
+  proof holds_after_adding(old self, awards, @history(), @tally)
   @nods += new_nods(@nods, @tally, @results.size)
 }
 
@@ -256,46 +178,27 @@ pub fn Oven.undo(edit self) -> List<Award> {
   was_seen = @peeks.any(peek => peek.results == @results.size)
   if was_seen and awards.any(award => @is_quiz() or award.points > 0) { fail CantUndo.peeked }
 
-  results = Size(@results.size - 1)
-  prove @was_counted(results)
-  prove every before: Tally {
-    if @stood_at(results, before) { @tally.follows(before, awards) }
-  } by {
-    last_step(self, before)
+  proof can_take_back(self)
+  @tally.take_back(awards)
+  @results.truncate(@results.size - 1)
+  move_back(edit @peeks, @results.size, @tally.remaining)
+  proof holds_after_undoing(old self, @history(), @tally)
+  awards
+}
+
+// A peek that came after a result that's been undone now dates from the one before.
+fn move_back(edit peeks: List<Peek>, results: Size, remaining: Remaining) {
+  claim peeks.size == (old peeks).size
+  claim every at, was in old peeks {
+    peeks[at].by == was.by and peeks[at].results == min(was.results, results)
   }
 
-  @tally.take_back(awards)
-  prove (old self).stood_at(results, @tally)
-  proof last_step(old self, @tally)
-  proof all_still_holds(old self, @tally)
-  @results.truncate(results)
-  for at, edit peek in @peeks {
-    invariant @peeks.size == (old @peeks).size
-    invariant every index, each in @peeks {
-      was = (old @peeks)[index]
-      each.by == was.by
-        and each.results == if index < at { min(was.results, results) } else { was.results }
-    }
-
+  for edit peek in peeks {
     if peek.results > results {
       peek.results = results
-      peek.date = date_of(results, @tally.remaining)
+      peek.date = date_of(results, remaining)
     }
   }
-
-  prove every count in 0..=results { @first_results(count) == (old self).first_results(count) }
-  prove every count in 0..=results {
-    every then: Tally { @stood_at(count, then) == (old self).stood_at(count, then) }
-  }
-
-  prove @stood_at(results, @tally)
-  prove every count in 0..results { @was_counted(count) } by { prove (old self).was_counted(count) }
-  prove every nod in @nods {
-    nod.results <= results and @had_left(nod.results, nod.remaining)
-  }
-
-  prove every nod in @nods { @became_certain(nod.question, nod.results) }
-  awards
 }
 
 // The numbers depend only on the results that are in, and not on any that were undone.
@@ -351,12 +254,7 @@ pub fn Oven.peek(edit self, by: Text?) {
     == old @peeks
       + [Peek { by, results: @results.size, date: date_of(@results.size, @tally.remaining) }]
 
-  prove every shown: Tally {
-    if @stood_at(@results.size, shown) { shown == @tally }
-  } by {
-    one_tally(self, @results.size, shown, @tally)
-  }
-
+  proof stands_at_its_tally(self)
   @peeks.push(Peek { by, results: @results.size, date: date_of(@results.size, @tally.remaining) })
 }
 

@@ -1,5 +1,6 @@
 // The story that the feast tells: the scores at each step of a contest, and who led when.
-import ./oven { Date, Oven, sheets_for }
+import ./history { sheets_for }
+import ./oven { Date, Oven }
 import ./tally { Tally, score_of }
 
 part proofs/story
@@ -25,7 +26,7 @@ pub fn date_of_step(oven: Oven, step: Size) -> Date {
 
 // A contestant's score at the end of a step. A part-marked round counts as it stands.
 pub spec fn score_at(oven: Oven, step: Int, who: Int) -> Int {
-  :quiz(quiz) = oven.tally.remaining else return oven.score_after(step, who)
+  :quiz(quiz) = oven.tally.remaining else return oven.history().score_after(step, who)
   score_of(oven.opening.scores, who) + quiz.scored_by(step, who)
 }
 

@@ -1,4 +1,4 @@
-// The numbers that an oven had earlier, which an undo goes back to.
+// Why an oven's claims still hold after a result, a peek or an undo.
 part of oven
 
 proof fn one_tally(oven: Oven, count: Int, one: Tally, other: Tally) {
@@ -7,7 +7,56 @@ proof fn one_tally(oven: Oven, count: Int, one: Tally, other: Tally) {
 
   prove one.scores == other.scores
   prove one.remaining == other.remaining by {
-    unfold is_left(other.remaining, oven.opening.remaining, oven.first_results(count))
+    unfold is_left(other.remaining, oven.opening.remaining, oven.history().first_results(count))
+  }
+}
+
+proof fn stands_at_its_tally(oven: Oven) {
+  claim every shown: Tally {
+    if oven.stood_at(oven.results.size, shown) { shown == oven.tally }
+  } by {
+    one_tally(oven, oven.results.size, shown, oven.tally)
+  }
+}
+
+// `now` and `tally` are what counting the awards has made of the oven that `was`.
+proof fn holds_after_adding(was: Oven, awards: [Award], now: History, tally: Tally) {
+  require now.opening == was.opening, now.results == was.results + [awards]
+  require tally.follows(was.tally, awards), tally.narrows(was.tally)
+  claim now.stood_at(now.results.size, tally) and now.stood_at(was.results.size, was.tally)
+  claim every count in 0..now.results.size { now.was_counted(count) }
+  claim every count in 0..=was.results.size {
+    every then: Tally { now.stood_at(count, then) == was.stood_at(count, then) }
+  }
+
+  claim keeps_nods(now, was.nods)
+  claim if tally.remaining is :quiz(quiz) {
+    every who, score in tally.scores { score == was.opening.scores[who] + quiz.sheets[who].sum() }
+  }
+
+  claim every question: Question {
+    if was.tally.is_certain(question) { tally.is_certain(question) }
+  } by {
+    certainty_lasts(was.tally, tally, question)
+  }
+
+  past_is_shared(was.history(), now)
+  prove every who in 0..was.names.size { sheets_in(awards, who).sum() == won(awards, who) } by {
+    sheets_add_up(awards, who)
+  }
+
+  prove now.stood_at(was.results.size, was.tally)
+  prove now.results[..now.results.size] == was.results + [awards]
+  prove is_left(tally.remaining, now.opening.remaining, now.results)
+  prove now.stood_at(now.results.size, tally)
+  prove now.was_counted(was.results.size)
+}
+
+spec fn keeps_nods(now: History, nods: [Nod]) -> Bool {
+  every nod in nods {
+    nod.results <= now.results.size
+      and now.had_left(nod.results, nod.remaining)
+      and now.became_certain(nod.question, nod.results)
   }
 }
 
@@ -141,44 +190,62 @@ proof fn when_undo_is_allowed(oven: Oven) {
   }
 }
 
-// What an oven claims of its tally is true of the one before, if it may go back to that.
-proof fn all_still_holds(oven: Oven, before: Tally) {
-  require oven.results.size > 0, oven.stood_at(oven.results.size - 1, before)
-  require not oven.is_held_by_nod(), not oven.is_held_by_peek()
-  claim every question: Question {
-    before.is_certain(question) == oven.tally.is_certain(question)
+// The latest result led to the oven's tally from the one that it had before.
+proof fn can_take_back(oven: Oven) {
+  require oven.results.size > 0
+  claim any before: Tally { oven.stood_at(oven.results.size - 1, before) }
+  claim every before: Tally {
+    if oven.stood_at(oven.results.size - 1, before) {
+      oven.tally.follows(before, oven.results[oven.results.size - 1])
+    }
+  } by {
+    last_step(oven, before)
   }
 
-  claim before.narrows(oven.opening) and oven.is_within_peeks(before)
-  claim every peek in oven.peeks {
+  prove oven.history().was_counted(oven.results.size - 1)
+}
+
+// `now` and `tally` are what taking back the latest result has made of the oven that `was`.
+proof fn holds_after_undoing(was: Oven, now: History, tally: Tally) {
+  require was.results.size > 0, not was.is_held_by_nod(), not was.is_held_by_peek()
+  require now.opening == was.opening, now.results == was.results[..was.results.size - 1]
+  require was.stood_at(now.results.size, tally)
+  claim every then: Tally { was.stood_at(now.results.size, then) == (then == tally) }
+  claim now.stood_at(now.results.size, tally)
+  claim every count in 0..now.results.size { now.was_counted(count) }
+  claim every count in 0..=now.results.size {
+    every then: Tally { now.stood_at(count, then) == was.stood_at(count, then) }
+  }
+
+  claim keeps_nods(now, was.nods)
+  claim every question: Question { tally.is_certain(question) == was.tally.is_certain(question) }
+
+  claim tally.narrows(was.opening) and was.is_within_peeks(tally)
+  claim every peek in was.peeks {
     every shown: Tally {
-      oven.stood_at(peek.results, shown)
-        == oven.stood_at(min(peek.results, oven.results.size - 1), shown)
+      was.stood_at(peek.results, shown)
+        == was.stood_at(min(peek.results, was.results.size - 1), shown)
     }
   }
 
-  claim if before.remaining is :quiz(quiz) {
-    every who, score in before.scores { score == oven.opening.scores[who] + quiz.sheets[who].sum() }
+  claim if tally.remaining is :quiz(quiz) {
+    every who, score in tally.scores { score == was.opening.scores[who] + quiz.sheets[who].sum() }
   }
 
-  spec awards = oven.results[oven.results.size - 1]
-  last_step(oven, before)
-  nods_decide(oven, before)
-  peeks_decide(oven, before)
+  spec awards = was.results[was.results.size - 1]
+  past_is_shared(now, was.history())
+  last_step(was, tally)
+  nods_decide(was, tally)
+  peeks_decide(was, tally)
   prove every question: Question {
-    if before.is_certain(question) { oven.tally.is_certain(question) }
+    if tally.is_certain(question) { was.tally.is_certain(question) }
   } by {
-    certainty_lasts(before, oven.tally, question)
+    certainty_lasts(tally, was.tally, question)
   }
 
-  later_is_narrower(oven, 0, oven.results.size - 1, oven.opening, before)
-  prove every shown: Tally {
-    if oven.stood_at(oven.results.size, shown) { shown == oven.tally }
-  } by {
-    one_tally(oven, oven.results.size, shown, oven.tally)
-  }
-
-  prove every who in 0..oven.names.size { sheets_in(awards, who).sum() == won(awards, who) } by {
+  later_is_narrower(was, 0, was.results.size - 1, was.opening, tally)
+  stands_at_its_tally(was)
+  prove every who in 0..was.names.size { sheets_in(awards, who).sum() == won(awards, who) } by {
     sheets_add_up(awards, who)
   }
 }
