@@ -16,11 +16,9 @@ fn date_of(results: Size, remaining: Remaining) -> Date {
   }
 }
 
-// In both of these, `results` is how many results were in at the time.
+// Both are dated when they happen, and `results` is how many results were in then.
 pub data Peek { by: Text?, results: Size, date: Date }
-pub data Nod { question: Question, results: Size, remaining: Remaining }
-
-pub fn Nod.date(self) -> Date { date_of(@results, @remaining) }
+pub data Nod { question: Question, results: Size, date: Date, remaining: Remaining }
 
 pub type Oven {
   pub readonly title: Text,
@@ -58,6 +56,7 @@ pub type Oven {
     nod.results <= @results.size and @history().had_left(nod.results, nod.remaining)
   }
   claim every nod in @nods { @history().became_certain(nod.question, nod.results) }
+  claim every nod in @nods { nod.date == date_of(nod.results, nod.remaining) }
 
   // No finish is open that a peek has ruled out.
   claim every peek in @peeks { peek.results <= @results.size }
@@ -212,6 +211,7 @@ pub proof fn undone_results_are_forgotten(one: Oven, other: Oven) {
 // Returns a nod for each question that's settled and doesn't have one yet.
 fn new_nods(nods: [Nod], tally: Tally, results: Size) -> List<Nod> {
   claim every nod in result { nod.results == results and nod.remaining == tally.remaining }
+  claim every nod in result { nod.date == date_of(results, tally.remaining) }
   claim result.all_distinct(nod => nod.question)
   claim every question: Question {
     result.any(nod => nod.question == question)
@@ -222,7 +222,12 @@ fn new_nods(nods: [Nod], tally: Tally, results: Size) -> List<Nod> {
     .filter(
       question => not nods.any(nod => nod.question == question) and tally.is_settled(question)
     )
-    .map(question => Nod { question, results, remaining: tally.remaining })
+    .map(question => Nod {
+      question,
+      results,
+      date: date_of(results, tally.remaining),
+      remaining: tally.remaining,
+    })
 }
 
 pub fn Oven.has_nod(self, question: Question) -> Bool {
@@ -261,7 +266,10 @@ pub fn Oven.peek(edit self, by: Text?) {
 // Returns how much of the pot or the sheets has been counted, from 0 to `out_of`.
 pub fn Oven.progress(self, out_of: Int) -> Int {
   (done, whole) = match @tally.remaining {
-    :pot(left) => (i128(@opening.remaining.room(0) - left), i128(@opening.remaining.room(0)))
+    :pot(left) => {
+      :pot(full) = @opening.remaining else panic("a pot opens as a pot")
+      (i128(full - left), i128(full))
+    }
     :quiz(quiz) => (i128(quiz.sheets.sum(own => own.size)), i128(quiz.rounds()) * @names.size)
   }
 

@@ -5,9 +5,9 @@ import ./typed
 test "each auntie nods once, at the result that settles her question" {
   oven = oven_of("A, B, C, D", 20, ["A 11", "B 5", "C 3", "D"])
   expect oven.nods == [
-    Nod { question: :winner, results: 1, remaining: :pot(9) },
-    Nod { question: :top_three, results: 3, remaining: :pot(1) },
-    Nod { question: :whole_order, results: 3, remaining: :pot(1) },
+    Nod { question: :winner, results: 1, date: :after_result(1), remaining: :pot(9) },
+    Nod { question: :top_three, results: 3, date: :after_result(3), remaining: :pot(1) },
+    Nod { question: :whole_order, results: 3, date: :after_result(3), remaining: :pot(1) },
   ]
 }
 

@@ -219,7 +219,7 @@ fn narrate(oven: Oven, changes: [LeadChange], width: Width) -> List<Line> {
   for nod in oven.nods {
     auntie = Auntie.watching(nod.question)
     out = if nod.remaining is :pot(points) { ", with {words.points(points)} out" } else { "" }
-    sentence = "{auntie.title} knew {auntie.subject()} {words.moment(nod.date())}{out}."
+    sentence = "{auntie.title} knew {auntie.subject()} {words.moment(nod.date)}{out}."
     lines += paint.paragraph(sentence, auntie.dye.ink(), width)
   }
 
