@@ -25,7 +25,7 @@ In-Laws                                      ░░░░░░░░░░░�
 ## Running it
 
     stet build                # writes tmp/main
-    tmp/main --demo           # a made-up quiz: press Enter to move it along
+    tmp/main --demo           # a made-up pot of points: press Enter to move it along
     tmp/main                  # your own contest
 
 It asks for a title, the contestants (`Ana, Ben: 3, Table 7`, where a colon gives a starting score)

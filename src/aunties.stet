@@ -3,7 +3,7 @@ import unicode
 import extra/tui { Run }
 import ./oven { CantUndo, Oven }
 import ./paint { Dye, Line }
-import ./quiz { Refusal }
+import ./quiz { BadSheet }
 import ./tally { Finish, Points, Question }
 import ./typed { Mistake }
 import ./words
@@ -111,13 +111,13 @@ pub fn correction(mistake: Mistake) -> Remark {
   }
 }
 
-pub fn overflow(remaining: Points) -> Remark {
+pub fn too_many_points(remaining: Points) -> Remark {
   Auntie.losa.says(
     "That is more than the {words.points(remaining)} still out. I counted. I always count."
   )
 }
 
-pub fn refusal(reason: Refusal, names: [Text]) -> Remark {
+pub fn bad_sheet(reason: BadSheet, names: [Text]) -> Remark {
   match reason {
     :after_last_round =>
       Auntie.mele.says("The last round is marked, darling. That sheet can light the next fire.")
@@ -288,7 +288,7 @@ pub fn grace(oven: Oven) -> Remark {
   })
 }
 
-pub fn leftovers() -> Remark {
+pub fn seconds() -> Remark {
   Auntie.sina.says("Seconds! Nobody moves, but it's nice to have.")
 }
 

@@ -1,4 +1,5 @@
-// A made-up contest: a buzzer quiz, in which each point goes to one team at most.
+// A made-up contest, and its playback. Despite its title it's a pot, since the teams buzz in and
+// each point goes to one of them at most.
 import ./opening
 import ./oven { Oven }
 import ./page { Page }

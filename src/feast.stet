@@ -77,10 +77,10 @@ pub fn bars(oven: Oven, width: Width) -> List<Line> {
   }
 
   footnotes = paint.name_footnotes(oven.names, name_columns, width)
-  course("BARS", canvas.lines() + footnotes, width) + leftovers(oven, width)
+  course("BARS", canvas.lines() + footnotes, width) + note_on_remaining(oven, width)
 }
 
-fn leftovers(oven: Oven, width: Width) -> List<Line> {
+fn note_on_remaining(oven: Oven, width: Width) -> List<Line> {
   note = match oven.tally.remaining {
     :pot(0) => return []
     :pot(points) => "The {words.points(points)} still out can't change anyone's place."

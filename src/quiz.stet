@@ -149,7 +149,7 @@ pub fn Quiz.round_after(self, played: Size) -> List<Award> {
 }
 
 // Why a line of sheets can't be marked.
-pub type Refusal =
+pub type BadSheet =
   | after_last_round
   | unclaimed
   | second_sheet(who: Size)
@@ -197,7 +197,7 @@ pub fn Quiz.mark(edit self, awards: [Award]) {
     every who, room in @rooms { room + won(awards, who) <= (old @rooms)[who] }
   }
 
-  limit = @limit(@closed) else fail Refusal.after_last_round
+  limit = @limit(@closed) else fail BadSheet.after_last_round
   var line = List<Points?>.filled(@sheets.size, none)
   for at, award in awards {
     invariant line.size == @sheets.size and @accepts(awards[..at])
@@ -209,9 +209,9 @@ pub fn Quiz.mark(edit self, awards: [Award]) {
       (sheet is not none) == awards[..at].any(earlier => earlier.to == who)
     }
 
-    who = award.to else fail Refusal.unclaimed
-    if @has_sheet(who) or line[who] is not none { fail Refusal.second_sheet(who) }
-    if award.points > limit { fail Refusal.over_limit(who, limit) }
+    who = award.to else fail BadSheet.unclaimed
+    if @has_sheet(who) or line[who] is not none { fail BadSheet.second_sheet(who) }
+    if award.points > limit { fail BadSheet.over_limit(who, limit) }
     line[who] = award.points
   }
 

@@ -20,23 +20,23 @@ test "each round has its own limit, and nothing follows the last" {
   var quiz = short_quiz()
   for limit in [5, 5, 20] {
     expect not quiz.is_over()
-    expect quiz.mark([sheet(1, Points(limit + 1))]) fails Refusal.over_limit(1, limit)
+    expect quiz.mark([sheet(1, Points(limit + 1))]) fails BadSheet.over_limit(1, limit)
     quiz.mark([sheet(0, 0), sheet(1, Points(limit)), sheet(2, 1)])
   }
 
   expect quiz.is_over() and quiz.rooms == [0, 0, 0]
-  expect quiz.mark([sheet(0, 0)]) fails Refusal.after_last_round
+  expect quiz.mark([sheet(0, 0)]) fails BadSheet.after_last_round
 }
 
 test "a line with a bad sheet marks nothing" {
   var quiz = short_quiz()
   quiz.mark([sheet(0, 4)])
   before = copy quiz
-  expect quiz.mark([sheet(1, 2), sheet(0, 1)]) fails Refusal.second_sheet(0)
-  expect quiz.mark([sheet(1, 1), sheet(1, 1)]) fails Refusal.second_sheet(1)
-  expect quiz.mark([sheet(1, 2), sheet(2, 0), sheet(0, 20)]) fails Refusal.second_sheet(0)
-  expect quiz.mark([sheet(1, 2), sheet(2, 6)]) fails Refusal.over_limit(2, 5)
-  expect quiz.mark([sheet(1, 2), sheet(none, 0)]) fails Refusal.unclaimed
+  expect quiz.mark([sheet(1, 2), sheet(0, 1)]) fails BadSheet.second_sheet(0)
+  expect quiz.mark([sheet(1, 1), sheet(1, 1)]) fails BadSheet.second_sheet(1)
+  expect quiz.mark([sheet(1, 2), sheet(2, 0), sheet(0, 20)]) fails BadSheet.second_sheet(0)
+  expect quiz.mark([sheet(1, 2), sheet(2, 6)]) fails BadSheet.over_limit(2, 5)
+  expect quiz.mark([sheet(1, 2), sheet(none, 0)]) fails BadSheet.unclaimed
   expect quiz == before
 }
 

@@ -101,8 +101,8 @@ fn path(stops: [List<Int>], who: Size, track: Track) -> List<Int> {
     from = stops[leg][who] * lane_pixels
     drop = stops[leg + 1][who] * lane_pixels - from
     length = track.column_of(track.steps_at(leg + 1)) - tops.size
-    for step in 0..length {
-      eased = drop * step * step * (3 * length - 2 * step)
+    for column in 0..length {
+      eased = drop * column * column * (3 * length - 2 * column)
       whole = length * length * length
       tops.push(from + (2 * eased + whole).floor_div(2 * whole))
     }

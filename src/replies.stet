@@ -84,7 +84,7 @@ fn serve_seconds(oven: Oven, edit page: Page) {
 
   page.show(feast.bars(oven, page.width))
   page.gap()
-  page.say(aunties.leftovers())
+  page.say(aunties.seconds())
   page.gap()
 }
 

@@ -6,7 +6,7 @@ import ./opening { Opening, Outcome }
 import ./oven { CantUndo, Oven }
 import ./page { Page }
 import ./paint
-import ./quiz { Refusal }
+import ./quiz { BadSheet }
 import ./replies
 import ./tally { TooManyPoints }
 import ./typed { Command, Mistake }
@@ -88,11 +88,11 @@ pub fn Session.hear(edit self, line: [u8], edit page: Page) {
   @answer(typed.tidy(line), edit page) catch e {
     page.refuse(match e {
       Mistake(mistake) => aunties.correction(mistake)
-      TooManyPoints(limit) => aunties.overflow(limit.remaining)
+      TooManyPoints(limit) => aunties.too_many_points(limit.remaining)
       CantUndo(reason) => aunties.no_undo(reason)
-      Refusal(reason) => {
+      BadSheet(reason) => {
         :cooking(oven) = @stage else panic("only a buried quiz takes sheets")
-        aunties.refusal(reason, oven.names)
+        aunties.bad_sheet(reason, oven.names)
       }
     })
 

@@ -1,5 +1,6 @@
 #!/bin/sh
-# Cooks a very long contest and a very crowded one with the built program, $PROGRAM.
+# Cooks six large contests with the built program, $PROGRAM: a pot and a quiz that are very long,
+# two that are very crowded, and two in which every result is undone.
 set -eu
 
 # 30,001 single votes. Ana's 15,001st, which is the last of all, is the first that can't be matched.

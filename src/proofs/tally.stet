@@ -78,7 +78,7 @@ proof fn by_rivals(scores: [Int], who: Int, rivals: [Int]) {
   prove everyone.map(each => score_of(scores, each)) == scores
 }
 
-// How the loop in `Tally.wash` gets from one place to the next.
+// How the loop in `Tally.wash_from_pot` gets from one place to the next.
 proof fn lack_step(scores: [Int], who: Int, rivals: [Int], ahead: Int) {
   require is_ranked(scores, rivals), 0 <= ahead <= rivals.size
 
