@@ -1,6 +1,6 @@
 // A made-up contest, and its playback. Despite its title it's a pot, since the teams buzz in and
 // each point goes to one of them at most.
-import ./opening
+import ./setup
 import ./oven { Oven }
 import ./page { Page }
 import ./paint { Line }
@@ -28,7 +28,7 @@ pub const moves: List<(Text, Text)> = [
 ]
 
 pub fn bury(edit page: Page) -> Oven {
-  oven = opening.load(title, typed.entrants(entrants), :pot(points)) catch _ {
+  oven = setup.load(title, typed.entrants(entrants), :pot(points)) catch _ {
     panic("the made-up contest is valid")
   }
 

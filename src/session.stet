@@ -2,7 +2,7 @@
 import ./aunties
 import ./demo
 import ./help
-import ./opening { Opening, Outcome }
+import ./setup { Setup, Outcome }
 import ./oven { CantUndo, Oven }
 import ./page { Page }
 import ./paint
@@ -11,7 +11,7 @@ import ./replies
 import ./tally { TooManyPoints }
 import ./typed { Command, Mistake }
 
-type Stage = opening(Opening) | cooking(Oven)
+type Stage = setting_up(Setup) | cooking(Oven)
 
 pub type Session {
   stage: Stage,
@@ -60,7 +60,7 @@ pub fn Session.open(is_demo: Bool, edit page: Page) -> Session {
   page.gap()
   for remark in aunties.greeting() { page.say(remark) }
   page.gap()
-  var session = Session { stage: :opening(:needs_title) }
+  var session = Session { stage: :setting_up(:needs_title) }
   session.prepare(if is_demo { :demo } else { :asks(:needs_title) }, edit page)
   session
 }
@@ -83,7 +83,7 @@ pub fn Session.hear(edit self, line: [u8], edit page: Page) {
   // The made-up contest's results never turn up in one of your own.
   claim if old @stage is :cooking(_) and old @next_move is none { @next_move is none }
 
-  if @stage is :opening(waiting) { return @prepare(waiting.hear(line), edit page) }
+  if @stage is :setting_up(waiting) { return @prepare(waiting.hear(line), edit page) }
 
   @answer(typed.tidy(line), edit page) catch e {
     page.refuse(match e {
@@ -139,7 +139,7 @@ fn Session.prepare(edit self, take outcome: Outcome, edit page: Page) {
   match take outcome {
     :asks(next) => {
       page.say(next.question())
-      @stage = :opening(next)
+      @stage = :setting_up(next)
     }
     :loaded(oven) => {
       replies.bury(oven, edit page)

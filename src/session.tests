@@ -252,7 +252,7 @@ test "all that's said of who won, who led and when agrees with a contest kept on
   var paper = Paper { scores: opening.map(score => Int(score)), remaining }
   paper.note_lead()
   paper.note_nods()
-  var session = Session { stage: :opening(:needs_title) }
+  var session = Session { stage: :setting_up(:needs_title) }
   _ = session.reply_to("Vote")
   _ = session.reply_to(
     List.filled_by(opening.size, who => "{cousins[who]}: {opening[who]}").join(", ")
@@ -371,7 +371,7 @@ fn reply_in_quiz(entrants: Str, rounds: Str, typed: [Str]) -> Text {
 
 // Buries a quiz or a pot, to be given its lines one at a time.
 fn session_of(entrants: Str, remaining: Str) -> Session {
-  var session = Session { stage: :opening(:needs_title) }
+  var session = Session { stage: :setting_up(:needs_title) }
   for line in ["Quiz"[..], entrants, remaining] { _ = session.reply_to(line) }
   session
 }
@@ -581,7 +581,7 @@ type QuizOpening = List<FewPoints> where 2 <= it.size <= 4
 test "all that's said of a quiz agrees with one kept on paper" (opening: QuizOpening, seed: u64) {
   var rng = random.new(seed)
   var book = Markbook { opening: opening.map(score => Int(score)), limits: [2, 1, 1] }
-  var quiz = Session { stage: :opening(:needs_title) }
+  var quiz = Session { stage: :setting_up(:needs_title) }
   _ = quiz.reply_to("Quiz")
   _ = quiz.reply_to(
     List.filled_by(opening.size, who => "{cousins[who]}: {opening[who]}").join(", ")

@@ -6,21 +6,21 @@ import ./tally { Remaining, Tally }
 import ./typed { Entrant, Mistake }
 
 // The question that's waiting, with the answers so far.
-pub type Opening =
+pub type Setup =
   | needs_title
   | needs_names(title: Text)
   | needs_points(title: Text, entrants: List<Entrant>)
 
 // What a line leads to.
 pub type Outcome =
-  | asks(Opening)
+  | asks(Setup)
   | loaded(Oven)
   | refused(Mistake)
   | refused_and_asks(Mistake, question: Remark)
   | demo
   | quit
 
-pub fn Opening.question(self) -> Remark {
+pub fn Setup.question(self) -> Remark {
   match self {
     :needs_title => aunties.ask_for_title()
     :needs_names(_) => aunties.ask_for_names()
@@ -28,7 +28,7 @@ pub fn Opening.question(self) -> Remark {
   }
 }
 
-pub fn Opening.hear(self, line: [u8]) -> Outcome {
+pub fn Setup.hear(self, line: [u8]) -> Outcome {
   if self is :needs_points(title, entrants) and typed.mentions_rounds(line) {
     // The question shows how to write a list of rounds, so it's worth hearing again.
     load_quiz(title, entrants, line) catch mistake { :refused_and_asks(mistake, @question()) }
@@ -37,7 +37,7 @@ pub fn Opening.hear(self, line: [u8]) -> Outcome {
   }
 }
 
-fn Opening.answer(self, line: Str) -> Outcome {
+fn Setup.answer(self, line: Str) -> Outcome {
   aside = typed.aside(line)
   if aside is some(:quit) { return :quit }
   if aside is some(:demo) and self is :needs_title { return :demo }
