@@ -1,6 +1,6 @@
 import random
-import unicode
 import ./aunties { Auntie }
+import ./chat { Chat, nodding, small_vote }
 import ./feast
 import ./model { FewPoints }
 import ./paint { Width }
@@ -8,100 +8,87 @@ import ./raw
 import ./samples { Move }
 import ./words
 
-// Returns the lines that are printed in reply to the last of `typed`.
-fn reply_lines(typed: [Str], width: Width) -> List<Text> {
-  var page = Page(width)
-  var session = Session.open(false, edit page)
-  for line in typed {
-    page = Page(width)
-    session.hear(line, edit page)
-  }
-
-  page.lines.map(line => line.text())
-}
-
-// The same, as one run of words.
-fn reply(typed: [Str]) -> Text { unicode.words(reply_lines(typed, 80).join(" ")).join(" ") }
-
-// The reply to the last of `typed`, in a contest of four with ten points to come.
-fn reply_in_vote(typed: [Str]) -> Text { reply(["Vote", "Ana, Ben, Cy, Dee", "10"] + typed) }
-
 test "three questions set up a contest" {
-  expect reply([]).contains("what are we cooking?")
-  expect reply(["Vote"]).contains("Who's in it?")
-  expect reply(["Vote", "Ana, Ben"]).contains("How many points remain")
-  expect reply(["Vote", "Ana: 2, Ben", "9"])
+  expect Chat([]).said().contains("what are we cooking?")
+  expect Chat(["Vote"]).said().contains("Who's in it?")
+  expect Chat(["Vote", "Ana, Ben"]).said().contains("How many points remain")
+  expect Chat(["Vote", "Ana: 2, Ben", "9"])
+    .said()
     .contains(`In the oven, 2 in all: "Ana" (from 2) and "Ben".`)
 }
 
 test "a question waits for an answer that makes sense" {
-  expect reply(["Vote", each("", "help")]).contains("Who's in it?")
-  expect reply(["Vote", "Ana"]).contains("It takes two")
-  expect reply(["Vote", "Ana", "Ana, Ben", "lots", "9"]).contains("In the oven")
-  expect reply(["Vote", "Ana: 1, Ben", "{Int.max_value()}"]).contains("A smaller number.")
+  expect Chat(["Vote", each("", "help")]).said().contains("Who's in it?")
+  expect Chat(["Vote", "Ana"]).said().contains("It takes two")
+  expect Chat(["Vote", "Ana", "Ana, Ben", "lots", "9"]).said().contains("In the oven")
+  expect Chat(["Vote", "Ana: 1, Ben", "{Int.max_value()}"]).said().contains("A smaller number.")
 }
 
 test "an auntie says when at the deciding result, and only then" {
-  expect not reply_in_vote(["Ana 5"]).contains("When!")
-  expect reply_in_vote(["Ana 5", "Ana"]).contains("Auntie Mele: When! The winner is Ana.")
-  expect not reply_in_vote(["Ana 5", "Ana", "Ben"]).contains("When!")
+  expect not Chat(small_vote + ["Ana 5"]).said().contains("When!")
+  expect Chat(small_vote + ["Ana 5", "Ana"])
+    .said()
+    .contains("Auntie Mele: When! The winner is Ana.")
+  expect not Chat(small_vote + ["Ana 5", "Ana", "Ben"]).said().contains("When!")
 }
 
 test "the top three are named without giving away an order" {
-  expect reply_in_vote(["Dee 4, Cy 3, Ben 2"]).contains("The top three: Ben, Cy and Dee.")
+  expect Chat(small_vote + ["Dee 4, Cy 3, Ben 2"])
+    .said()
+    .contains("The top three: Ben, Cy and Dee.")
 }
 
 test "ties are announced as ties" {
-  said = reply_in_vote(["Ana 4, Ben 4, Cy, Dee"])
+  said = Chat(small_vote + ["Ana 4, Ben 4, Cy, Dee"]).said()
   expect said.contains("It's a tie: Ana and Ben.")
   expect said.contains("The top three: Ana, Ben, Cy and Dee.")
 }
 
 test "a question that's settled from the start is answered at once" {
-  expect reply(["Vote", "Ana, Ben", "9"]).contains("Auntie Sina: When!")
+  expect Chat(["Vote", "Ana, Ben", "9"]).said().contains("Auntie Sina: When!")
 }
 
 test "asking gets each auntie's verdict" {
-  said = reply_in_vote(["Ana 6", "ask"])
+  said = Chat(small_vote + ["Ana 6", "ask"]).said()
   expect said.contains("Mele: When!") and said.count("Not yet.") == 2
 }
 
 test "a refused line counts for nothing" {
   refused = each("Ana 6, Zed 1", "Ana 6, Ben 5", "Ana 6, Ben -1")
-  expect reply_in_vote([refused]).contains("Nothing on that line was counted.")
-  expect reply_in_vote([refused, "Ben 10"]).contains("Result 1 goes in: Ben +10.")
+  expect Chat(small_vote + [refused]).said().contains("Nothing on that line was counted.")
+  expect Chat(small_vote + [refused, "Ben 10"]).said().contains("Result 1 goes in: Ben +10.")
 }
 
 test "a peek is objected to by those still waiting, and then shown" {
-  said = reply_in_vote(["Ana 3", "peek Uncle Joe"])
+  said = Chat(small_vote + ["Ana 3", "peek Uncle Joe"]).said()
   expect said.contains("Uncle Joe! Put that leaf down.")
     and said.contains("Vote, RAW, with 7 points")
-  expect not reply_in_vote(["Ana 6", "peek"]).contains("Mele")
+  expect not Chat(small_vote + ["Ana 6", "peek"]).said().contains("Mele")
 }
 
 test "peeking doesn't change what's said about later results" {
-  expect reply_in_vote(["peek", "Ana 3", "peek", "peek", "Ana 3"])
-    == reply_in_vote(["Ana 3", "Ana 3"])
+  expect Chat(small_vote + ["peek", "Ana 3", "peek", "peek", "Ana 3"]).said()
+    == Chat(small_vote + ["Ana 3", "Ana 3"]).said()
 }
 
 test "the feast is served when the eldest nods, and not before" {
-  expect not reply_in_vote(["Ana 6", each("Ben 3", "peek")]).contains("F E A S T")
-  said = reply_in_vote(["Ana 6", "Ben 3", "Cy"])
+  expect not Chat(small_vote + ["Ana 6", each("Ben 3", "peek")]).said().contains("F E A S T")
+  said = Chat(small_vote + ["Ana 6", "Ben 3", "Cy"]).said()
   expect said.contains("Old Auntie Losa: When!") and said.contains("F E A S T")
 }
 
 test "results that come after the feast still count, and a look then leaves no thumbprint" {
-  cooked = ["Vote", "Ana, Ben", "10", "Ana 7"]
-  expect reply(cooked + ["Ben 3"]).contains("█▌ 3 Auntie Sina: Seconds!")
-  expect reply(cooked + ["Ben 4"]).contains("more than the 3 points still out")
-  expect reply(cooked + ["peek", "peek"]).contains("None. The aunties find this suspicious.")
+  cooked: List<Text> = ["Vote", "Ana, Ben", "10", "Ana 7"]
+  expect Chat(cooked + ["Ben 3"]).said().contains("█▌ 3 Auntie Sina: Seconds!")
+  expect Chat(cooked + ["Ben 4"]).said().contains("more than the 3 points still out")
+  expect Chat(cooked + ["peek", "peek"]).said().contains("None. The aunties find this suspicious.")
 }
 
-// The reply to the last of so many presses of Enter in the made-up contest.
-fn reply_in_demo(presses: Int) -> Text { reply(["demo"] + List.filled(presses, ""[..])) }
-
 test "in the made-up contest, each auntie has a moment of her own" {
-  replies = List.filled_by(demo.moves.size, index => reply_in_demo(index + 1))
+  replies = List.filled_by(
+    demo.moves.size,
+    index => Chat(["demo"] + List.filled(index + 1, Text(""))).said(),
+  )
   expect not replies.any(said => said.contains("Nothing on that line was counted."))
   expect Auntie.all.map(
     auntie => replies.find_where(said => said.contains("{auntie.title}: When!"))
@@ -109,8 +96,8 @@ test "in the made-up contest, each auntie has a moment of her own" {
 }
 
 test "a result of your own takes over the made-up contest, and a peek or a slip doesn't" {
-  expect reply(["demo", "Choir 3", ""]) == ""
-  expect reply(["demo", each("peek", "Zed 3", "Choir 99"), ""]).contains("Round 1")
+  expect Chat(["demo", "Choir 3", ""]).said() == ""
+  expect Chat(["demo", each("peek", "Zed 3", "Choir 99"), ""]).said().contains("Round 1")
 }
 
 table Cast | entrants: Str {
@@ -121,28 +108,38 @@ table Cast | entrants: Str {
 
 type AnyWidth = Int where 40 <= it <= 130
 
+// Expects all that's printed for these lines to fit the width, and some row to show that text.
+fn expect_to_fit(lines: [Text], width: Width, showing: Str) {
+  var chat = Chat([], width)
+  var rows = chat.rows()
+  for line in lines {
+    _ = chat.reply_to(line)
+    rows += chat.rows()
+  }
+
+  expect rows.any(row => row.contains(showing))
+  for row in rows { expect paint.width_of(row) <= width }
+}
+
 test "whatever is typed, every line fits the width" (
   cast: Cast,
   width: AnyWidth,
   moves: List<Move>,
   noise: Text,
 ) {
-  var page = Page(width)
-  var session = Session.open(false, edit page)
   var lines: List<Text> = [cast.entrants, cast.entrants, "20", "peek {noise}", noise]
   lines += moves.first_items(12).map(move => move.line())
   lines += ["ask", "help"] + List.filled(20, Text("A")) + ["peek"]
-  for line in lines { session.hear(line, edit page) }
-
-  expect page.lines.any(line => line.text().contains("F E A S T"))
-  for line in page.lines { expect paint.width_of(line.text()) <= width }
+  expect_to_fit(lines, width, showing: "F E A S T")
 }
 
 test "the largest numbers are shown whole" {
-  huge = ["Vote", "Ana, Ben", "{Int.max_value()}", "Ana 1,000"]
-  expect reply_lines(huge + ["peek"], 40)
+  huge: List<Text> = ["Vote", "Ana, Ben", "{Int.max_value()}", "Ana 1,000"]
+  expect Chat(huge + ["peek"], 40)
+    .rows()
     .any(row => row.ends_with("0 to 9,223,372,036,854,774,807"))
-  expect reply_lines(huge + ["Ben {Int.max_value() - 1000}"], 40)
+  expect Chat(huge + ["Ben {Int.max_value() - 1000}"], 40)
+    .rows()
     .any(row => row.ends_with("█ 9,223,372,036,854,774,807"))
 }
 
@@ -233,12 +230,6 @@ fn Paper.expect_feast(self, said: Str) {
   expect said.contains("keep their lanes. {story}{@nods}── RIBBONS")
 }
 
-fn Session.reply_to(edit self, line: Str) -> Text {
-  var page = Page(80)
-  @hear(line, edit page)
-  unicode.words(page.lines.map(each => each.text()).join(" ")).join(" ")
-}
-
 type Turn = gives(Seat, FewPoints) | slips(Seat) | undoes | peeks | asks | helps | waits
 type Seat = Int where 0 <= it <= 6
 type StartingScores = List<FewPoints> where 2 <= it.size <= cousins.size
@@ -252,12 +243,9 @@ test "all that's said of who won, who led and when agrees with a contest kept on
   var paper = Paper { scores: opening.map(score => Int(score)), remaining }
   paper.note_lead()
   paper.note_nods()
-  var session = Session { stage: :setting_up(:needs_title) }
-  _ = session.reply_to("Vote")
-  _ = session.reply_to(
-    List.filled_by(opening.size, who => "{cousins[who]}: {opening[who]}").join(", ")
-  )
-  var said = session.reply_to("{remaining}"), known: List<Text?> = [none, none, none]
+  entrants = List.filled_by(opening.size, who => "{cousins[who]}: {opening[who]}")
+  var vote = Chat(["Vote", entrants.join(", "), "{remaining}"])
+  var said = vote.said(), known: List<Text?> = [none, none, none]
   var drafts = List<Paper>(), shown: List<List<Int>>? = none
 
   // The last points go one by one, so that every contest reaches its feast.
@@ -285,11 +273,11 @@ test "all that's said of who won, who led and when agrees with a contest kept on
           paper.note_nods()
         }
 
-        session.reply_to("{if who < opening.size { cousins[who][..] } else { "nobody" }} {points}")
+        vote.reply_to("{if who < opening.size { cousins[who][..] } else { "nobody" }} {points}")
       }
-      :slips(seat) => session.reply_to("{cousins[seat % opening.size]} 1, Zed 1")
+      :slips(seat) => vote.reply_to("{cousins[seat % opening.size]} 1, Zed 1")
       :undoes => {
-        undone = session.reply_to("undo")
+        undone = vote.reply_to("undo")
         is_allowed = drafts.last() is some(draft)
           and model.may_go_back(draft.finishes(), paper.finishes(), shown)
         expect undone.contains("Result {paper.results} has come out") == is_allowed
@@ -298,12 +286,12 @@ test "all that's said of who won, who led and when agrees with a contest kept on
       }
       :peeks => {
         if known[2] is none { shown = paper.finishes() }
-        session.reply_to("peek Ana 1")
+        vote.reply_to("peek Ana 1")
       }
-      :helps => session.reply_to("help")
-      :waits => session.reply_to("")
+      :helps => vote.reply_to("help")
+      :waits => vote.reply_to("")
       :asks => {
-        asked = session.reply_to("ask")
+        asked = vote.reply_to("ask")
         expect asked.count("Not yet.") == known.count(verdict => verdict is none)
         expect known.all(verdict => verdict is not some(text) or asked.contains(text))
         ""
@@ -311,12 +299,12 @@ test "all that's said of who won, who led and when agrees with a contest kept on
     }
   }
 
-  paper.expect_feast(session.reply_to("peek"))
+  paper.expect_feast(vote.reply_to("peek"))
 }
 
 test "a result that follows a peek on its line isn't passed over in silence" {
   line = each("peek Joe, Ana 3", "uncover Joe, Ana", "peek Ana: 3")
-  expect reply_in_vote([line]).contains("Nothing on that line was counted.")
+  expect Chat(small_vote + [line]).said().contains("Nothing on that line was counted.")
 }
 
 test "the charts say who is who, though the names only differ at their ends" {
@@ -324,7 +312,7 @@ test "the charts say who is who, though the names only differ at their ends" {
   motions = days.map(day => "Move the meeting to {day}").join(", ")
 
   // With one point out this shows the feast, and with nine the raw chart.
-  (chart, _) = reply(["When?", motions, each("1", "9"), "peek"]).cut_text("LEAD CHANGES")
+  (chart, _) = Chat(["When?", motions, each("1", "9"), "peek"]).said().cut_text("LEAD CHANGES")
   expect chart.contains("Thursday")
 }
 
@@ -365,33 +353,8 @@ test "whatever the names and the width, each bar can be traced to its owner" (
   }
 }
 
-fn reply_in_quiz(entrants: Str, rounds: Str, typed: [Str]) -> Text {
-  reply(["Quiz", entrants, rounds] + typed)
-}
-
-// Buries a quiz or a pot, to be given its lines one at a time.
-fn session_of(entrants: Str, remaining: Str) -> Session {
-  var session = Session { stage: :setting_up(:needs_title) }
-  for line in ["Quiz"[..], entrants, remaining] { _ = session.reply_to(line) }
-  session
-}
-
-// Returns the aunties who say when.
-fn nodding(said: Str) -> List<Auntie> {
-  Auntie.all.filter(auntie => said.contains("{auntie.title}: When!"))
-}
-
-// Returns the words beside the washes of `name` in a raw chart: the points, and then the places.
-fn Session.peek_at(edit self, name: Str) -> List<Text> {
-  var page = Page(80)
-  @hear("peek", edit page)
-  page.lines
-    .filter(line => line.runs.first()?.text == name)
-    .map(line => Text(line.runs[line.runs.size - 1].text.trim()))
-}
-
 test "a quiz is cooked round by round" {
-  var quiz = session_of("Ana, Ben", "3 rounds of 10")
+  var quiz = Chat(["Quiz", "Ana, Ben", "3 rounds of 10"])
   closing = quiz.reply_to("Ana 10, Ben 2")
   expect closing.contains("Round 2 of 3") and not closing.contains("missing")
   expect not quiz.reply_to("ask").contains("missing")
@@ -404,7 +367,7 @@ test "a quiz is cooked round by round" {
 }
 
 test "nobody nods while a rival could draw level, and then they nod in mid-round" {
-  var quiz = session_of("Ana, Ben", "3 rounds of 10")
+  var quiz = Chat(["Quiz", "Ana, Ben", "3 rounds of 10"])
   for line in ["Ana 10, Ben 2", "Ana 6", "Ben 4"] { expect nodding(quiz.reply_to(line)) == [] }
   said = quiz.reply_to("Ana 1")
   expect nodding(said) == [:mele, :losa] and said.contains("Sheets missing from round 3: Ben.")
@@ -412,7 +375,7 @@ test "nobody nods while a rival could draw level, and then they nod in mid-round
 }
 
 test "a score can be set while its place isn't" {
-  var quiz = session_of("Ana: 5, Ben: 8, Cy: 8", "1 round of 5")
+  var quiz = Chat(["Quiz", "Ana: 5, Ben: 8, Cy: 8", "1 round of 5"])
   _ = quiz.reply_to("Ben 0, Cy 0")
   expect quiz.peek_at("Ana") == ["5 to 10", "1st to 3rd"]
   expect quiz.peek_at(each("Ben", "Cy")) == ["set on 8", "1st to 2nd"]
@@ -421,21 +384,14 @@ test "a score can be set while its place isn't" {
 
 test "the top three of a quiz wait on a tie for third" {
   teams = "Ana: 20, Ben: 18, Cy: 17, Dee: 9"
-  said = reply_in_quiz(teams, "1 round of 10", ["Dee 7"])
+  said = Chat(["Quiz", teams, "1 round of 10", "Dee 7"]).said()
   expect nodding(said) == [:sina] and said.contains("The top three: Ana, Ben and Cy.")
-  expect nodding(reply_in_quiz(teams, "1 round of 10", ["Dee 8"])) == []
-  expect nodding(reply_in_quiz(teams, "1 round of 10", ["Dee 8", "Cy 1"])) == [:sina]
-}
-
-fn Session.expect_refused(edit self, line: Str, why: Str) {
-  before = copy self
-  said = @reply_to(line)
-  expect said.contains(why) and said.contains("Nothing on that line was counted.")
-  expect self == before
+  expect nodding(Chat(["Quiz", teams, "1 round of 10", "Dee 8"]).said()) == []
+  expect nodding(Chat(["Quiz", teams, "1 round of 10", "Dee 8", "Cy 1"]).said()) == [:sina]
 }
 
 test "a line with a bad sheet is refused whole, and the reply says why" {
-  var quiz = session_of("Ana, Ben, Table 7", "1 round of 5, 1 round of 20")
+  var quiz = Chat(["Quiz", "Ana, Ben, Table 7", "1 round of 5, 1 round of 20"])
   quiz.expect_refused("Ana 6", "limit is 5 points")
   expect quiz.reply_to("Ana 5").contains("missing from round 1: Ben and Table 7.")
   quiz.expect_refused("Ben 2, Ana 1", "A second sheet for Ana?")
@@ -453,8 +409,8 @@ test "a line with a bad sheet is refused whole, and the reply says why" {
 }
 
 test "a bad list of rounds is asked for again, and a huge one is cooked at once" {
-  expect reply(["Quiz", "Ana, Ben"]).contains("3 rounds of 10, 1 round of 20")
-  var quiz = session_of("Ana, Ben", "")
+  expect Chat(["Quiz", "Ana, Ben"]).said().contains("3 rounds of 10, 1 round of 20")
+  var quiz = Chat(["Quiz", "Ana, Ben", ""])
   for line in [
     "0 rounds of 10",
     "3 rounds of 0",
@@ -467,12 +423,13 @@ test "a bad list of rounds is asked for again, and a huge one is cooked at once"
 
   expect quiz.reply_to("1000000000 Round of 10").contains("Round 1 of 1000000000")
   expect quiz.peek_at(each("Ana", "Ben"))[0] == "0 to 10,000,000,000"
-  expect reply_in_quiz("Ana: 1, Ben", "1 round of {Int.max_value()}", [])
+  expect Chat(["Quiz", "Ana: 1, Ben", "1 round of {Int.max_value()}"])
+    .said()
     .contains("A smaller number. Old Auntie Losa: How many points remain")
 }
 
 test "help shows a quiz's forms, and nothing in a quiz speaks of a pot" {
-  var quiz = session_of("Ana, Ben, Cy", "1 round of 5, 2 rounds of 1")
+  var quiz = Chat(["Quiz", "Ana, Ben, Cy", "1 round of 5, 2 rounds of 1"])
   expect quiz.reply_to("help").contains("It's 1 round of 5, then 2 rounds of 1.")
   expect quiz.reply_to("help").contains("NAME 0 zero is a sheet too")
   for line in [
@@ -487,7 +444,7 @@ test "help shows a quiz's forms, and nothing in a quiz speaks of a pot" {
 }
 
 test "a quiz's feast is told by rounds" {
-  var quiz = session_of("Ana, Ben, Cy", "2 rounds of 10")
+  var quiz = Chat(["Quiz", "Ana, Ben, Cy", "2 rounds of 10"])
   for line in ["Ben 4", "Cy 5", "Ana 6", "peek Joe", "Cy 8", "peek Sue", "Ana 2"] {
     expect not quiz.reply_to(line).contains("F E A S T")
   }
@@ -501,7 +458,7 @@ test "a quiz's feast is told by rounds" {
 }
 
 test "a part-marked round counts as it stands, and the nods keep their dates when it closes" {
-  var quiz = session_of("Ana: 12, Ben: 10, Cy", "1 round of 5")
+  var quiz = Chat(["Quiz", "Ana: 12, Ben: 10, Cy", "1 round of 5"])
   expect nodding(quiz.reply_to("Ben 5")) == []
   early = quiz.reply_to("Ana 1")
   expect early.contains("▼ Ana led at the start. ▼ Ben took the lead from Ana during round 1.")
@@ -514,18 +471,13 @@ test "a part-marked round counts as it stands, and the nods keep their dates whe
 }
 
 test "in a quiz too, every line fits the width" (cast: Cast, width: AnyWidth, moves: List<Move>) {
-  var page = Page(width)
-  var session = Session.open(false, edit page)
   var lines: List<Text> = ["Quiz", cast.entrants, "0 rounds", "1 round of 2, 8 rounds of 1", "peek"]
   lines += moves.first_items(12).map(move => move.line()) + ["ask", "help"]
   for _ in 0..9 {
     lines += typed.entrants(cast.entrants).map(entrant => "{entrant.name}: 1")
   }
 
-  for line in lines + ["peek"] { session.hear(line, edit page) }
-
-  expect page.lines.any(line => line.text().contains(" R9"))
-  for line in page.lines { expect paint.width_of(line.text()) <= width }
+  expect_to_fit(lines + ["peek"], width, showing: " R9")
 }
 
 // A quiz as someone would keep it on paper. Each round that's been begun has a box for everyone.
@@ -581,12 +533,9 @@ type QuizOpening = List<FewPoints> where 2 <= it.size <= 4
 test "all that's said of a quiz agrees with one kept on paper" (opening: QuizOpening, seed: u64) {
   var rng = random.new(seed)
   var book = Markbook { opening: opening.map(score => Int(score)), limits: [2, 1, 1] }
-  var quiz = Session { stage: :setting_up(:needs_title) }
-  _ = quiz.reply_to("Quiz")
-  _ = quiz.reply_to(
-    List.filled_by(opening.size, who => "{cousins[who]}: {opening[who]}").join(", ")
-  )
-  var said = quiz.reply_to("1 round of 2, 2 rounds of 1"), nods = "", waiting = List<Int>()
+  entrants = List.filled_by(opening.size, who => "{cousins[who]}: {opening[who]}")
+  var quiz = Chat(["Quiz", entrants.join(", "), "1 round of 2, 2 rounds of 1"])
+  var said = quiz.said(), nods = "", waiting = List<Int>()
   var known = List<Auntie>()
   loop {
     // Each auntie speaks up just once, as soon as she can.
@@ -649,7 +598,7 @@ fn feast_of(rounds: [[FewPoints; 4]], seed: u64) -> List<Text> {
     }
   }
 
-  reply_lines(lines.map(line => line[..]) + ["peek"], 80).filter(row => not row.contains(" knew "))
+  Chat(lines + ["peek"]).rows().filter(row => not row.contains(" knew "))
 }
 
 type Rounds = List<[FewPoints; 4]> where 1 <= it.size <= 12
@@ -663,19 +612,21 @@ test "the order of marking makes no difference to the feast, apart from the nods
 }
 
 test "an undo takes back the latest result, and frees its number" {
-  var vote = session_of("Ana, Ben, Cy, Dee", "20")
+  var vote = Chat(["Vote", "Ana, Ben, Cy, Dee", "20"])
   for line in ["Ana 3", "Ben 5"] { _ = vote.reply_to(line) }
   said = vote.reply_to("undo")
   expect said.contains("Result 2 has come out: Ben +5.") and said.contains("▄ 17 points still out")
   expect vote.reply_to("Cy 5").contains("Result 2 goes in: Cy +5.")
-  expect vote.ranges() == ["3 to 15", "0 to 12", "5 to 17", "0 to 12"]
+  expect ranges(edit vote) == ["3 to 15", "0 to 12", "5 to 17", "0 to 12"]
 }
 
-// Returns the points that a peek shows for each of the first four cousins.
-fn Session.ranges(edit self) -> List<Text> { cousins[..4].map(name => @peek_at(name)[0]) }
+// Returns the points that a peek shows for each of the usual four.
+fn ranges(edit vote: Chat) -> List<Text> {
+  ["Ana", "Ben", "Cy", "Dee"].map(name => vote.peek_at(name)[0])
+}
 
 test "an undo passes over all that isn't a result, and stops at the starting scores" {
-  var vote = session_of("Ana: 4, Ben, Cy, Dee", "10")
+  var vote = Chat(["Vote", "Ana: 4, Ben, Cy, Dee", "10"])
   for line in ["Ben", "Cy 2, nobody 1", "Zed 3", "", "ask"] { _ = vote.reply_to(line) }
   expect vote.reply_to("help").contains("undo take a result back")
   second = vote.reply_to("UNDO")
@@ -684,11 +635,11 @@ test "an undo passes over all that isn't a result, and stops at the starting sco
   first = vote.reply_to("undo")
   expect first.contains("Result 1 has come out: Ben +1.") and first.contains(" 10 points still out")
   vote.expect_refused("undo", "Auntie Sina: There's no result to take back")
-  expect vote.ranges() == ["4 to 14", "0 to 10", "0 to 10", "0 to 10"]
+  expect ranges(edit vote) == ["4 to 14", "0 to 10", "0 to 10", "0 to 10"]
 }
 
 test "an undo opens the round that its sheets closed" {
-  var quiz = session_of("Ana, Ben, Cy, Dee", "2 rounds of 10")
+  var quiz = Chat(["Quiz", "Ana, Ben, Cy, Dee", "2 rounds of 10"])
   _ = quiz.reply_to("Ana 7, Ben 5")
   expect quiz.reply_to("Cy 6, Dee 1").contains("Round 2 of 2")
   said = quiz.reply_to("undo")
@@ -699,7 +650,7 @@ test "an undo opens the round that its sheets closed" {
 }
 
 test "undone sheets leave no trace in a quiz's feast" {
-  var quiz = session_of("Ana, Ben", "2 rounds of 10")
+  var quiz = Chat(["Quiz", "Ana, Ben", "2 rounds of 10"])
   for line in ["Ana 2, Ben 8", "undo", "Ana 8, Ben 2"] {
     said = quiz.reply_to(line)
     expect nodding(said) == [] and not said.contains("F E A S T") and not said.contains("missing")
@@ -711,14 +662,16 @@ test "undone sheets leave no trace in a quiz's feast" {
 }
 
 test "an undone result leaves no trace in a pot's feast" {
-  typed: List<Str> = ["Vote", "Ana, Ben", "9", "Ben 2", "undo", "Ana 2", "Ana 4"]
-  expect reply_lines(typed, 80) == reply_lines(["Vote", "Ana, Ben", "9", "Ana 2", "Ana 4"], 80)
-  expect reply(typed).contains("lanes. ▼ Ana led after result 1. Auntie")
+  lines: List<Text> = ["Vote", "Ana, Ben", "9", "Ben 2", "undo", "Ana 2", "Ana 4"]
+  expect Chat(lines).rows() == Chat(["Vote", "Ana, Ben", "9", "Ana 2", "Ana 4"]).rows()
+  expect Chat(lines).said().contains("lanes. ▼ Ana led after result 1. Auntie")
 }
 
 test "undo is no name, and takes nothing after it" {
-  expect reply(["Vote", each("Ana, Undo", "Ana, Undo Button")]).contains("already means something")
-  var vote = session_of("Ana, Undone", "9")
+  expect Chat(["Vote", each("Ana, Undo", "Ana, Undo Button")])
+    .said()
+    .contains("already means something")
+  var vote = Chat(["Vote", "Ana, Undone", "9"])
   _ = vote.reply_to("Ana 2")
   vote.expect_refused(each("undo 2", "undo, Ana 1"), "Just undo")
   said = vote.reply_to("Undone 1")
@@ -726,22 +679,23 @@ test "undo is no name, and takes nothing after it" {
 }
 
 test "before the contest is buried, undo is only an answer" {
-  expect reply(["undo", "Ana, Ben", "9"]).contains("undo goes onto the hot stones.")
-  expect reply(["Vote", "Ana, Ben", "undo", "9"])
+  expect Chat(["undo", "Ana, Ben", "9"]).said().contains("undo goes onto the hot stones.")
+  expect Chat(["Vote", "Ana, Ben", "undo", "9"])
+    .said()
     .contains(`In the oven, 2 in all: "Ana" and "Ben".`)
 }
 
 test "an undo stops the made-up contest, unless it's refused" {
-  said = reply(["demo", "", "undo"])
+  said = Chat(["demo", "", "undo"]).said()
   expect said.contains("Result 1 has come out: Uncles +5,")
     and said.contains(" 70 points still out")
-  expect said.contains("you're cooking now?") and reply(["demo", "", "undo", ""]) == ""
-  expect reply(["demo", each("undo", "undo 2"), ""]).contains("Round 1")
-  expect reply(["demo", "", "", "undo", ""]).contains("Result 2 goes in")
+  expect said.contains("you're cooking now?") and Chat(["demo", "", "undo", ""]).said() == ""
+  expect Chat(["demo", each("undo", "undo 2"), ""]).said().contains("Round 1")
+  expect Chat(["demo", "", "", "undo", ""]).said().contains("Result 2 goes in")
 }
 
 test "an undo takes back no nod and widens no wash, and an auntie says why" {
-  var vote = session_of("Ana, Ben, Cy, Dee", "20")
+  var vote = Chat(["Vote", "Ana, Ben, Cy, Dee", "20"])
   expect nodding(vote.reply_to("Ana 11")) == [:mele]
   _ = vote.reply_to("Ben 2")
   expect nodding(vote.reply_to("undo")) == []
@@ -751,7 +705,7 @@ test "an undo takes back no nod and widens no wash, and an auntie says why" {
 }
 
 test "a result from after the feast can be undone, even after another look" {
-  var vote = session_of("Ana, Ben", "10")
+  var vote = Chat(["Vote", "Ana, Ben", "10"])
   for line in ["Ana 7", "Ben 2", "peek"] { _ = vote.reply_to(line) }
   said = vote.reply_to("undo")
   expect said.contains("Result 2 has come out: Ben +2. ── BARS")
@@ -783,22 +737,23 @@ fn Session.oven(self) -> Oven {
 test "whatever is undone, no nod or seen wash goes back, and it's as if it was never typed" (
   keystrokes: Keystrokes,
 ) {
-  start = session_of("Ana: 9, Ben: 3, Cy, Dee", each("12", "30", "1 round of 5, 1 round of 3"))
-  var session = copy start, kept = List<Text>(), seen = session.oven().tally
+  start =
+    Chat(["Contest", "Ana: 9, Ben: 3, Cy, Dee", each("12", "30", "1 round of 5, 1 round of 3")])
+  var chat = copy start, kept = List<Text>(), seen = start.session.oven().tally
   for line in keystrokes.flat_map(keystroke => keystroke.lines()) {
-    before = copy session
-    said = session.reply_to(line)
+    before = copy chat.session
+    said = chat.reply_to(line)
     if said.contains("goes in") or said.contains("RAW") {
       kept.push(line)
     } else if said.contains("has come out") {
       _ = kept.remove(kept.find_last_where(each => each != "peek") else panic("it was typed"))
     } else {
-      expect session == before
+      expect chat.session == before
     }
 
-    now = session.oven().tally
+    now = chat.session.oven().tally
     expect before.oven().nods
-      .all(nod => session.oven().has_nod(nod.question) and now.is_settled(nod.question))
+      .all(nod => chat.session.oven().has_nod(nod.question) and now.is_settled(nod.question))
     for who, score in now.scores {
       expect score >= seen.scores[who] and now.bests()[who] <= seen.bests()[who]
     }
@@ -808,7 +763,7 @@ test "whatever is undone, no nod or seen wash goes back, and it's as if it was n
 
   var clean = copy start
   for line in kept { _ = clean.reply_to(line) }
-  expect session == clean
+  expect chat.session == clean.session
 }
 
 test "the roster shows that a comma has split a name in two" {
@@ -816,8 +771,8 @@ test "the roster shows that a comma has split a name in two" {
     ("Earth, Wind & Fire, Abba", `In the oven, 3 in all: "Earth", "Wind & Fire" and "Abba".`),
     ("Earth Wind & Fire, Abba", `In the oven, 2 in all: "Earth Wind & Fire" and "Abba".`),
   )
-  expect reply(["Bands", entrants, "5"]).contains(roster)
-  expect reply(["Bands", entrants, "5", "help"]).contains(roster)
+  expect Chat(["Bands", entrants, "5"]).said().contains(roster)
+  expect Chat(["Bands", entrants, "5", "help"]).said().contains(roster)
 }
 
 // These words look like the roster's own.
@@ -837,8 +792,8 @@ test "whatever the names, the roster says how many there are and where each ends
   })
 
   entrants = List.filled_by(names.size, who => "{names[who]}: {lineup[who].1}").join(", ")
-  buried = ["Vote", entrants, each("20", "2 rounds of 10")]
-  for said in [reply(buried), reply(buried + ["help"])] {
+  buried: List<Text> = ["Vote", entrants, each("20", "2 rounds of 10")]
+  for said in [Chat(buried).said(), Chat(buried + ["help"]).said()] {
     (_, roster) = said.cut_text("In the oven, {names.size} in all: ")
     parts = (roster else "").split('"').list()
     expect parts.size == 2 * names.size + 1
@@ -850,17 +805,17 @@ test "whatever the names, the roster says how many there are and where each ends
 }
 
 test "a name can't start with nobody, and another is suggested" {
-  expect reply(["Vote", "Nobody Knows, Ana"]).contains("Try Team Nobody Knows.")
-  expect reply(["Vote", "Ana, NOBODY'S FOOLS"]).contains("Try Team NOBODY'S FOOLS.")
-  var vote = session_of("Team Nobody Knows, Ana", "20")
+  expect Chat(["Vote", "Nobody Knows, Ana"]).said().contains("Try Team Nobody Knows.")
+  expect Chat(["Vote", "Ana, NOBODY'S FOOLS"]).said().contains("Try Team NOBODY'S FOOLS.")
+  var vote = Chat(["Vote", "Team Nobody Knows, Ana", "20"])
   expect vote.reply_to("Team 4").contains("Result 1 goes in: Team Nobody Knows +4.")
   expect vote.reply_to("nobody 2").contains(" 14 points still out")
 }
 
 test "a peek by a number is refused, as it may be someone's points" {
-  var vote = session_of("Peeky Blinders, Ana, Ben, Cy", "20")
+  var vote = Chat(["Vote", "Peeky Blinders, Ana, Ben, Cy", "20"])
   _ = vote.reply_to("Ana 3")
-  expect not reply_in_vote(["Peek 7"]).contains("RAW")
+  expect not Chat(small_vote + ["Peek 7"]).said().contains("RAW")
   vote.expect_refused("Peek 7", "a peek, or somebody's points?")
   undone = vote.reply_to("undo")
   expect undone.contains("Result 1 has come out") and undone.contains(" 20 points still out")
@@ -872,29 +827,29 @@ test "a peek by a number is refused, as it may be someone's points" {
 
 test "a pasted name is the name that it shows" {
   repeat = each("Ana, Ana\u{200b}, Ben", "Ana, A\u{ad}na, Ben")
-  expect reply(["Vote", repeat]).contains("Two called")
-  var vote = session_of("Ana\u{200b}, Ben", "20")
+  expect Chat(["Vote", repeat]).said().contains("Two called")
+  var vote = Chat(["Vote", "Ana\u{200b}, Ben", "20"])
   expect vote.reply_to("Ana").contains("Result 1 goes in: Ana\u{200b} +1.")
   said = vote.reply_to("B\u{200b}en 2")
   expect said.contains("Result 2 goes in: Ben +2.") and said.contains(" 17 points still out")
 }
 
 test "a quiz that's settled from the start is served at its burial" {
-  buried = ["Quiz", "Ana: 30, Ben", "2 rounds of 5"]
+  buried: List<Text> = ["Quiz", "Ana: 30, Ben", "2 rounds of 5"]
   note = "Round 1 of 2 is open, but no sheet can change anyone's place."
-  served = reply(buried)
+  served = Chat(buried).said()
   expect served.contains("F E A S T") and served.contains("2nd Ben 0 {note}")
   for auntie in Auntie.all {
     expect served.contains("knew {auntie.subject()} at the start.")
   }
 
-  later = reply(buried + ["Ana 1"])
+  later = Chat(buried + ["Ana 1"]).said()
   expect later.contains("█ 31 2nd Ben 0 {note}") and later.count("── ") == 2
   expect later.contains("── BARS") and not later.contains("F E A S T")
 }
 
 test "each peek gets new objections, and is runny until somebody has nodded" {
-  var vote = session_of("Ana, Ben, Cy, Dee", "10")
+  var vote = Chat(["Vote", "Ana, Ben, Cy, Dee", "10"])
   first = vote.reply_to("peek")
   expect first.starts_with("Auntie Mele: You there! Put that leaf down.")
   second = vote.reply_to("peek Joe")
@@ -908,7 +863,7 @@ test "each peek gets new objections, and is runny until somebody has nodded" {
 }
 
 test "after the feast, uncover serves it again, unless a number follows" {
-  var vote = session_of("Ana, Ben", "10")
+  var vote = Chat(["Vote", "Ana, Ben", "10"])
   expect vote.reply_to("Ana 7").contains("F E A S T")
   vote.expect_refused("uncover 7", "a peek, or somebody's points?")
   expect not vote.reply_to("uncover 7").contains("█")
@@ -917,7 +872,7 @@ test "after the feast, uncover serves it again, unless a number follows" {
 }
 
 test "a short name may leave off a numeral that's written in letters" {
-  var vote = session_of("Rounders, Henry VIII, Table 七", "30")
+  var vote = Chat(["Vote", "Rounders, Henry VIII, Table 七", "30"])
   expect vote.reply_to("Round 2").contains("goes in: Rounders +2.")
   expect vote.reply_to("Henry 8").contains("goes in: Henry VIII +8.")
   said = vote.reply_to("Table 7")
@@ -925,23 +880,25 @@ test "a short name may leave off a numeral that's written in letters" {
 }
 
 test "case follows Unicode's default rules, and a direction mark is grit" {
-  expect reply(["Vote", "Işık, IŞIK", "9"]).contains("In the oven, 2 in all:")
-  var vote = session_of("Işık, IŞIK", "9")
+  expect Chat(["Vote", "Işık, IŞIK", "9"]).said().contains("In the oven, 2 in all:")
+  var vote = Chat(["Vote", "Işık, IŞIK", "9"])
   vote.expect_refused("Işık\u{200e} 2", "There's grit in that line.")
   said = vote.reply_to("IŞIK 2")
   expect said.contains("Result 1 goes in: IŞIK +2.") and said.contains(" 7 points still out")
 }
 
 test "in an opening answer, only names are read without the characters that show nothing" {
-  expect reply(["{each("quit", "help", "demo")}\u{200b}"]).contains("Who's in it?")
-  expect reply(["Vote", "Ana: 1,200\u{200b}, Ben", "9"])
+  expect Chat(["{each("quit", "help", "demo")}\u{200b}"]).said().contains("Who's in it?")
+  expect Chat(["Vote", "Ana: 1,200\u{200b}, Ben", "9"])
+    .said()
     .contains("3 in all: \"Ana\" (from 1), \"200\u{200b}\" and \"Ben\".")
 }
 
 test "the third question is asked again only after a list of rounds, even one with grit in it" {
   question = "How many points remain"
-  expect reply(["Quiz", "Ana, Ben", "2 ROUNDS of 5\u{1b}"])
+  expect Chat(["Quiz", "Ana, Ben", "2 ROUNDS of 5\u{1b}"])
+    .said()
     .contains("Plain text only, love. Old Auntie Losa: {question}")
-  expect not reply(["Quiz", "Ana, Ben", each("lots", "9\u{1b}")]).contains(question)
-  expect not reply(["Quiz", "Rounders"]).contains(question)
+  expect not Chat(["Quiz", "Ana, Ben", each("lots", "9\u{1b}")]).said().contains(question)
+  expect not Chat(["Quiz", "Rounders"]).said().contains(question)
 }
