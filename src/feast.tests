@@ -1,4 +1,4 @@
-import ./samples { oven_of }
+import ./samples { AnyWidth, oven_of }
 
 fn rows(lines: [Line]) -> List<Text> { lines.map(line => line.text()) }
 
@@ -38,8 +38,6 @@ test "a thumbprint says which result it came after, even in the millions" {
   print = Card { picture: ["@"], dye: paint.earth, caption: [caption] }
   expect rows(cards(List.filled(4, print), 80)).join(" ").count("1100000") == 4
 }
-
-type AnyWidth = Int where 40 <= it <= 130
 
 test "a card shows every word of its caption whole" (numbers: List<u32>, width: AnyWidth) {
   captions =

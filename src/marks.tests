@@ -1,4 +1,4 @@
-import ./samples { quiz_of }
+import ./samples { AnyWidth, quiz_of }
 
 fn rows(oven: Oven, width: Width) -> List<Text> {
   :quiz(quiz) = oven.tally.remaining else panic("it's a quiz")
@@ -22,8 +22,6 @@ test "a name that's cut is given in full, and a number is never cut" {
   expect drawn.count(row => row == "The Se…[1]  {most.with_commas()}") == 2
   expect drawn.last() == "[1] The Second Cousins"
 }
-
-type AnyWidth = Int where 40 <= it <= 130
 
 test "a table that's too wide goes on in blocks, with no round left out" (
   sheets: List<(u8, u32)>,

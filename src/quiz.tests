@@ -1,9 +1,9 @@
-fn quiz_of(schedule: [(Positive, Positive)], contestants: Size) -> Quiz? {
+fn unmarked_quiz(schedule: [(Positive, Positive)], contestants: Size) -> Quiz? {
   Quiz.new(schedule.map(((rounds, limit)) => Stretch { rounds, limit }), contestants)
 }
 
 // Three contestants play two rounds of 5, and then one of 20.
-fn short_quiz() -> Quiz { quiz_of([(2, 5), (1, 20)], 3) else panic("it's small") }
+fn short_quiz() -> Quiz { unmarked_quiz([(2, 5), (1, 20)], 3) else panic("it's small") }
 
 fn sheet(who: Size?, points: Points) -> Award { Award { to: who, points } }
 
@@ -42,10 +42,10 @@ test "a line with a bad sheet marks nothing" {
 
 test "the rounds may be worth as much as a score can hold, and no more" {
   most = Int.max_value()
-  expect quiz_of([(most, 1)], 2)?.rounds() == most
-  expect quiz_of([(1, most - 1), (1, 1)], 2)?.rooms == [most, most]
-  expect quiz_of([(2, most)], 2) is none
-  expect quiz_of([(1, most), (1, 1)], 2) is none
+  expect unmarked_quiz([(most, 1)], 2)?.rounds() == most
+  expect unmarked_quiz([(1, most - 1), (1, 1)], 2)?.rooms == [most, most]
+  expect unmarked_quiz([(2, most)], 2) is none
+  expect unmarked_quiz([(1, most), (1, 1)], 2) is none
 }
 
 test "unmarking each line in turn reopens its round, at that round's own limit" {

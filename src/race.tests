@@ -1,4 +1,4 @@
-import ./samples { Move, oven_of, quiz_of }
+import ./samples { AnyWidth, Move, oven_of, quiz_of }
 import ./tally { Award }
 
 fn rows(oven: Oven) -> List<Text> { draw(oven, 40).map(line => line.text()) }
@@ -75,8 +75,6 @@ test "each number on the axis is whole, stands apart, and is under its own stop"
     expect left < track.column_of(results) <= left + label.size
   }
 }
-
-type AnyWidth = Int where 40 <= it <= 130
 
 test "a ribbon says its owner's whole name, or shows that it's been cut" (
   width: AnyWidth,

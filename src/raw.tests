@@ -1,14 +1,30 @@
 import ./model { FewPoints }
-import ./samples { Move, oven_of, pot_of, quiz_of }
+import ./samples { AnyWidth, Move, oven_of, pot_of, quiz_of }
 import ./tally { Award }
 import ./typed
 
-// Returns the bars of the contestant called `name`: first the points, and then the places.
-fn bars(oven: Oven, name: Str, width: Width) -> List<List<Char>> {
+// One row of a printed chart: the cells of its bar, and the words beside them.
+data Row { cells: List<Char>, note: Text }
+
+// A printed chart, with its rows in the order that the contestants were entered.
+data Chart { points: List<Row> = [], places: List<Row> = [] }
+
+fn read_chart(oven: Oven, width: Width) -> Chart {
   layout = Layout(oven, width)
-  rows = draw(oven, width).map(line => line.text()).filter(row => row.starts_with("{name} "))
-  expect rows.size == 2
-  rows.map(row => copy row.char_list()[layout.left..layout.left + layout.columns])
+  lines = draw(oven, width).map(line => line.text())
+  var chart = Chart {}
+  for name in oven.names {
+    rows = lines.filter(line => line.starts_with("{name} ")).map(line => Row {
+      cells: copy line.char_list()[layout.left..layout.left + layout.columns],
+      note: line.char_list()[layout.left + layout.columns + 1..].map(char => "{char}").join(""),
+    })
+
+    expect rows.size == 2
+    chart.points.push(rows[0])
+    chart.places.push(rows[1])
+  }
+
+  chart
 }
 
 test "a half-cooked chart" {
@@ -43,9 +59,11 @@ test "the drawn washes cover every finish, and only narrow" (
 
     finishes = model.finishes(oven.tally.scores.map(score => Int(score)), pot_of(oven))
     ceiling = 6 + remaining + 1
-    for who, name in oven.names {
-      [points, places] = bars(oven, name, width) else panic("there are two")
-      [old_points, old_places] = bars(before, name, width) else panic("there are two")
+    chart = read_chart(oven, width)
+    old_chart = read_chart(before, width)
+    for who in 0..oven.names.size {
+      (points, places) = (chart.points[who].cells, chart.places[who].cells)
+      (old_points, old_places) = (old_chart.points[who].cells, old_chart.places[who].cells)
       for column in 0..points.size {
         expect points[column] is not ('░' | '▒') or old_points[column] is '░' | '▒'
         expect places[column] == ' ' or old_places[column] != ' '
@@ -62,30 +80,6 @@ test "the drawn washes cover every finish, and only narrow" (
       }
     }
   }
-}
-
-// One row of a printed chart: the cells of its bar, and the words beside them.
-data Row { cells: List<Char>, note: Text }
-
-// A printed chart, with its rows in the order that the contestants were entered.
-data Chart { points: List<Row> = [], places: List<Row> = [] }
-
-fn read_chart(oven: Oven, width: Width) -> Chart {
-  layout = Layout(oven, width)
-  lines = draw(oven, width).map(line => line.text())
-  var chart = Chart {}
-  for name in oven.names {
-    rows = lines.filter(line => line.starts_with("{name} ")).map(line => Row {
-      cells: copy line.char_list()[layout.left..layout.left + layout.columns],
-      note: line.char_list()[layout.left + layout.columns + 1..].map(char => "{char}").join(""),
-    })
-
-    expect rows.size == 2
-    chart.points.push(rows[0])
-    chart.places.push(rows[1])
-  }
-
-  chart
 }
 
 // The names are as long as a chart 40 wide can show, to leave it few columns.
@@ -167,7 +161,6 @@ fn expect_finishes(chart: Chart, oven: Oven, finishes: [List<Int>], ceiling: Int
 }
 
 type Cast = List<FewPoints> where 2 <= it.size <= 6
-type AnyWidth = Int where 40 <= it <= 130
 type Results = List<(u8, FewPoints)> where it.size <= 3
 
 // Draws a chart before each result and after the last, for as long as any points remain.

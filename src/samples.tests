@@ -35,6 +35,8 @@ fn cook(entrants: Str, remaining: Remaining, lines: [Str]) -> Oven {
   oven
 }
 
+pub type AnyWidth = Int where 40 <= it <= 130
+
 // One move of a generated contest between A, B, C, D and E. The last seat is nobody's.
 pub type Move = score(Seat, Gain) | peek
 type Seat = Int where 0 <= it <= 5

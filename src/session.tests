@@ -5,7 +5,7 @@ import ./feast
 import ./model { FewPoints }
 import ./paint { Width }
 import ./raw
-import ./samples { Move }
+import ./samples { AnyWidth, Move }
 import ./words
 
 test "three questions set up a contest" {
@@ -106,8 +106,6 @@ table Cast | entrants: Str {
   wide     | "A, B, C, D, E, 芋芋芋芋芋芋芋芋芋芋芋芋芋芋芋芋芋芋芋芋芋芋芋芋芋芋: 1, 🥥👩‍👩‍👧 e\u{301}: 1,000"
 }
 
-type AnyWidth = Int where 40 <= it <= 130
-
 // Expects all that's printed for these lines to fit the width, and some row to show that text.
 fn expect_to_fit(lines: [Text], width: Width, showing: Str) {
   var chat = Chat([], width)
@@ -148,25 +146,33 @@ data Paper {
   scores: List<Int>,
   remaining: Int,
   results: Int = 0,
-  holder: Int? = none,
-  story: Text = "",
+  steps: List<Step> = [],
   nods: Text = "",
 }
 
 const cousins: List<Text> = ["Ana", "Ben", "Cy", "Dee", "Eti", "Fa"]
 
-// Notes a lead change, if someone new is in front alone.
-fn Paper.note_lead(edit self) {
-  places = model.places(@scores)
-  leader = places.find(1) else panic("someone is first")
-  if places.count(place => place == 1) > 1 or @holder == leader { return }
-  deed = if @holder is some(who) { "took the lead from {cousins[who]}" } else { "led" }
-  @story.add("▼ {cousins[leader]} {deed} {@moment()}. ")
-  @holder = leader
+// The scores at the end of a result or a round, and how that moment is dated.
+data Step { scores: List<Int>, date: Text }
+
+// Tells of each time that someone new was in front alone.
+fn story_of(steps: [Step]) -> Text {
+  var story = "", holder: Int? = none
+  for step in steps {
+    places = model.places(step.scores)
+    leader = places.find(1) else panic("someone is first")
+    if places.count(place => place == 1) > 1 or holder == leader { continue }
+    deed = if holder is some(who) { "took the lead from {cousins[who]}" } else { "led" }
+    story.add("▼ {cousins[leader]} {deed} {step.date}. ")
+    holder = leader
+  }
+
+  if story.is_empty() { "Nobody was ever in front alone. " } else { story }
 }
 
-// Notes a nod for each question that has just been settled.
-fn Paper.note_nods(edit self) {
+// Notes the scores as they stand, and a nod for each question that has just been settled.
+fn Paper.note_step(edit self) {
+  @steps.push(Step { scores: @scores, date: @moment() })
   knew = [
     "Auntie Mele knew the winner",
     "Auntie Sina knew the top three",
@@ -226,8 +232,7 @@ fn Paper.expect_feast(self, said: Str) {
     expect said.count("( {words.ordinal(place)} )") == rosettes
   }
 
-  story = if @story.is_empty() { "Nobody was ever in front alone. " } else { @story[..] }
-  expect said.contains("keep their lanes. {story}{@nods}── RIBBONS")
+  expect said.contains("keep their lanes. {story_of(@steps)}{@nods}── RIBBONS")
 }
 
 type Turn = gives(Seat, FewPoints) | slips(Seat) | undoes | peeks | asks | helps | waits
@@ -241,8 +246,7 @@ test "all that's said of who won, who led and when agrees with a contest kept on
   turns: Turns,
 ) {
   var paper = Paper { scores: opening.map(score => Int(score)), remaining }
-  paper.note_lead()
-  paper.note_nods()
+  paper.note_step()
   entrants = List.filled_by(opening.size, who => "{cousins[who]}: {opening[who]}")
   var vote = Chat(["Vote", entrants.join(", "), "{remaining}"])
   var said = vote.said(), known: List<Text?> = [none, none, none]
@@ -269,8 +273,7 @@ test "all that's said of who won, who led and when agrees with a contest kept on
           if who < opening.size { paper.scores[who] += points }
           paper.remaining -= points
           paper.results += 1
-          paper.note_lead()
-          paper.note_nods()
+          paper.note_step()
         }
 
         vote.reply_to("{if who < opening.size { cousins[who][..] } else { "nobody" }} {points}")
@@ -502,18 +505,8 @@ fn Markbook.finishes(self) -> List<List<Int>> {
   model.quiz_finishes(@scores(@rounds.size), unmarked)
 }
 
-fn Markbook.story(self) -> Text {
-  var story = "", holder: Int? = none
-  for round in 0..=@rounds.size {
-    places = model.places(@scores(round))
-    leader = places.find(1) else panic("someone is first")
-    if places.count(place => place == 1) > 1 or holder == leader { continue }
-    deed = if holder is some(who) { "took the lead from {cousins[who]}" } else { "led" }
-    story.add("▼ {cousins[leader]} {deed} {@date(round)}. ")
-    holder = leader
-  }
-
-  if story.is_empty() { "Nobody was ever in front alone. " } else { story }
+fn Markbook.steps(self) -> List<Step> {
+  List.filled_by(@rounds.size + 1, round => Step { scores: @scores(round), date: @date(round) })
 }
 
 fn Markbook.score_table(self) -> Text {
@@ -553,7 +546,7 @@ test "all that's said of a quiz agrees with one kept on paper" (opening: QuizOpe
     if known.has(:losa) {
       served = quiz.reply_to("peek")
       expect served.contains("Total {book.score_table()} ── LEAD")
-      expect served.contains("keep their lanes. {book.story()}{nods}── RIBBONS")
+      expect served.contains("keep their lanes. {story_of(book.steps())}{nods}── RIBBONS")
     }
 
     if waiting.is_empty() {
