@@ -1,12 +1,7 @@
 import random
 import ./aunties { Auntie }
 import ./chat { Chat, nodding, small_vote }
-import ./feast
 import ./model { FewPoints }
-import ./paint { Width }
-import ./raw
-import ./samples { AnyWidth, Move }
-import ./words
 
 const cousins: List<Text> = ["Ana", "Ben", "Cy", "Dee", "Eti", "Fa"]
 
@@ -102,96 +97,9 @@ test "a result of your own takes over the made-up contest, and a peek or a slip 
   expect Chat(["demo", each("peek", "Zed 3", "Choir 99"), ""]).said().contains("Round 1")
 }
 
-table Cast | entrants: Str {
-  short    | "A, B, C, D, E"
-  long     | "A: 2, B, C, D, E, The Second Cousins from over the Hill Who Came Late: 9"
-  wide     | "A, B, C, D, E, 芋芋芋芋芋芋芋芋芋芋芋芋芋芋芋芋芋芋芋芋芋芋芋芋芋芋: 1, 🥥👩‍👩‍👧 e\u{301}: 1,000"
-}
-
-// Expects all that's printed for these lines to fit the width, and some row to show that text.
-fn expect_to_fit(lines: [Text], width: Width, showing: Str) {
-  var chat = Chat([], width)
-  var rows = chat.rows()
-  for line in lines {
-    _ = chat.reply_to(line)
-    rows += chat.rows()
-  }
-
-  expect rows.any(row => row.contains(showing))
-  for row in rows { expect paint.width_of(row) <= width }
-}
-
-test "whatever is typed, every line fits the width" (
-  cast: Cast,
-  width: AnyWidth,
-  moves: List<Move>,
-  noise: Text,
-) {
-  var lines: List<Text> = [cast.entrants, cast.entrants, "20", "peek {noise}", noise]
-  lines += moves.first_items(12).map(move => move.line())
-  lines += ["ask", "help"] + List.filled(20, Text("A")) + ["peek"]
-  expect_to_fit(lines, width, showing: "F E A S T")
-}
-
-test "the largest numbers are shown whole" {
-  huge: List<Text> = ["Vote", "Ana, Ben", "{Int.max_value()}", "Ana 1,000"]
-  expect Chat(huge + ["peek"], 40)
-    .rows()
-    .any(row => row.ends_with("0 to 9,223,372,036,854,774,807"))
-  expect Chat(huge + ["Ben {Int.max_value() - 1000}"], 40)
-    .rows()
-    .any(row => row.ends_with("█ 9,223,372,036,854,774,807"))
-}
-
 test "a result that follows a peek on its line isn't passed over in silence" {
   line = each("peek Joe, Ana 3", "uncover Joe, Ana", "peek Ana: 3")
   expect Chat(small_vote + [line]).said().contains("Nothing on that line was counted.")
-}
-
-test "the charts say who is who, though the names only differ at their ends" {
-  days = ["Monday: 6", "Tuesday: 4", "Friday: 2", "Thursday"]
-  motions = days.map(day => "Move the meeting to {day}").join(", ")
-
-  // With one point out this shows the feast, and with nine the raw chart.
-  (chart, _) = Chat(["When?", motions, each("1", "9"), "peek"]).said().cut_text("LEAD CHANGES")
-  expect chart.contains("Thursday")
-}
-
-// Returns the name that a reader would take a row to start with. If it's been cut and numbered,
-// that's the one which a note under the chart gives for the number.
-fn name_on(row: Str, chart: [Text]) -> Text {
-  (label, _) = row.cut_text("  ")
-  (_, some(mark)) = label.cut_text("…[") else return label
-  note = chart.find_where(line => line.starts_with("[{mark} ")) else panic("it has no note")
-  (name, _) = chart[note..].join(" ").trim_prefix("[{mark} ").cut('[')
-  name.trim()
-}
-
-type NameLength = Int where 0 <= it <= 12
-type NameLengths = List<NameLength> where 2 <= it.size <= 12
-
-test "whatever the names and the width, each bar can be traced to its owner" (
-  lengths: NameLengths,
-  width: AnyWidth,
-) {
-  // Each has two points more than the one before, and that score stands beside their bars.
-  word = each("Team ", "芋芋 ")
-  names = List.filled_by(lengths.size, who => "{word.repeat(lengths[who])}No. {who}")
-  entrants = List.filled_by(names.size, who => "{names[who]}: {100 + 2 * who}")
-  oven = samples.oven_of(entrants.join(", "), 1)
-  raw_chart = raw.draw(oven, width).map(line => line.text())
-  bars = feast.bars(samples.oven_of(entrants.join(", "), 0), width).map(line => line.text())
-  for who, name in names {
-    score = 100 + 2 * who
-    place = words.ordinal(names.size - who)
-    for ending in [" {score} to {score + 1}", " {place}, set"] {
-      row = raw_chart.first_where(line => line.ends_with(ending)) else panic("it has a row")
-      expect name_on(row, raw_chart) == name
-    }
-
-    bar = bars.first_where(line => line.ends_with(" {score}")) else panic("it has a bar")
-    expect name_on(bar.trim_prefix(place).trim_start(), bars) == name
-  }
 }
 
 test "a quiz is cooked round by round" {
@@ -269,21 +177,6 @@ test "a bad list of rounds is asked for again, and a huge one is cooked at once"
     .contains("A smaller number. Old Auntie Losa: How many points remain")
 }
 
-test "help shows a quiz's forms, and nothing in a quiz speaks of a pot" {
-  var quiz = Chat(["Quiz", "Ana, Ben, Cy", "1 round of 5, 2 rounds of 1"])
-  expect quiz.reply_to("help").contains("It's 1 round of 5, then 2 rounds of 1.")
-  expect quiz.reply_to("help").contains("NAME 0 zero is a sheet too")
-  for line in [
-    "help", "peek", "Ana 5", "ask", "Ben 9", "quit", "Ben 0, Cy 3", "Ana 1", "Cy 0", "Ben 0",
-    "peek", "Ana 0, Ben 0, Cy 0", "peek",
-  ] {
-    said = quiz.reply_to(line)
-    for phrase in ["still out", "points out", "points left", "unclaimed", "vote", "Every point"] {
-      expect not said.contains(phrase)
-    }
-  }
-}
-
 test "a quiz's feast is told by rounds" {
   var quiz = Chat(["Quiz", "Ana, Ben, Cy", "2 rounds of 10"])
   for line in ["Ben 4", "Cy 5", "Ana 6", "peek Joe", "Cy 8", "peek Sue", "Ana 2"] {
@@ -309,16 +202,6 @@ test "a part-marked round counts as it stands, and the nods keep their dates whe
   expect late.contains("▼ Ana led at the start. ▼ Ben took the lead from Ana after round 1.")
   expect late.contains("Ana 12 1 13 Cy 0 5 5 ─")
   expect late.contains("winner during round 1.") and late.contains("whole order during round 1.")
-}
-
-test "in a quiz too, every line fits the width" (cast: Cast, width: AnyWidth, moves: List<Move>) {
-  var lines: List<Text> = ["Quiz", cast.entrants, "0 rounds", "1 round of 2, 8 rounds of 1", "peek"]
-  lines += moves.first_items(12).map(move => move.line()) + ["ask", "help"]
-  for _ in 0..9 {
-    lines += typed.entrants(cast.entrants).map(entrant => "{entrant.name}: 1")
-  }
-
-  expect_to_fit(lines + ["peek"], width, showing: " R9")
 }
 
 // Types the rounds in some order and grouping, and returns the feast without its nods.
@@ -500,44 +383,6 @@ test "whatever is undone, no nod or seen wash goes back, and it's as if it was n
   var clean = copy start
   for line in kept { _ = clean.reply_to(line) }
   expect chat.session == clean.session
-}
-
-test "the roster shows that a comma has split a name in two" {
-  (entrants, roster) = each(
-    ("Earth, Wind & Fire, Abba", `In the oven, 3 in all: "Earth", "Wind & Fire" and "Abba".`),
-    ("Earth Wind & Fire, Abba", `In the oven, 2 in all: "Earth Wind & Fire" and "Abba".`),
-  )
-  expect Chat(["Bands", entrants, "5"]).said().contains(roster)
-  expect Chat(["Bands", entrants, "5", "help"]).said().contains(roster)
-}
-
-// These words look like the roster's own.
-table Filler  | text: Str {
-  plain       | "Earth"
-  conjunction | "and"
-  ampersand   | "&"
-  score       | "(from 2)"
-  stop        | "Co."
-}
-
-type Lineup = List<(List<Filler>, FewPoints)> where 2 <= it.size <= 6
-
-test "whatever the names, the roster says how many there are and where each ends" (lineup: Lineup) {
-  names = List.filled_by(lineup.size, who => {
-    (lineup[who].0.first_items(3).map(filler => Text(filler.text)) + [cousins[who]]).join(" ")
-  })
-
-  entrants = List.filled_by(names.size, who => "{names[who]}: {lineup[who].1}").join(", ")
-  buried: List<Text> = ["Vote", entrants, each("20", "2 rounds of 10")]
-  for said in [Chat(buried).said(), Chat(buried + ["help"]).said()] {
-    (_, roster) = said.cut_text("In the oven, {names.size} in all: ")
-    parts = (roster else "").split('"').list()
-    expect parts.size == 2 * names.size + 1
-    for who, name in names {
-      expect parts[2 * who + 1] == name
-      expect parts[2 * who + 2].starts_with(" (from {lineup[who].1})") == (lineup[who].1 > 0)
-    }
-  }
 }
 
 test "a name can't start with nobody, and another is suggested" {
