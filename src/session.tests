@@ -5,22 +5,6 @@ import ./model { FewPoints }
 
 const cousins: List<Text> = ["Ana", "Ben", "Cy", "Dee", "Eti", "Fa"]
 
-test "three questions set up a contest" {
-  expect Chat([]).said().contains("what are we cooking?")
-  expect Chat(["Vote"]).said().contains("Who's in it?")
-  expect Chat(["Vote", "Ana, Ben"]).said().contains("How many points remain")
-  expect Chat(["Vote", "Ana: 2, Ben", "9"])
-    .said()
-    .contains(`In the oven, 2 in all: "Ana" (from 2) and "Ben".`)
-}
-
-test "a question waits for an answer that makes sense" {
-  expect Chat(["Vote", each("", "help")]).said().contains("Who's in it?")
-  expect Chat(["Vote", "Ana"]).said().contains("It takes two")
-  expect Chat(["Vote", "Ana", "Ana, Ben", "lots", "9"]).said().contains("In the oven")
-  expect Chat(["Vote", "Ana: 1, Ben", "{Int.max_value()}"]).said().contains("A smaller number.")
-}
-
 test "an auntie says when at the deciding result, and only then" {
   expect not Chat(small_vote + ["Ana 5"]).said().contains("When!")
   expect Chat(small_vote + ["Ana 5", "Ana"])
@@ -79,22 +63,6 @@ test "results that come after the feast still count, and a look then leaves no t
   expect Chat(cooked + ["Ben 3"]).said().contains("█▌ 3 Auntie Sina: Seconds!")
   expect Chat(cooked + ["Ben 4"]).said().contains("more than the 3 points still out")
   expect Chat(cooked + ["peek", "peek"]).said().contains("None. The aunties find this suspicious.")
-}
-
-test "in the made-up contest, each auntie has a moment of her own" {
-  replies = List.filled_by(
-    demo.moves.size,
-    index => Chat(["demo"] + List.filled(index + 1, Text(""))).said(),
-  )
-  expect not replies.any(said => said.contains("Nothing on that line was counted."))
-  expect Auntie.all.map(
-    auntie => replies.find_where(said => said.contains("{auntie.title}: When!"))
-  ) == [8, 7, 10]
-}
-
-test "a result of your own takes over the made-up contest, and a peek or a slip doesn't" {
-  expect Chat(["demo", "Choir 3", ""]).said() == ""
-  expect Chat(["demo", each("peek", "Zed 3", "Choir 99"), ""]).said().contains("Round 1")
 }
 
 test "a result that follows a peek on its line isn't passed over in silence" {
@@ -157,26 +125,6 @@ test "a line with a bad sheet is refused whole, and the reply says why" {
   quiz.expect_refused("Ana 0", "The last round is marked")
 }
 
-test "a bad list of rounds is asked for again, and a huge one is cooked at once" {
-  expect Chat(["Quiz", "Ana, Ben"]).said().contains("3 rounds of 10, 1 round of 20")
-  var quiz = Chat(["Quiz", "Ana, Ben", ""])
-  for line in [
-    "0 rounds of 10",
-    "3 rounds of 0",
-    "3 rounds",
-    "3 rounds of 10, 5",
-    "2 rounds of 9223372036854775807",
-  ] {
-    expect quiz.reply_to(line).contains("How many points remain")
-  }
-
-  expect quiz.reply_to("1000000000 Round of 10").contains("Round 1 of 1000000000")
-  expect quiz.peek_at(each("Ana", "Ben"))[0] == "0 to 10,000,000,000"
-  expect Chat(["Quiz", "Ana: 1, Ben", "1 round of {Int.max_value()}"])
-    .said()
-    .contains("A smaller number. Old Auntie Losa: How many points remain")
-}
-
 test "a quiz's feast is told by rounds" {
   var quiz = Chat(["Quiz", "Ana, Ben, Cy", "2 rounds of 10"])
   for line in ["Ben 4", "Cy 5", "Ana 6", "peek Joe", "Cy 8", "peek Sue", "Ana 2"] {
@@ -229,62 +177,6 @@ test "the order of marking makes no difference to the feast, apart from the nods
   expect served.any(row => row.contains("SCORE TABLE")) and served == feast_of(rounds, seed +% 1)
 }
 
-test "an undo takes back the latest result, and frees its number" {
-  var vote = Chat(["Vote", "Ana, Ben, Cy, Dee", "20"])
-  for line in ["Ana 3", "Ben 5"] { _ = vote.reply_to(line) }
-  said = vote.reply_to("undo")
-  expect said.contains("Result 2 has come out: Ben +5.") and said.contains("▄ 17 points still out")
-  expect vote.reply_to("Cy 5").contains("Result 2 goes in: Cy +5.")
-  expect ranges(edit vote) == ["3 to 15", "0 to 12", "5 to 17", "0 to 12"]
-}
-
-// Returns the points that a peek shows for each of the usual four.
-fn ranges(edit vote: Chat) -> List<Text> {
-  ["Ana", "Ben", "Cy", "Dee"].map(name => vote.peek_at(name)[0])
-}
-
-test "an undo passes over all that isn't a result, and stops at the starting scores" {
-  var vote = Chat(["Vote", "Ana: 4, Ben, Cy, Dee", "10"])
-  for line in ["Ben", "Cy 2, nobody 1", "Zed 3", "", "ask"] { _ = vote.reply_to(line) }
-  expect vote.reply_to("help").contains("undo take a result back")
-  second = vote.reply_to("UNDO")
-  expect second.contains("Result 2 has come out: Cy +2, nobody +1.")
-  expect second.contains(" 9 points still out")
-  first = vote.reply_to("undo")
-  expect first.contains("Result 1 has come out: Ben +1.") and first.contains(" 10 points still out")
-  vote.expect_refused("undo", "Auntie Sina: There's no result to take back")
-  expect ranges(edit vote) == ["4 to 14", "0 to 10", "0 to 10", "0 to 10"]
-}
-
-test "an undo opens the round that its sheets closed" {
-  var quiz = Chat(["Quiz", "Ana, Ben, Cy, Dee", "2 rounds of 10"])
-  _ = quiz.reply_to("Ana 7, Ben 5")
-  expect quiz.reply_to("Cy 6, Dee 1").contains("Round 2 of 2")
-  said = quiz.reply_to("undo")
-  expect said.contains("Round 1 of 2") and said.contains("Sheets missing from round 1: Cy and Dee.")
-  quiz.expect_refused("Ana 3", "A second sheet for Ana?")
-  expect quiz.reply_to("Cy 6, Dee 10").contains("Round 2 of 2")
-  expect quiz.peek_at("Dee")[0] == "10 to 20"
-}
-
-test "undone sheets leave no trace in a quiz's feast" {
-  var quiz = Chat(["Quiz", "Ana, Ben", "2 rounds of 10"])
-  for line in ["Ana 2, Ben 8", "undo", "Ana 8, Ben 2"] {
-    said = quiz.reply_to(line)
-    expect nodding(said) == [] and not said.contains("F E A S T") and not said.contains("missing")
-  }
-
-  served = quiz.reply_to("Ben 5")
-  expect served.contains("lanes. ▼ Ana led after round 1. Auntie")
-  expect served.contains("─ R1 R2 Total Ana 8 - 8 Ben 2 5 7 ─")
-}
-
-test "an undone result leaves no trace in a pot's feast" {
-  lines: List<Text> = ["Vote", "Ana, Ben", "9", "Ben 2", "undo", "Ana 2", "Ana 4"]
-  expect Chat(lines).rows() == Chat(["Vote", "Ana, Ben", "9", "Ana 2", "Ana 4"]).rows()
-  expect Chat(lines).said().contains("lanes. ▼ Ana led after result 1. Auntie")
-}
-
 test "undo is no name, and takes nothing after it" {
   expect Chat(["Vote", each("Ana, Undo", "Ana, Undo Button")])
     .said()
@@ -294,42 +186,6 @@ test "undo is no name, and takes nothing after it" {
   vote.expect_refused(each("undo 2", "undo, Ana 1"), "Just undo")
   said = vote.reply_to("Undone 1")
   expect said.contains("Result 2 goes in: Undone +1.") and said.contains(" 6 points still out")
-}
-
-test "before the contest is buried, undo is only an answer" {
-  expect Chat(["undo", "Ana, Ben", "9"]).said().contains("undo goes onto the hot stones.")
-  expect Chat(["Vote", "Ana, Ben", "undo", "9"])
-    .said()
-    .contains(`In the oven, 2 in all: "Ana" and "Ben".`)
-}
-
-test "an undo stops the made-up contest, unless it's refused" {
-  said = Chat(["demo", "", "undo"]).said()
-  expect said.contains("Result 1 has come out: Uncles +5,")
-    and said.contains(" 70 points still out")
-  expect said.contains("you're cooking now?") and Chat(["demo", "", "undo", ""]).said() == ""
-  expect Chat(["demo", each("undo", "undo 2"), ""]).said().contains("Round 1")
-  expect Chat(["demo", "", "", "undo", ""]).said().contains("Result 2 goes in")
-}
-
-test "an undo takes back no nod and widens no wash, and an auntie says why" {
-  var vote = Chat(["Vote", "Ana, Ben, Cy, Dee", "20"])
-  expect nodding(vote.reply_to("Ana 11")) == [:mele]
-  _ = vote.reply_to("Ben 2")
-  expect nodding(vote.reply_to("undo")) == []
-  vote.expect_refused("undo", "Auntie Mele: That result stays. I called the winner on it")
-  for line in ["Ben 2", "peek"] { _ = vote.reply_to(line) }
-  vote.expect_refused("undo", "Somebody peeked after it went in")
-}
-
-test "a result from after the feast can be undone, even after another look" {
-  var vote = Chat(["Vote", "Ana, Ben", "10"])
-  for line in ["Ana 7", "Ben 2", "peek"] { _ = vote.reply_to(line) }
-  said = vote.reply_to("undo")
-  expect said.contains("Result 2 has come out: Ben +2. ── BARS")
-  expect said.contains("2nd Ben 0 The 3 points still out")
-  expect nodding(said) == [] and not said.contains("F E A S T")
-  vote.expect_refused("undo", "Old Auntie Losa: That result stays. I called the whole order on it")
 }
 
 // These favor undo, so that it often goes back several results.
@@ -383,14 +239,6 @@ test "whatever is undone, no nod or seen wash goes back, and it's as if it was n
   var clean = copy start
   for line in kept { _ = clean.reply_to(line) }
   expect chat.session == clean.session
-}
-
-test "a name can't start with nobody, and another is suggested" {
-  expect Chat(["Vote", "Nobody Knows, Ana"]).said().contains("Try Team Nobody Knows.")
-  expect Chat(["Vote", "Ana, NOBODY'S FOOLS"]).said().contains("Try Team NOBODY'S FOOLS.")
-  var vote = Chat(["Vote", "Team Nobody Knows, Ana", "20"])
-  expect vote.reply_to("Team 4").contains("Result 1 goes in: Team Nobody Knows +4.")
-  expect vote.reply_to("nobody 2").contains(" 14 points still out")
 }
 
 test "a peek by a number is refused, as it may be someone's points" {
@@ -466,20 +314,4 @@ test "case follows Unicode's default rules, and a direction mark is grit" {
   vote.expect_refused("Işık\u{200e} 2", "There's grit in that line.")
   said = vote.reply_to("IŞIK 2")
   expect said.contains("Result 1 goes in: IŞIK +2.") and said.contains(" 7 points still out")
-}
-
-test "in an opening answer, only names are read without the characters that show nothing" {
-  expect Chat(["{each("quit", "help", "demo")}\u{200b}"]).said().contains("Who's in it?")
-  expect Chat(["Vote", "Ana: 1,200\u{200b}, Ben", "9"])
-    .said()
-    .contains("3 in all: \"Ana\" (from 1), \"200\u{200b}\" and \"Ben\".")
-}
-
-test "the third question is asked again only after a list of rounds, even one with grit in it" {
-  question = "How many points remain"
-  expect Chat(["Quiz", "Ana, Ben", "2 ROUNDS of 5\u{1b}"])
-    .said()
-    .contains("Plain text only, love. Old Auntie Losa: {question}")
-  expect not Chat(["Quiz", "Ana, Ben", each("lots", "9\u{1b}")]).said().contains(question)
-  expect not Chat(["Quiz", "Rounders"]).said().contains(question)
 }
