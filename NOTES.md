@@ -96,7 +96,8 @@
   to stand beside its bar is cut and numbered, and given in full under the bars. One that's cut on a
   ribbon ends in "…".
 - A number beside a bar or in the score table is never cut, even if its line runs over. In a
-  sentence, one that's wider than a row is split, as 19 digits are in an auntie's remark at width 40.
+  sentence, one that's wider than a row is split, as 19 digits are in an auntie's remark at width
+  40.
 - When there are more results or rounds than the ribbons have room for, they show evenly spaced
   ones, and number those that there's room to. Every lead change is still listed.
 - Under the ribbons, a thumbprint from a part-marked round sits halfway through that round.
