@@ -74,12 +74,4 @@ pub proof fn past_is_shared(short: History, long: History) {
       short.became_certain(question, count) == long.became_certain(question, count)
     }
   }
-
-  prove every count in 0..=short.results.size {
-    short.first_results(count) == long.first_results(count)
-  }
-
-  prove every count in 0..=short.results.size {
-    every then: Tally { short.stood_at(count, then) == long.stood_at(count, then) }
-  }
 }

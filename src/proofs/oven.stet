@@ -6,9 +6,6 @@ proof fn one_tally(oven: Oven, count: Int, one: Tally, other: Tally) {
   claim one == other
 
   prove one.scores == other.scores
-  prove one.remaining == other.remaining by {
-    unfold is_left(other.remaining, oven.opening.remaining, oven.history().first_results(count))
-  }
 }
 
 proof fn stands_at_its_tally(oven: Oven) {
@@ -201,8 +198,6 @@ proof fn can_take_back(oven: Oven) {
   } by {
     last_step(oven, before)
   }
-
-  prove oven.history().was_counted(oven.results.size - 1)
 }
 
 // `now` and `tally` are what taking back the latest result has made of the oven that `was`.
