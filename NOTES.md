@@ -8,7 +8,7 @@
 4. Peeking never alters the numbers.
 5. A result counts in full or not at all, and never for more points than remain in a pot.
 6. A result gives points only to those whom it names. No other line changes the numbers, but for an
-   undo and a move of the made-up contest, and a line that's refused changes nothing at all.
+   undo and a move of the made-up contest, and a refused line leaves the contest as it was.
 7. After an undo, the scores and all that remains to be won are exactly as they were before that
    result was typed.
 8. A chart never leaves it unclear whose bar is whose, or puts one's name on another's ribbon.
@@ -96,8 +96,7 @@
   to stand beside its bar is cut and numbered, and given in full under the bars. One that's cut on a
   ribbon ends in "…".
 - A number beside a bar or in the score table is never cut, even if its line runs over. In a
-  sentence, one that's wider than a row is split, as 19 digits are in an auntie's remark at width
-  40.
+  sentence, one that's wider than a row is split, as 19 digits are in a remark at width 40.
 - When there are more results or rounds than the ribbons have room for, they show evenly spaced
   ones, and number those that there's room to. Every lead change is still listed.
 - Under the ribbons, a thumbprint from a part-marked round sits halfway through that round.

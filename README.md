@@ -115,7 +115,7 @@ printed.
   top three that she's given to name are the right ones, and the feast waits for the whole order.
 - A wash holds every place that a contestant could still finish in and no other, and covers every
   score that they could reach. No result widens it, and no undo reopens what a recorded peek ruled
-  out. Both stay true when a wash is fitted to the columns of a chart.
+  out. The columns that are worked out for a wash cover all of it, however few they are.
 - Peeking leaves the scores, the points remaining, the results and the nods as they were.
 - A line that's read as a result gives just the points that it says to those whom it names. It
   counts in full if the pot or the open round allows it, and otherwise not at all.
