@@ -49,7 +49,9 @@ fn shows_nothing(char: Char) -> Bool {
   unicode.is_default_ignorable(char) or char is '\u{2800}' | '\u{fff9}'..='\u{fffb}'
 }
 
-fn has_hidden(text: Str) -> Bool { text.chars.any(char => shows_nothing(char)) }
+fn has_hidden(text: Str) -> Bool {
+  not text.is_ascii() and text.chars.any(char => shows_nothing(char))
+}
 
 // Returns tidied text without the characters that show nothing. This is only for reading it. A name
 // is printed as it was typed, since such a character may join an emoji or shape a letter.
@@ -59,7 +61,10 @@ fn visible(text: Str) -> Text {
 }
 
 // Two names or words are the same if they have the same key.
-pub fn key_of(name: Str) -> Text { unicode.name_key(visible(name)) }
+pub fn key_of(name: Str) -> Text {
+  // Every name is keyed for each result, so the usual one isn't copied first.
+  if has_hidden(name) { unicode.name_key(visible(name)) } else { unicode.name_key(name) }
+}
 
 // Reads a whole number, such as 12, +12 or 1,200.
 pub fn points(text: Str) -> Points {
@@ -218,12 +223,12 @@ pub fn command(line: Str, names: [Text], is_quiz: Bool) -> Command {
   }
 
   // No result is passed over. A line that has a list or a score in it is counted or refused.
-  claim if succeeds and (visible(line).has(',') or visible(line).has(':')) {
+  claim if succeeds and (line.has(',') or line.has(':')) {
     result is :result(_) or parts_of(line).is_empty()
   }
 
   // The word alone takes a result back, and no other line does.
-  claim if key_of(line) == "undo" and not visible(line).has(',') and not visible(line).has(':') {
+  claim if key_of(line) == "undo" and not line.has(',') and not line.has(':') {
     succeeds and result is :undo
   }
 
@@ -232,7 +237,7 @@ pub fn command(line: Str, names: [Text], is_quiz: Bool) -> Command {
   match keyword(line) {
     none => read_result(line, names, is_quiz)
     some(:undo(is_alone)) if not is_alone => fail Mistake.crowded_undo
-    some(_) if could_hold_result(line) => fail Mistake.crowded_peek
+    some(_) if line.has(',') or line.has(':') => fail Mistake.crowded_peek
     some(:peek) => :peek(peeker(line))
     some(:undo(_)) => :undo
     some(:ask) => :ask
@@ -247,7 +252,8 @@ type Keyword = peek | undo(is_alone: Bool) | ask | help | quit
 const word_ends = ascii_set(" ,:")
 
 fn keyword(line: Str) -> Keyword? {
-  key = key_of(line)
+  // Nothing after the first comma can matter, and a list of results may be long.
+  key = key_of(if line.find(',') is some(comma) { line[..comma + 1] } else { line })
 
   // A comma or a colon ends this word too, or "undo: 2" could be points for someone called Undone.
   if key.strip_prefix("undo") is some(rest) and (rest.is_empty() or word_ends.has(rest[0])) {
@@ -261,11 +267,6 @@ fn keyword(line: Str) -> Keyword? {
     ("quit" | "exit", none) => :quit
     else => none
   }
-}
-
-fn could_hold_result(line: Str) -> Bool {
-  shown = visible(line)
-  shown.has(',') or shown.has(':')
 }
 
 // Returns the name that follows a peek's first word, as it was typed.
